@@ -1,0 +1,99 @@
+// A family is all the lines that belong to one metric name. Each sample line is one series.
+
+import ./number { Number }
+import ./syntax { Kind, Label, Sample }
+
+// What a line measures, with the ending on its name and the label that holds its bound.
+pub table Role | suffix: Str | bound_label: Str? {
+  value        | ""          | none
+  bucket       | "_bucket"   | "le"
+  quantile     | ""          | "quantile"
+  sum          | "_sum"      | none
+  count        | "_count"    | none
+}
+
+// Which line of a metric a reading is. `bound` stands for the bucket's boundary or the quantile,
+// and sorts as that number does. It's 0 for the other roles.
+pub data Part { role: Role, bound: u64 }
+
+pub data Reading { part: Part, bound_text: Str, value: Number, timestamp: Int?, line_number: Size }
+
+// A metric is the readings that share their labels: one for a counter or a gauge, and several for a
+// histogram or a summary. The labels are sorted by name, and leave out a bound and any empty value.
+pub type Metrics = Map<List<Label>, List<Reading>>
+
+// Why a family's lines don't make sense together.
+pub table Fault   | message: Str {
+  repeated_series | "repeats an earlier series"
+  bad_bound       | "needs a number in its le or quantile label"
+  stray_line      | "isn't a bucket, a sum or a count"
+}
+
+pub data Flaw { line_number: Size, fault: Fault }
+
+pub data Family {
+  name: Str,
+  declared_kind: Kind? = none,
+  help_line: Str? = none,
+  sample_lines: List<Str> = [],
+  metrics: Metrics = Map(),
+  flaw: Flaw? = none,  // The first one on the page.
+}
+
+pub fn Family.kind(self) -> Kind { @declared_kind else :untyped }
+
+pub fn Family.add(edit self, take sample: Sample, role: Role, line: Str, line_number: Size) {
+  from line
+
+  @sample_lines.push(line)
+  if role == :value and @kind() == :histogram { return @note_flaw(line_number, :stray_line) }
+
+  var labels = take sample.labels
+  var bound_text: Str = "", bound: u64 = 0
+  if role.bound_label is some(name) {
+    at = labels.find_where(label => label.name == name)
+      else return @note_flaw(line_number, :bad_bound)
+    bound_text = labels.remove(at).value
+    bound = parse_bound(bound_text) else return @note_flaw(line_number, :bad_bound)
+  }
+
+  // To Prometheus, a label with an empty value is the same as no label.
+  labels.retain(label => not label.value.is_empty())
+  @metrics.get_or_insert(labels, []).push(Reading {
+    part: Part { role, bound },
+    bound_text,
+    value: take sample.value,
+    timestamp: sample.timestamp,
+    line_number,
+  })
+}
+
+// Bounds are compared as floats, as they are in storage, so "1", "1.0" and "1e0" are one boundary.
+fn parse_bound(text: Str) -> u64? {
+  bound = try (text.to_float() else text.bytes.to_inf_or_nan())
+  if bound.is_nan() { return none }
+  (if bound == 0.0 { 0.0 } else { bound }).ordered_bits()
+}
+
+// Puts each metric's readings in order, and looks for repeats, which adding would count twice.
+pub fn Family.finish(edit self) {
+  for at in 0..@metrics.size {
+    edit readings = @metrics.value_at(at)
+    readings.sort_by(reading => (Int(reading.part.role), reading.part.bound))
+    if first_repeat(readings) is some(line_number) { @note_flaw(line_number, :repeated_series) }
+  }
+}
+
+fn first_repeat(sorted: [Reading]) -> Size? {
+  var lines = List<Size>()
+  for i in 1..sorted.size {
+    if sorted[i].part == sorted[i - 1].part { lines.push(sorted[i].line_number) }
+  }
+
+  lines.min()
+}
+
+fn Family.note_flaw(edit self, line_number: Size, fault: Fault) {
+  if @flaw is some(earlier) and earlier.line_number < line_number { return }
+  @flaw = Flaw { line_number, fault }
+}

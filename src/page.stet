@@ -1,0 +1,93 @@
+// Groups the lines of a whole page into families.
+
+import ./family { Family, Role }
+import ./syntax { Kind, Mistake }
+
+pub data BadPage { line_number: Size, mistake: Mistake }
+
+pub BadPage is Shown {
+  fn text(self) -> Text { "line {@line_number}: {@mistake.message}" }
+}
+
+type Families = Map<Str, Family>
+
+// Returns the families in the order that they first appear. A family's lines needn't be together.
+// One line that can't be read fails the page, since nothing says which total it belonged to.
+pub fn parse(page: [u8]) -> List<Family> fails BadPage {
+  text = page.utf8() else fail BadPage { line_number: first_invalid_line(page), mistake: :not_utf8 }
+
+  var families: Families = Map()
+  for index, line in text.lines() {
+    line_number = index + 1
+    add_line(edit families, line, line_number) catch mistake {
+      fail BadPage { line_number, mistake }
+    }
+  }
+
+  var finished = List<Family>()
+  for (_, family) in take families.into_list() { finished.push(family) }
+  for edit family in finished { family.finish() }
+  finished
+}
+
+fn first_invalid_line(page: [u8]) -> Size {
+  index = page.split('\n').list().find_where(line => line.utf8() is none)
+  (index else panic("invalid UTF-8 lies within some line")) + 1
+}
+
+fn add_line(edit families: Families, line: Str, line_number: Size) fails Mistake {
+  from line
+
+  match take syntax.parse_line(line) {
+    :comment => {}
+    :help(name) => {
+      edit family = families.get_or_insert(name, Family { name })
+      if family.help_line is none { family.help_line = line }
+    }
+    :type_of(name, kind) => {
+      if contradicts(families, name, kind) { fail :conflicting_type }
+      families.get_or_insert(name, Family { name }).declared_kind = kind
+    }
+    :sample(sample) => {
+      (name, part_role) = owner(families, sample.name) else (sample.name, Role.value)
+      edit family = families.get_or_insert(name, Family { name })
+      role = if part_role == :value and family.kind() == :summary { :quantile } else { part_role }
+      family.add(sample, role, line, line_number)
+    }
+  }
+}
+
+const suffixed_roles: [Role; 3] = [:bucket, :sum, :count]
+
+table has_role(kind: Kind, role: Role) -> Bool {
+  :histogram | :bucket or :sum or :count => true
+  :summary   | :sum or :count            => true
+  _          | _                         => false
+}
+
+// Finds the histogram or summary that a name such as `latency_sum` is a part of.
+fn owner(families: Families, name: Str) -> (Str, Role)? {
+  from name
+
+  for role in suffixed_roles {
+    base = name.strip_suffix(role.suffix) else continue
+    if families.get(base) is some(family) and has_role(family.kind(), role) { return (base, role) }
+  }
+
+  none
+}
+
+// A type may be repeated, but can't change what an earlier line meant, or let two families share
+// the name of a series.
+fn contradicts(families: Families, name: Str, kind: Kind) -> Bool {
+  if families.get(name) is some(family) and is_settled(family) { return family.kind() != kind }
+  if owner(families, name) is not none { return true }
+
+  suffixed_roles.any(role => {
+    has_role(kind, role) and families.get("{name}{role.suffix}") is some(part) and is_settled(part)
+  })
+}
+
+fn is_settled(family: Family) -> Bool {
+  family.declared_kind is not none or not family.sample_lines.is_empty()
+}
