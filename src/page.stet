@@ -5,10 +5,6 @@ import ./syntax { Kind, Mistake }
 
 pub data BadPage { line_number: Size, mistake: Mistake }
 
-pub BadPage is Shown {
-  fn text(self) -> Text { "line {@line_number}: {@mistake.message}" }
-}
-
 type Families = Map<Str, Family>
 
 // Returns the families in the order that they first appear. A family's lines needn't be together.

@@ -1,0 +1,65 @@
+// What the platform team allows: how many series a family may have, and how it may be reduced.
+
+import ./syntax
+
+// How readings other than counters and histograms are combined.
+pub type Rule = sum | min | max
+
+// In a list of removable labels, this stands for every label that isn't named.
+pub const any_other_label = "*"
+
+// What's special about one family. Its lists add to the policy's, and its removable labels go
+// first.
+pub data FamilyPolicy {
+  allowance: Int? = none,
+  removable: List<Text> = [],
+  protected: List<Text> = [],
+  rule: Rule? = none,
+}
+
+pub data Policy {
+  // The most series that a family may have, unless it has an allowance of its own.
+  allowance: Int,
+  // The labels that may be removed, starting with the one that would be missed least.
+  removable: List<Text> = [],
+  // The labels that are never removed, even if they're also listed as removable.
+  protected: List<Text> = [],
+  // The key is the name on the family's TYPE line.
+  families: Map<Text, FamilyPolicy> = Map(),
+}
+
+pub type BadPolicy = negative_allowance(Int) | bad_label(Text) | bad_family(Text)
+
+pub BadPolicy is Shown {
+  fn text(self) -> Text {
+    match self {
+      :negative_allowance(allowance) => "the allowance {allowance} is negative"
+      :bad_label(name) => "\"{name}\" isn't a label name"
+      :bad_family(name) => "\"{name}\" isn't a metric name"
+    }
+  }
+}
+
+// Refuses a name that could never match, since it would leave a label unprotected without a word.
+pub fn Policy.check(self) fails BadPolicy {
+  check_limits(@allowance, @removable, @protected)
+  for name, family in @families {
+    if not syntax.is_metric_name(name) { fail :bad_family(name) }
+    check_limits(family.allowance else @allowance, family.removable, family.protected)
+  }
+}
+
+fn check_limits(allowance: Int, removable: [Text], protected: [Text]) fails BadPolicy {
+  if allowance < 0 { fail :negative_allowance(allowance) }
+  for label in removable {
+    if label != any_other_label and not syntax.is_label_name(label) { fail :bad_label(label) }
+  }
+
+  for label in protected {
+    if not syntax.is_label_name(label) { fail :bad_label(label) }
+  }
+}
+
+pub fn Policy.allowance_for(self, family: Str) -> Int {
+  @families.get(family)?.allowance else @allowance
+}
