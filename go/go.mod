@@ -1,0 +1,3 @@
+module metrics/reducer
+
+go 1.24

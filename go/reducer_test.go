@@ -1,0 +1,98 @@
+package reducer
+
+import (
+	"fmt"
+	"reflect"
+	"strings"
+	"sync"
+	"testing"
+)
+
+func pointer[T any](value T) *T { return &value }
+
+func mustReduce(t *testing.T, page string, policy Policy) *Reduction {
+	t.Helper()
+	reduction, err := Reduce([]byte(page), policy)
+	if err != nil {
+		t.Fatal(err)
+	}
+	return reduction
+}
+
+func expectEqual[T any](t *testing.T, got, want T) {
+	t.Helper()
+	if !reflect.DeepEqual(got, want) {
+		t.Errorf("got\n%+v\nwant\n%+v", got, want)
+	}
+}
+
+// usersPage has one counter, with a series of value 1 for each user.
+func usersPage(users int) string {
+	var page strings.Builder
+	page.WriteString("# TYPE hits counter\n")
+	for user := range users {
+		fmt.Fprintf(&page, "hits{user=\"%d\"} 1\n", user)
+	}
+	return page.String()
+}
+
+func TestEveryFamilyIsReported(t *testing.T) {
+	policy := Policy{Allowance: 2, Families: map[string]FamilyPolicy{"heat": {Allowance: pointer(1)}}}
+	reduction := mustReduce(t, usersPage(3)+"# TYPE heat gauge\nheat 20\ntwice 1\ntwice 1\n", policy)
+
+	expectEqual(t, string(reduction.Page), "# TYPE heat gauge\nheat 20\n")
+	expectEqual(t, reduction.Families, []FamilyReport{
+		{Name: "hits", Type: "counter", Allowance: 2, SeriesBefore: 3, Withheld: TooManySeries},
+		{Name: "heat", Type: "gauge", Allowance: 1, SeriesBefore: 1, SeriesAfter: 1},
+		{Name: "twice", Type: "untyped", Allowance: 2, SeriesBefore: 2, Withheld: Malformed},
+	})
+}
+
+func TestAnEmptyPageAndPolicy(t *testing.T) {
+	reduction := mustReduce(t, "", Policy{})
+	expectEqual(t, len(reduction.Page)+len(reduction.Families), 0)
+}
+
+func TestErrors(t *testing.T) {
+	for _, test := range []struct {
+		page   string
+		policy Policy
+		want   error
+	}{
+		{"up 1\n<html>\n", Policy{}, &PageError{2, "expected a metric name"}},
+		{"up{a=\"\xff\"} 1\n", Policy{}, &PageError{1, "the text isn't UTF-8"}},
+		{"", Policy{Allowance: -1}, &PolicyError{"the allowance -1 is negative"}},
+		{"", Policy{Protected: []string{""}}, &PolicyError{`"" isn't a label name`}},
+		{"", Policy{Protected: []string{"\xff"}}, &PolicyError{`"\xff" isn't UTF-8`}},
+		{"", Policy{Families: map[string]FamilyPolicy{"up": {Rule: "mean"}}},
+			&PolicyError{`the rule "mean" for up isn't sum, min or max`}},
+	} {
+		_, err := Reduce([]byte(test.page), test.policy)
+		expectEqual(t, err, test.want)
+	}
+}
+
+func TestRunningOutOfMemoryEndsOnlyThatCall(t *testing.T) {
+	page := usersPage(100_000)
+	_, err := Reduce([]byte(page), Policy{MemoryLimit: 1 << 20})
+	expectEqual(t, err, ErrOutOfMemory)
+	expectEqual(t, string(mustReduce(t, page, Policy{Allowance: 100_000}).Page), page)
+}
+
+func TestManyCallsAtOnce(t *testing.T) {
+	var callers sync.WaitGroup
+	for caller := range 16 {
+		callers.Add(1)
+		go func() {
+			defer callers.Done()
+			page := usersPage(1000 + caller)
+			for range 20 {
+				reduction, err := Reduce([]byte(page), Policy{Allowance: 2000})
+				if err != nil || string(reduction.Page) != page {
+					t.Errorf("caller %d didn't get its own page back: %v", caller, err)
+				}
+			}
+		}()
+	}
+	callers.Wait()
+}
