@@ -1,0 +1,60 @@
+// Removes labels from a family's metrics, and combines the metrics that then look the same.
+
+import ./family { Metrics, Reading }
+import ./policy { Rule }
+import ./syntax { Label }
+
+pub fn without(labels: [Label], removed: Set<Str>) -> List<Label> {
+  from labels
+
+  labels.filter(label => not removed.has(label.name))
+}
+
+// Whether two metrics can be combined line by line. They need the same boundaries, and if one has a
+// sum or a count then so must the other, or the total would cover only some of the observations.
+pub fn have_same_parts(a: [Reading], b: [Reading]) -> Bool {
+  if a.size != b.size { return false }
+  for i in 0..a.size {
+    if a[i].part != b[i].part { return false }
+  }
+
+  true
+}
+
+// Returns none if two metrics with different parts would meet. `rule` applies to plain values and
+// quantiles. Buckets, sums and counts are always added.
+pub fn merge(metrics: Metrics, removed: Set<Str>, rule: Rule) -> Metrics? {
+  from metrics
+
+  var merged: Metrics = Map()
+  for labels, readings in metrics {
+    kept = without(labels, removed)
+    if edit merged.get(kept) is some(totals) {
+      if not have_same_parts(totals, readings) { return none }
+      absorb_all(edit totals, readings, rule)
+    } else {
+      merged.put(kept, readings)
+    }
+  }
+
+  merged
+}
+
+fn absorb_all(edit totals: List<Reading>, readings: [Reading], rule: Rule) {
+  require totals.size == readings.size
+
+  for i in 0..readings.size { absorb(edit totals[i], readings[i], rule) }
+}
+
+fn absorb(edit total: Reading, reading: Reading, rule: Rule) {
+  total.value = match if total.part.role is :value | :quantile { rule } else { Rule.sum } {
+    :sum => total.value.plus(reading.value)
+    :min => total.value.least(reading.value)
+    :max => total.value.greatest(reading.value)
+  }
+
+  total.timestamp = later(total.timestamp, reading.timestamp)
+}
+
+// A line with no timestamp was read at the time of the scrape, which counts as the latest.
+fn later(a: Int?, b: Int?) -> Int? { max(try a, try b) }
