@@ -63,3 +63,17 @@ fn check_limits(allowance: Int, removable: [Text], protected: [Text]) fails BadP
 pub fn Policy.allowance_for(self, family: Str) -> Int {
   @families.get(family)?.allowance else @allowance
 }
+
+// The entries that permit a label to be removed from this family, in order of preference.
+pub fn Policy.removable_for(self, family: Str) -> List<Text> {
+  if @families.get(family) is some(own) { own.removable + @removable } else { @removable }
+}
+
+// `le` and `quantile` are always protected. A histogram without its TYPE line has `le` as an
+// ordinary label, and adding its buckets to each other would count observations many times over.
+pub fn Policy.protects(self, family: Str, label: Str) -> Bool {
+  label == "le"
+    or label == "quantile"
+    or @protected.has(label)
+    or (@families.get(family) is some(own) and own.protected.has(label))
+}

@@ -1,0 +1,37 @@
+// Lists the labels that may be removed from a family.
+
+import ./family { Family, Metrics }
+import ./policy { Policy, any_other_label }
+import ./syntax { Label }
+
+// Returns the labels that the family has and that may be removed, with the first to go first.
+pub fn removable_labels(family: Family, policy: Policy) -> List<Str> {
+  from family
+
+  listed = policy.removable_for(family.name)
+  var ranked = List<(Size, Int, Str)>()
+  for name, value_count in count_values(family.metrics) {
+    if policy.protects(family.name, name) { continue }
+    place =
+      listed.find_where(entry => entry == name) else listed.find(any_other_label) else continue
+
+    // Among the labels that `*` stands for, the one with the most values is likeliest to be
+    // careless.
+    ranked.push((place, -value_count, name))
+  }
+
+  ranked.sort()
+  ranked.map(((_, _, name)) => name)
+}
+
+// Counts each label's distinct values.
+fn count_values(metrics: Metrics) -> Map<Str, Size> {
+  from metrics
+
+  var distinct = Set<Label>()
+  for labels, _ in metrics { distinct.extend(labels) }
+
+  var counts = Map<Str, Size>()
+  for label in distinct { counts.get_or_insert(label.name, 0) += 1 }
+  counts
+}
