@@ -1,3 +1,5 @@
+import ./src/policy { FamilyPolicy, Rule }
+
 // The tests write ' for " in label values, which makes the pages easier to read.
 fn page_of(lines: [Str]) -> Text { lines.map(line => line.replace("'", "\"") + "\n").join("") }
 
@@ -12,7 +14,8 @@ test "a family that fits keeps its lines exactly as they were" {
   ])
   reduction = reduce(page, Policy { allowance: 2 })
   expect reduction.page == page
-  expect reduction.explanation == "3 series in, 3 out. Families: 3 unchanged, 0 withheld.\n"
+  expect reduction.explanation
+    == "3 series in, 3 out. Families: 3 unchanged, 0 reduced, 0 withheld.\n"
 }
 
 test "scattered lines are brought together, and comments are dropped" {
@@ -42,7 +45,7 @@ test "a family that can't fit is withheld and reported, and the rest are kept" {
   }
 
   expect reduction.explanation.lines() == [
-    "5 series in, 1 out. Families: 1 unchanged, 2 withheld.",
+    "5 series in, 1 out. Families: 1 unchanged, 0 reduced, 2 withheld.",
     "hits (2 series, allowance 1): withheld, because the labels that may not be removed still make 2 series",
     "twice (2 series, allowance 1): withheld, because line 6 repeats an earlier series",
   ]
@@ -57,4 +60,89 @@ test "a bad page or policy is refused" {
   expect reduce("up 1\n", Policy { allowance: -1 }) fails :bad_policy(
     "the allowance -1 is negative"
   )
+}
+
+test "counters are added exactly, and keep the labels that they can" {
+  page = page_of([
+    `# TYPE hits counter`,
+    `hits{user='a',path='C:\\ \'x\''} 9007199254740992`,
+    `hits{user='a',path='/'} 1.5e+06 20`,
+    `hits{user='b',path='C:\\ \'x\''} 1`,
+    `hits{user='b',path='/'} 0.25 10`,
+  ])
+  reduction = reduce(page, Policy { allowance: 3, removable: ["user", "path"] })
+  expect reduction.page == page_of([
+    `# TYPE hits counter`,
+    `hits{path='C:\\ \'x\''} 9007199254740993`,
+    `hits{path='/'} 1500000.25 20`,
+  ])
+  expect reduction.explanation.lines() == [
+    "4 series in, 2 out. Families: 0 unchanged, 1 reduced, 0 withheld.",
+    "hits (4 series, allowance 3): reduced to 2 by removing user",
+  ]
+}
+
+test "every line of a histogram counts toward its allowance" {
+  var lines: List<Text> = ["# TYPE wait histogram"]
+  for user in ["a", "b"] {
+    lines.push("wait_count\{user='{user}'} 3")
+    lines.push("wait_sum\{user='{user}'} 0.7")
+    lines.push("wait_bucket\{le='+Inf',user='{user}'} 3")
+    lines.push("wait_bucket\{le='0.5',user='{user}'} 2")
+  }
+
+  page = page_of(lines.map(line => line[..]))
+  expect reduce(page, Policy { allowance: 4, removable: ["*"] }).page == page_of([
+    `# TYPE wait histogram`,
+    `wait_bucket{le='0.5'} 4`,
+    `wait_bucket{le='+Inf'} 6`,
+    `wait_sum 1.4`,
+    `wait_count 6`,
+  ])
+  expect reduce(page, Policy { allowance: 3, removable: ["*"] }).families[0].outcome
+    == :withheld(:too_many_series(4))
+}
+
+// What becomes of a family `m` of two lines, when it's allowed one: that line, or why there's none.
+fn combined(kind: Str, rule: Rule?, first: Str, second: Str, max_search_steps: u32 = 9) -> Text {
+  families = Map.of_pairs<Text, FamilyPolicy>([("m", FamilyPolicy { rule })])
+  policy = Policy { allowance: 1, removable: ["u"], families, max_search_steps }
+  reduction = reduce(page_of(["# TYPE m {kind}", first, second]), policy)
+  if reduction.page.lines() is [_, line] { return line }
+  reduction.explanation.cut_text("withheld, because ").1?.trim() else panic("nothing was withheld")
+}
+
+test "other readings combine only under a declared rule" {
+  kind = each("gauge", "untyped")
+  expect combined(kind, :sum, `m{u='a'} 2`, `m{u='b'} -5`) == "m -3"
+  expect combined(kind, :min, `m{u='a'} 2`, `m{u='b'} -5`) == "m -5"
+  expect combined(kind, :max, `m{u='a'} 2`, `m{u='b'} -5`) == "m 2"
+  expect combined(kind, none, `m{u='a'} 2`, `m{u='b'} -5`)
+    == "no rule is declared for combining its readings"
+}
+
+test "a rule can't change a counter's total" {
+  expect combined("counter", :max, `m{u='a'} 2`, `m{u='b'} 5`) == "m 7"
+}
+
+test "a summary needs a rule, and its quantiles are never added" {
+  (first, second) = (`m{u='a',quantile='0.9'} 2`, `m{u='b',quantile='0.9'} 5`)
+  expect combined("summary", :max, first, second) == `m{quantile="0.9"} 5`
+  expect combined("summary", :sum, first, second) == "its rule is sum, and quantiles can't be added"
+  expect combined("summary", :sum, `m_count{u='a'} 2`, `m_count{u='b'} 5`) == "m_count 7"
+  expect combined("summary", none, `m_count{u='a'} 2`, `m_count{u='b'} 5`)
+    == "no rule is declared for combining its readings"
+}
+
+test "histograms with different boundaries are withheld" {
+  (first, second) = (`m_bucket{u='a',le='1'} 2`, `m_bucket{u='b',le='2'} 5`)
+  expect combined("histogram", none, first, second)
+    == "it only fits if series with different buckets or quantiles are combined"
+  expect combined("histogram", none, first, second, max_search_steps: 0)
+    == "no labels to remove were found within max_search_steps"
+}
+
+test "a total that a reader would refuse is withheld" {
+  expect combined("counter", none, `m{u='a'} 1e308`, `m{u='b'} 1e308`)
+    == "a total would be too large for a 64-bit float"
 }

@@ -2,12 +2,14 @@ package reducer
 
 // This file converts between Go's values and those of the library's C interface.
 
+// #cgo CFLAGS: -I${SRCDIR}/lib
 // #cgo LDFLAGS: ${SRCDIR}/lib/libreducer.a
 // #include <stdlib.h>
-// #include "lib/reducer.h"
+// #include <reducer.h>
 import "C"
 
 import (
+	"cmp"
 	_ "embed"
 	"errors"
 	"maps"
@@ -37,8 +39,13 @@ var typeNames = map[C.reducer_Kind]string{
 }
 
 var reasons = map[C.uint8_t]Reason{
-	C.reducer_Reason_too_many_series: TooManySeries,
-	C.reducer_Reason_malformed:       Malformed,
+	C.reducer_Reason_too_many_series:  TooManySeries,
+	C.reducer_Reason_no_rule:          NoRule,
+	C.reducer_Reason_summed_quantiles: SummedQuantiles,
+	C.reducer_Reason_bounds_differ:    BoundsDiffer,
+	C.reducer_Reason_search_limit:     SearchLimit,
+	C.reducer_Reason_out_of_range:     OutOfRange,
+	C.reducer_Reason_malformed:        Malformed,
 }
 
 func callReduce(page []byte, policy Policy) (*Reduction, error) {
@@ -58,9 +65,10 @@ func callReduce(page []byte, policy Policy) (*Reduction, error) {
 	var loan loan
 	defer loan.Unpin()
 	limits := C.reducer_Policy{
-		allowance:  C.int64_t(policy.Allowance),
-		removable:  loan.texts(policy.Removable),
-		protected_: loan.texts(policy.Protected),
+		allowance:        C.int64_t(policy.Allowance),
+		removable:        loan.texts(policy.Removable),
+		protected_:       loan.texts(policy.Protected),
+		max_search_steps: C.uint32_t(cmp.Or(policy.MaxSearchSteps, C.reducer_default_max_search_steps)),
 	}
 	families := loan.families(policy.Families)
 	if err := stopped(C.reducer_try_MapTextFamilyPolicy_of(heap, families, &limits.families)); err != nil {
@@ -170,6 +178,11 @@ func goReport(report *C.reducer_FamilyReport) FamilyReport {
 	}
 	details := unsafe.Pointer(&report.outcome.anon0)
 	switch report.outcome.kind {
+	case C.reducer_Outcome_reduced:
+		removed := (*C.reducer_TextList)(details)
+		for _, label := range unsafe.Slice(removed.data, removed.size) {
+			family.Removed = append(family.Removed, goString(label))
+		}
 	case C.reducer_Outcome_withheld:
 		family.Withheld = reasons[(*C.reducer_Reason)(details).kind]
 	}

@@ -21,6 +21,9 @@ type Policy struct {
 	Protected []string `json:"protected"`
 	// Families is keyed by the name on a family's TYPE line.
 	Families map[string]FamilyPolicy `json:"families"`
+	// MaxSearchSteps limits the time spent on one family. Each step settles one label, and reads the
+	// family once or twice. Zero means 256, which is enough to try every choice among seven labels.
+	MaxSearchSteps uint32 `json:"max_search_steps"`
 	// MemoryLimit is the most bytes that the library may use in one call. Zero means no limit.
 	MemoryLimit uint64 `json:"memory_limit"`
 }
@@ -59,6 +62,8 @@ type FamilyReport struct {
 	Allowance    int
 	SeriesBefore int
 	SeriesAfter  int
+	// Removed lists the labels that were removed. It's empty unless the family was reduced.
+	Removed []string
 	// Withheld says why the family was left off the page. It's empty if it wasn't.
 	Withheld Reason
 }
@@ -69,6 +74,16 @@ type Reason string
 const (
 	// TooManySeries means that it doesn't fit even without all the labels that may be removed.
 	TooManySeries Reason = "too_many_series"
+	// NoRule means that it isn't a counter or a histogram, and has no Rule.
+	NoRule Reason = "no_rule"
+	// SummedQuantiles means that it's a summary with quantiles, and its Rule is Sum.
+	SummedQuantiles Reason = "summed_quantiles"
+	// BoundsDiffer means that it only fits if series with different buckets or quantiles are combined.
+	BoundsDiffer Reason = "bounds_differ"
+	// SearchLimit means that no labels to remove were found within MaxSearchSteps.
+	SearchLimit Reason = "search_limit"
+	// OutOfRange means that a total would be too large for a float64.
+	OutOfRange Reason = "out_of_range"
 	// Malformed means that its lines don't make sense together, as when a series is repeated.
 	Malformed Reason = "malformed"
 )

@@ -48,6 +48,43 @@ func TestEveryFamilyIsReported(t *testing.T) {
 	})
 }
 
+func TestRulesAndLabelsReachTheLibrary(t *testing.T) {
+	page := "heat{a=\"1\",b=\"1\",job=\"x\"} 2\nheat{a=\"2\",b=\"2\",job=\"x\"} 5\n"
+	for rule, want := range map[Rule]string{Sum: "7", Min: "2", Max: "5"} {
+		heat := FamilyPolicy{Rule: rule, Removable: []string{"b"}}
+		policy := Policy{Allowance: 1, Removable: []string{"a"}, Families: map[string]FamilyPolicy{"heat": heat}}
+		reduction := mustReduce(t, page, policy)
+		expectEqual(t, string(reduction.Page), "heat{job=\"x\"} "+want+"\n")
+		expectEqual(t, reduction.Families[0].Removed, []string{"b", "a"})
+	}
+}
+
+func TestReasonsForWithholding(t *testing.T) {
+	const (
+		counter   = "# TYPE m counter\nm{u=\"a\"} 1e308\nm{u=\"b\"} 1e308\n"
+		summary   = "# TYPE m summary\nm{u=\"a\",quantile=\"1\"} 1\nm{u=\"b\",quantile=\"1\"} 1\n"
+		histogram = "# TYPE m histogram\nm_bucket{u=\"a\",v=\"a\",le=\"1\"} 1\nm_bucket{u=\"b\",le=\"2\"} 1\n"
+	)
+	for _, test := range []struct {
+		page   string
+		policy Policy
+		want   Reason
+	}{
+		{counter, Policy{Protected: []string{"u"}}, TooManySeries},
+		{counter, Policy{Families: map[string]FamilyPolicy{"m": {Protected: []string{"u"}}}}, TooManySeries},
+		{counter, Policy{}, OutOfRange},
+		{summary, Policy{}, NoRule},
+		{summary, Policy{Families: map[string]FamilyPolicy{"m": {Rule: Sum}}}, SummedQuantiles},
+		{histogram, Policy{}, BoundsDiffer},
+		{histogram, Policy{MaxSearchSteps: 1}, SearchLimit},
+	} {
+		test.policy.Allowance, test.policy.Removable = 1, []string{"*"}
+		reduction := mustReduce(t, test.page, test.policy)
+		expectEqual(t, reduction.Families[0].Withheld, test.want)
+		expectEqual(t, len(reduction.Page), 0)
+	}
+}
+
 func TestAnEmptyPageAndPolicy(t *testing.T) {
 	reduction := mustReduce(t, "", Policy{})
 	expectEqual(t, len(reduction.Page)+len(reduction.Families), 0)

@@ -1,18 +1,75 @@
 // Decides what becomes of one family.
 
-import ./family { Family, Flaw }
-import ./policy { Policy }
+import ./candidates { removable_labels }
+import ./family { Family, Flaw, Metrics }
+import ./merge { merge }
+import ./policy { Policy, Rule }
+import ./search
+import ./syntax { Kind }
 
 // Why a family is left off the page.
 pub type Reason =
   // It has this many series even without all the labels that may be removed.
   | too_many_series(Size)
+  // It isn't a counter or a histogram, and the policy declares no rule for it.
+  | no_rule
+  // It's a summary with quantiles, and its rule is to add them.
+  | summed_quantiles
+  // It only fits if metrics with different buckets or quantiles are combined.
+  | bounds_differ
+  // The search for labels to remove reached the policy's `max_search_steps`.
+  | search_limit
+  // A total is too large for a 64-bit float, and would make a reader refuse the whole page.
+  | out_of_range
   | malformed(Flaw)
 
-pub type Decision = unchanged | withheld(Reason)
+pub data Reduced { removed: List<Str>, metrics: Metrics }
+
+pub type Decision = unchanged | reduced(Reduced) | withheld(Reason)
 
 pub fn decide(family: Family, policy: Policy) -> Decision {
+  from family
+
   if family.flaw is some(flaw) { return :withheld(:malformed(flaw)) }
   if family.sample_lines.size <= policy.allowance_for(family.name) { return :unchanged }
-  :withheld(:too_many_series(family.sample_lines.size))
+
+  reduced = reduce_family(family, policy) catch reason { return :withheld(reason) }
+  :reduced(reduced)
+}
+
+// Counters and histograms are always added, whatever the policy declares.
+table combining_rule(kind: Kind, declared: Rule?) -> Rule? {
+  :counter or :histogram         | _ => :sum
+  :gauge or :summary or :untyped | _ => declared
+}
+
+fn reduce_family(family: Family, policy: Policy) -> Reduced fails Reason {
+  from family
+
+  rule = combining_rule(family.kind(), policy.rule_for(family.name)) else fail :no_rule
+  if rule == :sum and has_quantiles(family.metrics) { fail :summed_quantiles }
+
+  candidates = removable_labels(family, policy)
+  allowance = policy.allowance_for(family.name)
+  removed = match search.choose(family.metrics, candidates, allowance, policy.max_search_steps) {
+    :remove(labels) => labels
+    :too_many_series(fewest) => fail :too_many_series(fewest)
+    :bounds_differ => fail :bounds_differ
+    :gave_up => fail :search_limit
+  }
+
+  metrics = merge(family.metrics, Set.of(removed), rule) else {
+    panic("the search only chooses labels that leave matching parts")
+  }
+
+  if not is_in_float_range(metrics) { fail :out_of_range }
+  Reduced { removed, metrics }
+}
+
+fn has_quantiles(metrics: Metrics) -> Bool {
+  metrics.any((_, readings) => readings.any(reading => reading.part.role == :quantile))
+}
+
+fn is_in_float_range(metrics: Metrics) -> Bool {
+  metrics.all((_, readings) => readings.all(reading => reading.value.is_in_float_range()))
 }

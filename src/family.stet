@@ -22,6 +22,12 @@ pub data Reading { part: Part, bound_text: Str, value: Number, timestamp: Int?, 
 // histogram or a summary. The labels are sorted by name, and leave out a bound and any empty value.
 pub type Metrics = Map<List<Label>, List<Reading>>
 
+pub fn series_count(metrics: Metrics) -> Size {
+  var count: Size = 0
+  for _, readings in metrics { count += readings.size }
+  count
+}
+
 // Why a family's lines don't make sense together.
 pub table Fault   | message: Str {
   repeated_series | "repeats an earlier series"

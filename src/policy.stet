@@ -17,6 +17,9 @@ pub data FamilyPolicy {
   rule: Rule? = none,
 }
 
+// This is enough to try every choice among seven labels.
+export const default_max_search_steps = 256
+
 pub data Policy {
   // The most series that a family may have, unless it has an allowance of its own.
   allowance: Int,
@@ -26,6 +29,9 @@ pub data Policy {
   protected: List<Text> = [],
   // The key is the name on the family's TYPE line.
   families: Map<Text, FamilyPolicy> = Map(),
+  // Limits the time spent on one family. Each step settles one label, and reads the family once or
+  // twice.
+  max_search_steps: u32 = default_max_search_steps,
 }
 
 pub type BadPolicy = negative_allowance(Int) | bad_label(Text) | bad_family(Text)
@@ -63,6 +69,8 @@ fn check_limits(allowance: Int, removable: [Text], protected: [Text]) fails BadP
 pub fn Policy.allowance_for(self, family: Str) -> Int {
   @families.get(family)?.allowance else @allowance
 }
+
+pub fn Policy.rule_for(self, family: Str) -> Rule? { (try @families.get(family)).rule }
 
 // The entries that permit a label to be removed from this family, in order of preference.
 pub fn Policy.removable_for(self, family: Str) -> List<Text> {

@@ -1,10 +1,11 @@
 // Says what became of each family, as data for a program and in words for a person.
 
 import ./decision { Decision, Reason }
-import ./family { Family }
+import ./family { Family, series_count }
 import ./syntax { Kind }
 
-pub type Outcome = unchanged | withheld(Reason)
+// `reduced` has the labels that were removed.
+pub type Outcome = unchanged | reduced(List<Text>) | withheld(Reason)
 
 pub data FamilyReport {
   name: Text,
@@ -19,6 +20,9 @@ pub fn describe(family: Family, allowance: Int, decision: Decision) -> FamilyRep
   series_before = family.sample_lines.size
   (series_after, outcome) = match decision {
     :unchanged => (series_before, Outcome.unchanged)
+    :reduced(reduced) => {
+      (series_count(reduced.metrics), Outcome.reduced(reduced.removed.map(label => copy label)))
+    }
     :withheld(reason) => (0, Outcome.withheld(reason))
   }
 
@@ -35,15 +39,16 @@ pub fn describe(family: Family, allowance: Int, decision: Decision) -> FamilyRep
 // Returns a line of totals, and then a line for each family that was changed.
 pub fn explain(reports: [FamilyReport]) -> Text {
   unchanged = reports.count(report => report.outcome is :unchanged)
+  reduced = reports.count(report => report.outcome is :reduced(_))
   withheld = reports.count(report => report.outcome is :withheld(_))
   before = reports.sum(report => report.series_before)
   after = reports.sum(report => report.series_after)
 
-  var text =
-    "{before} series in, {after} out. Families: {unchanged} unchanged, {withheld} withheld.\n"
+  var text = "{before} series in, {after} out. Families: {unchanged} unchanged, {reduced} reduced, {withheld} withheld.\n"
   for report in reports {
     change = match report.outcome {
       :unchanged => continue
+      :reduced(removed) => "reduced to {report.series_after} by removing {removed.join(", ")}"
       :withheld(reason) => "withheld, because {explain_reason(reason)}"
     }
 
@@ -58,6 +63,11 @@ pub fn explain(reports: [FamilyReport]) -> Text {
 fn explain_reason(reason: Reason) -> Text {
   match reason {
     :too_many_series(fewest) => "the labels that may not be removed still make {fewest} series"
+    :no_rule => "no rule is declared for combining its readings"
+    :summed_quantiles => "its rule is sum, and quantiles can't be added"
+    :bounds_differ => "it only fits if series with different buckets or quantiles are combined"
+    :search_limit => "no labels to remove were found within max_search_steps"
+    :out_of_range => "a total would be too large for a 64-bit float"
     :malformed(flaw) => "line {flaw.line_number} {flaw.fault.message}"
   }
 }
