@@ -1,0 +1,67 @@
+// Command reduce is a small caller of the reducer package. It reads a metrics page from standard
+// input, and writes the reduced page to standard output and the explanation to standard error.
+//
+//	reduce policy.json < page.txt
+//
+// It exits with 0 if it wrote a page, even one with families withheld, and with 1 if it didn't.
+package main
+
+import (
+	"bytes"
+	"encoding/json"
+	"errors"
+	"fmt"
+	"io"
+	"os"
+
+	"metrics/reducer"
+)
+
+func main() {
+	if err := run(os.Args[1:], os.Stdin, os.Stdout, os.Stderr); err != nil {
+		fmt.Fprintln(os.Stderr, "reduce:", err)
+		os.Exit(1)
+	}
+}
+
+func run(args []string, input io.Reader, output, explanation io.Writer) error {
+	if len(args) != 1 {
+		return errors.New("usage: reduce POLICY.json < PAGE")
+	}
+	text, err := os.ReadFile(args[0])
+	if err != nil {
+		return err
+	}
+	policy, err := parsePolicy(text)
+	if err != nil {
+		return fmt.Errorf("%s: %w", args[0], err)
+	}
+	page, err := io.ReadAll(input)
+	if err != nil {
+		return err
+	}
+
+	reduction, err := reducer.Reduce(page, policy)
+	if err != nil {
+		return err
+	}
+	if _, err := output.Write(reduction.Page); err != nil {
+		return err
+	}
+	_, err = io.WriteString(explanation, reduction.Explanation)
+	return err
+}
+
+// parsePolicy refuses what it doesn't know, since a misspelled "protected" would protect nothing.
+func parsePolicy(text []byte) (reducer.Policy, error) {
+	var policy reducer.Policy
+	decoder := json.NewDecoder(bytes.NewReader(text))
+	decoder.DisallowUnknownFields()
+	if err := decoder.Decode(&policy); err != nil {
+		return policy, err
+	}
+	if _, err := decoder.Token(); err != io.EOF {
+		return policy, errors.New("there's more text after the policy")
+	}
+	return policy, nil
+}
