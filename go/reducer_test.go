@@ -133,3 +133,18 @@ func TestManyCallsAtOnce(t *testing.T) {
 	}
 	callers.Wait()
 }
+
+func TestAMillionSeries(t *testing.T) {
+	var page strings.Builder
+	page.WriteString("# TYPE hits counter\n")
+	for user := range 1_000_000 {
+		fmt.Fprintf(&page, "hits{tenant=\"%d\",user=\"%d\"} %d\n", user%2, user, 1<<60+user)
+	}
+
+	policy := Policy{Allowance: 1000, Removable: []string{"*"}, Protected: []string{"tenant"}, MemoryLimit: 512 << 20}
+	// Each total is 500,000 times 2^60, plus the even or the odd numbers below a million.
+	expectEqual(t, string(mustReduce(t, page.String(), policy).Page), `# TYPE hits counter
+hits{tenant="0"} 576460752303673487500000
+hits{tenant="1"} 576460752303673488000000
+`)
+}

@@ -65,7 +65,12 @@ pub fn Family.add(edit self, take sample: Sample, role: Role, line: Str, line_nu
 
   // To Prometheus, a label with an empty value is the same as no label.
   labels.retain(label => not label.value.is_empty())
-  @metrics.get_or_insert(labels, []).push(Reading {
+
+  // Most metrics have one reading, and spare room for more would be a third of a large page's
+  // memory.
+  edit readings = @metrics.get_or_insert(labels, [])
+  if readings.is_empty() { readings.reserve_exact(1) }
+  readings.push(Reading {
     part: Part { role, bound },
     bound_text,
     value: take sample.value,
