@@ -52,6 +52,11 @@ test "a family that can't fit is withheld and reported, and the rest are kept" {
 }
 
 test "a bad page or policy is refused" {
+  expect reduce("", Policy {
+    allowance: 1,
+    families: Map.of_pairs([("a-b", FamilyPolicy {})]),
+  }) fails :bad_policy(`"a-b" isn't a metric name`)
+
   expect reduce("up 1\n<html>\n", Policy { allowance: 1 }) fails :bad_page(PageProblem {
     line_number: 2,
     message: "expected a metric name",
@@ -140,6 +145,11 @@ test "histograms with different boundaries are withheld" {
     == "it only fits if series with different buckets or quantiles are combined"
   expect combined("histogram", none, first, second, max_search_steps: 0)
     == "no labels to remove were found within max_search_steps"
+}
+
+test "a counter that isn't finite makes its total so" {
+  expect combined("counter", none, `m{u='a'} 1`, `m{u='b'} Inf`) == "m +Inf"
+  expect combined("counter", none, `m{u='a'} NaN`, `m{u='b'} 1`) == "m NaN"
 }
 
 test "a total that a reader would refuse is withheld" {
