@@ -1,5 +1,9 @@
 // Rewrites a page of Prometheus text metrics so that each family fits its allowance of series.
 
+// The page comes from a service that we don't control, so every index and conversion has to be
+// proved.
+must only panic explicitly
+
 import ./src/decision
 import ./src/page as pages
 import ./src/policy { Policy }

@@ -22,9 +22,13 @@ pub data Reading { part: Part, bound_text: Str, value: Number, timestamp: Int?, 
 // histogram or a summary. The labels are sorted by name, and leave out a bound and any empty value.
 pub type Metrics = Map<List<Label>, List<Reading>>
 
+pub fn add_counts(a: Size, b: Size) -> Size {
+  Size.of(a + b) else panic("every series is a line of one page, so a count of them fits in a Size")
+}
+
 pub fn series_count(metrics: Metrics) -> Size {
   var count: Size = 0
-  for _, readings in metrics { count += readings.size }
+  for _, readings in metrics { count = add_counts(count, readings.size) }
   count
 }
 

@@ -1,7 +1,7 @@
 // Says what became of each family, as data for a program and in words for a person.
 
 import ./decision { Decision, Reason }
-import ./family { Family, series_count }
+import ./family { Family, add_counts, series_count }
 import ./syntax { Kind }
 
 // `reduced` has the labels that were removed.
@@ -41,8 +41,12 @@ pub fn explain(reports: [FamilyReport]) -> Text {
   unchanged = reports.count(report => report.outcome is :unchanged)
   reduced = reports.count(report => report.outcome is :reduced(_))
   withheld = reports.count(report => report.outcome is :withheld(_))
-  before = reports.sum(report => report.series_before)
-  after = reports.sum(report => report.series_after)
+
+  var before: Size = 0, after: Size = 0
+  for report in reports {
+    before = add_counts(before, report.series_before)
+    after = add_counts(after, report.series_after)
+  }
 
   var text = "{before} series in, {after} out. Families: {unchanged} unchanged, {reduced} reduced, {withheld} withheld.\n"
   for report in reports {

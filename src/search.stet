@@ -3,7 +3,7 @@
 // Removing more labels never makes more series, but it may bring together histograms that can't be
 // added. So removing labels one after another could miss a choice that works, and we backtrack.
 
-import ./family { Metrics }
+import ./family { Metrics, add_counts }
 import ./merge { have_same_parts, without }
 import ./syntax { Label }
 
@@ -58,7 +58,7 @@ fn count_series(metrics: Metrics, removed: [Str], enough: Int) -> Size {
   names = Set.of(removed)
   var seen = Set<List<Label>>(), count: Size = 0
   for labels, readings in metrics {
-    if seen.add(without(labels, names)) { count += readings.size }
+    if seen.add(without(labels, names)) { count = add_counts(count, readings.size) }
     if count > enough { break }
   }
 
