@@ -1,11 +1,15 @@
 // Removes labels from a family's metrics, and combines the metrics that then look the same.
 
+part merge_spec
+
 import ./family { Metrics, Reading }
+import ./number { Number }
 import ./policy { Rule }
 import ./syntax { Label }
 
 pub fn without(labels: [Label], removed: Set<Str>) -> List<Label> {
   from labels
+  claim result == kept_labels(labels, removed)
 
   labels.filter(label => not removed.has(label.name))
 }
@@ -13,6 +17,8 @@ pub fn without(labels: [Label], removed: Set<Str>) -> List<Label> {
 // Whether two metrics can be combined line by line. They need the same boundaries, and if one has a
 // sum or a count then so must the other, or the total would cover only some of the observations.
 pub fn have_same_parts(a: [Reading], b: [Reading]) -> Bool {
+  claim result == parts_match(a, b)
+
   if a.size != b.size { return false }
   for i in 0..a.size {
     if a[i].part != b[i].part { return false }
@@ -25,16 +31,28 @@ pub fn have_same_parts(a: [Reading], b: [Reading]) -> Bool {
 // quantiles. Buckets, sums and counts are always added.
 pub fn merge(metrics: Metrics, removed: Set<Str>, rule: Rule) -> Metrics? {
   from metrics
+  spec entries = metrics.entry_list()
+  claim if result is some(merged) { are_placed(entries, merged, removed) }
+  claim if result is some(merged) { have_sources(merged, entries, removed) }
+  claim if result is some(merged) and rule == :sum { are_totals(merged, entries, removed) }
 
   var merged: Metrics = Map()
-  for labels, readings in metrics {
-    kept = without(labels, removed)
+  for done in 0..metrics.size {
+    invariant are_placed(entries[..done], merged, removed)
+    invariant have_sources(merged, entries, removed)
+    invariant if rule == :sum { are_totals(merged, entries[..done], removed) }
+
+    spec before = merged
+    kept = without(metrics.key_at(done), removed)
+    readings = metrics.value_at(done)
     if edit merged.get(kept) is some(totals) {
       if not have_same_parts(totals, readings) { return none }
       absorb_all(edit totals, readings, rule)
     } else {
       merged.put(kept, readings)
     }
+
+    proof merging_one_more(entries, done, removed, before, merged, rule)
   }
 
   merged
@@ -42,6 +60,8 @@ pub fn merge(metrics: Metrics, removed: Set<Str>, rule: Rule) -> Metrics? {
 
 fn absorb_all(edit totals: List<Reading>, readings: [Reading], rule: Rule) {
   require totals.size == readings.size
+  claim parts_match(totals, old totals)
+  claim if rule == :sum { are_sums(totals, old totals, readings) }
 
   for i in 0..readings.size { absorb(edit totals[i], readings[i], rule) }
 }

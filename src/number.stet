@@ -13,6 +13,13 @@ pub data Finite { units: big.Integer, places: Places }
 
 pub type Number = finite(Finite) | infinity | negative_infinity | nan
 
+// A number as a whole count of the smallest step that can be written, for claims about totals.
+spec fn Finite.amount(self) -> Int { @units.value() * 10.power(max_places - @places) }
+
+pub spec fn Number.amount(self) -> Int {
+  if self is :finite(finite) { finite.amount() } else { 0 }
+}
+
 // Reads a value such as `12`, `1.5e+06`, `+Inf` or `NaN`. Returns none for anything else, and for a
 // number that's too large for a 64-bit float or has more places than one.
 pub fn parse(text: Str) -> Number? {
@@ -49,16 +56,31 @@ fn parse_decimal(text: Str) -> Finite? {
 
 // Returns `units * 10^places`.
 fn shifted(units: big.Integer, places: Places) -> big.Integer {
+  claim result.value() == units.value() * 10.power(places)
+
+  proof powers_agree(places)
+
   units.mul(big.Integer.from_int(10).pow(places))
 }
 
+// big has its own definition of a power.
+proof fn powers_agree(n: Int) { claim big.power(10, n) == 10.power(n) }
+
+proof fn regroup(a: Int, b: Int, c: Int) { claim (a * b) * c == a * (b * c) }
+
 fn Finite.units_at(self, places: Places) -> big.Integer {
   require places >= @places
+  claim result.value() * 10.power(max_places - places) == @amount()
+
+  proof power_of_sum(10, places - @places, max_places - places)
+  proof regroup(@units.value(), 10.power(places - @places), 10.power(max_places - places))
 
   shifted(@units, places - @places)
 }
 
 fn Finite.plus(self, other: Finite) -> Finite {
+  claim result.amount() == @amount() + other.amount()
+
   if @places == other.places {
     return Finite { units: @units.add(other.units), places: @places }
   }
@@ -76,6 +98,9 @@ fn Finite.is_below(self, other: Finite) -> Bool {
 
 // The infinities and NaN add up as floats do.
 pub fn Number.plus(self, other: Number) -> Number {
+  claim (result is :finite(_)) == (self is :finite(_) and other is :finite(_))
+  claim if result is :finite(_) { result.amount() == @amount() + other.amount() }
+
   match (self, other) {
     (:finite(a), :finite(b)) => :finite(a.plus(b))
     (:nan, _) | (_, :nan) => :nan

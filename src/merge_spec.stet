@@ -1,0 +1,162 @@
+// What merging has to achieve, and the reasons that it does. None of this is built.
+
+part of merge
+
+pub type Entry = MapEntry<List<Label>, List<Reading>>
+
+pub spec fn kept_labels(labels: [Label], removed: Set<Str>) -> [Label] {
+  labels.filter(label => not removed.has(label.name))
+}
+
+pub spec fn parts_match(a: [Reading], b: [Reading]) -> Bool {
+  a.size == b.size and every i in 0..a.size { a[i].part == b[i].part }
+}
+
+// Each metric has a merged one with the labels that it keeps, and with the same boundaries.
+pub spec fn are_placed(entries: [Entry], merged: Metrics, removed: Set<Str>) -> Bool {
+  every entry in entries {
+    merged.get(kept_labels(entry.key, removed)) is some(totals) and parts_match(totals, entry.value)
+  }
+}
+
+// No merged metric is made up.
+pub spec fn have_sources(merged: Metrics, entries: [Entry], removed: Set<Str>) -> Bool {
+  every kept, _ in merged {
+    any entry in entries { kept_labels(entry.key, removed) == kept }
+  }
+}
+
+// Each merged line is the exact total of the lines that went into it.
+pub spec fn are_totals(merged: Metrics, entries: [Entry], removed: Set<Str>) -> Bool {
+  every kept, totals in merged {
+    every at, total in totals { is_total(total.value, entries, removed, kept, at) }
+  }
+}
+
+// A total is infinite or NaN only if one of its lines is.
+spec fn is_total(
+  total: Number,
+  entries: [Entry],
+  removed: Set<Str>,
+  kept: [Label],
+  at: Int,
+) -> Bool {
+  if entries.count(entry => is_not_finite(share(entry, removed, kept, at))) == 0 {
+    total is :finite(_)
+      and total.amount() == entries.sum(entry => amount(share(entry, removed, kept, at)))
+  } else {
+    total is not :finite(_)
+  }
+}
+
+// What a metric gives to line `at` of the merged one that has the labels `kept`.
+spec fn share(entry: Entry, removed: Set<Str>, kept: [Label], at: Int) -> Number? {
+  if kept_labels(entry.key, removed) == kept and 0 <= at < entry.value.size {
+    entry.value[at].value
+  } else {
+    none
+  }
+}
+
+spec fn is_not_finite(value: Number?) -> Bool { value is some(known) and known is not :finite(_) }
+
+spec fn amount(value: Number?) -> Int {
+  if value is some(known) { known.amount() } else { 0 }
+}
+
+spec fn is_sum(total: Number, a: Number, b: Number) -> Bool {
+  if a is :finite(_) and b is :finite(_) {
+    total is :finite(_) and total.amount() == a.amount() + b.amount()
+  } else {
+    total is not :finite(_)
+  }
+}
+
+spec fn are_sums(totals: [Reading], a: [Reading], b: [Reading]) -> Bool {
+  totals.size == a.size == b.size
+    and every i in 0..totals.size { is_sum(totals[i].value, a[i].value, b[i].value) }
+}
+
+// One pass of the loop in `merge` keeps its invariants.
+proof fn merging_one_more(
+  entries: [Entry],
+  done: Int,
+  removed: Set<Str>,
+  before: Metrics,
+  after: Metrics,
+  rule: Rule,
+) {
+  require 0 <= done < entries.size
+
+  spec kept = kept_labels(entries[done].key, removed)
+  spec readings = entries[done].value
+
+  require are_placed(entries[..done], before, removed)
+  require have_sources(before, entries, removed)
+  require if rule == :sum { are_totals(before, entries[..done], removed) }
+  require every other: List<Label> {
+    other == kept or identical(after.get(other), before.get(other))
+  }
+
+  require after.get(kept) is some(totals)
+    and if before.get(kept) is some(earlier) {
+      parts_match(totals, earlier)
+        and parts_match(earlier, readings)
+        and (rule != :sum or are_sums(totals, earlier, readings))
+    } else {
+      identical(totals, readings)
+    }
+
+  claim are_placed(entries[..done + 1], after, removed)
+  claim have_sources(after, entries, removed)
+  claim if rule == :sum { are_totals(after, entries[..done + 1], removed) }
+
+  if rule == :sum {
+    prove every labels, totals in after {
+      every at, total in totals {
+        is_total(total.value, entries[..done + 1], removed, labels, at)
+      }
+    } by {
+      if before.get(labels) is some(earlier) {
+        total_grows(earlier[at].value, total.value, entries, done, removed, labels, at)
+      } else {
+        total_starts(total.value, entries, done, before, removed, labels, at)
+      }
+    }
+  }
+}
+
+proof fn total_grows(
+  before: Number,
+  after: Number,
+  entries: [Entry],
+  done: Int,
+  removed: Set<Str>,
+  kept: [Label],
+  at: Int,
+) {
+  require 0 <= done < entries.size
+  require is_total(before, entries[..done], removed, kept, at)
+  require if share(entries[done], removed, kept, at) is some(value) {
+    is_sum(after, before, value)
+  } else {
+    after == before
+  }
+
+  claim is_total(after, entries[..done + 1], removed, kept, at)
+}
+
+proof fn total_starts(
+  total: Number,
+  entries: [Entry],
+  done: Int,
+  merged: Metrics,
+  removed: Set<Str>,
+  kept: [Label],
+  at: Int,
+) {
+  require 0 <= done < entries.size
+  require are_placed(entries[..done], merged, removed), not merged.has(kept)
+  require share(entries[done], removed, kept, at) == total
+  claim is_total(total, entries[..done + 1], removed, kept, at)
+}
