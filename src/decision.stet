@@ -1,7 +1,7 @@
 // Decides what becomes of one family.
 
 import ./candidates { removable_labels }
-import ./family { Family, Flaw, Metrics }
+import ./family { Family, Flaw, Metrics, series_in }
 import ./merge { merge }
 import ./policy { Policy, Rule }
 import ./search
@@ -29,6 +29,12 @@ pub type Decision = unchanged | reduced(Reduced) | withheld(Reason)
 
 pub fn decide(family: Family, policy: Policy) -> Decision {
   from family
+  spec allowance = policy.allowance_for(family.name)
+
+  // A sound family that fits is left alone, and any other is reduced until it fits or else
+  // withheld.
+  claim (result is :unchanged) == (family.flaw is none and family.sample_lines.size <= allowance)
+  claim if result is :reduced(reduced) { series_in(reduced.metrics) <= allowance }
 
   if family.flaw is some(flaw) { return :withheld(:malformed(flaw)) }
   if family.sample_lines.size <= policy.allowance_for(family.name) { return :unchanged }

@@ -26,7 +26,11 @@ pub fn add_counts(a: Size, b: Size) -> Size {
   Size.of(a + b) else panic("every series is a line of one page, so a count of them fits in a Size")
 }
 
+pub spec fn series_in(metrics: Metrics) -> Int { metrics.values().sum(readings => readings.size) }
+
 pub fn series_count(metrics: Metrics) -> Size {
+  claim result == series_in(metrics)
+
   var count: Size = 0
   for _, readings in metrics { count = add_counts(count, readings.size) }
   count

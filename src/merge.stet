@@ -2,7 +2,7 @@
 
 part merge_spec
 
-import ./family { Metrics, Reading }
+import ./family { Metrics, Reading, series_in }
 import ./number { Number }
 import ./policy { Rule }
 import ./syntax { Label }
@@ -34,12 +34,14 @@ pub fn merge(metrics: Metrics, removed: Set<Str>, rule: Rule) -> Metrics? {
   spec entries = metrics.entry_list()
   claim if result is some(merged) { are_placed(entries, merged, removed) }
   claim if result is some(merged) { have_sources(merged, entries, removed) }
+  claim if result is some(merged) { series_in(merged) == series_left(entries, removed) }
   claim if result is some(merged) and rule == :sum { are_totals(merged, entries, removed) }
 
   var merged: Metrics = Map()
   for done in 0..metrics.size {
     invariant are_placed(entries[..done], merged, removed)
-    invariant have_sources(merged, entries, removed)
+    invariant have_sources(merged, entries[..done], removed)
+    invariant series_in(merged) == series_left(entries[..done], removed)
     invariant if rule == :sum { are_totals(merged, entries[..done], removed) }
 
     spec before = merged

@@ -21,9 +21,19 @@ pub spec fn are_placed(entries: [Entry], merged: Metrics, removed: Set<Str>) -> 
 
 // No merged metric is made up.
 pub spec fn have_sources(merged: Metrics, entries: [Entry], removed: Set<Str>) -> Bool {
-  every kept, _ in merged {
-    any entry in entries { kept_labels(entry.key, removed) == kept }
-  }
+  every kept, _ in merged { has_source(kept, entries, removed) }
+}
+
+pub spec fn has_source(kept: [Label], entries: [Entry], removed: Set<Str>) -> Bool {
+  any entry in entries { kept_labels(entry.key, removed) == kept }
+}
+
+// How many series there are without these labels, going by the first of any metrics that meet.
+pub spec fn series_left(entries: [Entry], removed: Set<Str>) -> Int {
+  last = entries.last() else return 0
+  earlier = entries[..entries.size - 1]
+  series_left(earlier, removed)
+    + if has_source(kept_labels(last.key, removed), earlier, removed) { 0 } else { last.value.size }
 }
 
 // Each merged line is the exact total of the lines that went into it.
@@ -92,7 +102,7 @@ proof fn merging_one_more(
   spec readings = entries[done].value
 
   require are_placed(entries[..done], before, removed)
-  require have_sources(before, entries, removed)
+  require have_sources(before, entries[..done], removed)
   require if rule == :sum { are_totals(before, entries[..done], removed) }
   require every other: List<Label> {
     other == kept or identical(after.get(other), before.get(other))
@@ -108,7 +118,7 @@ proof fn merging_one_more(
     }
 
   claim are_placed(entries[..done + 1], after, removed)
-  claim have_sources(after, entries, removed)
+  claim have_sources(after, entries[..done + 1], removed)
   claim if rule == :sum { are_totals(after, entries[..done + 1], removed) }
 
   if rule == :sum {

@@ -4,7 +4,7 @@
 // added. So removing labels one after another could miss a choice that works, and we backtrack.
 
 import ./family { Metrics, add_counts }
-import ./merge { have_same_parts, without }
+import ./merge { has_source, have_same_parts, series_left, without }
 import ./syntax { Label }
 
 pub type Choice =
@@ -15,14 +15,22 @@ pub type Choice =
   | bounds_differ
   | gave_up
 
-// The candidates from `undecided` on are settled, and `removed` has those of them that go. The
-// metrics can be merged without `removed`, and they fit without the undecided candidates as well.
-data Branch { removed: List<Str>, undecided: Size }
+// The family fits without `labels`. The first `undecided` of them may yet be kept. The rest have to
+// go, and the metrics can be merged without those.
+data Branch { labels: List<Str>, undecided: Size } where undecided <= labels.size
+
+pub spec fn fits(metrics: Metrics, removed: [Str], allowance: Int) -> Bool {
+  series_left(metrics.entry_list(), Set.of(removed)) <= allowance
+}
 
 // Settles the candidates from last to first, and keeps each one if the family can fit with it. So
 // no label is removed needlessly, unless that takes more than `max_steps` steps to work out.
 pub fn choose(metrics: Metrics, candidates: [Str], allowance: Int, max_steps: Int) -> Choice {
   from candidates
+  claim if result is :remove(labels) { fits(metrics, labels, allowance) }
+  claim if result is :remove(labels) {
+    every label in labels { candidates.has(label) }
+  }
 
   fewest = count_series(metrics, candidates, Int.max_value())
   if fewest > allowance { return :too_many_series(fewest) }
@@ -30,35 +38,48 @@ pub fn choose(metrics: Metrics, candidates: [Str], allowance: Int, max_steps: In
   // This is true of all counters and gauges and most histograms, which then never backtrack.
   is_uniform = metrics.all((_, readings) => have_same_parts(readings, metrics.value_at(0)))
 
-  var pending: List<Branch> = [Branch { removed: [], undecided: candidates.size }]
+  var pending: List<Branch> = [Branch { labels: candidates, undecided: candidates.size }]
   for _ in 0..max_steps {
-    Branch { removed, undecided } = pending.pop() else break
-    if undecided == 0 { return :remove(removed) }
+    invariant every branch in pending { fits(metrics, branch.labels, allowance) }
+    invariant every branch in pending {
+      every label in branch.labels { candidates.has(label) }
+    }
+
+    Branch { labels, undecided } = pending.pop() else break
+    if undecided == 0 { return :remove(labels) }
 
     next = undecided - 1
-    with_next = [candidates[next]] + removed
-    if is_uniform or can_merge(metrics, with_next) {
-      pending.push(Branch { removed: with_next, undecided: next })
+    if is_uniform or can_merge(metrics, labels[next..]) {
+      pending.push(Branch { labels, undecided: next })
     }
 
     // Keeping the label is pushed last so that it's tried first.
-    if count_series(metrics, candidates[..next] + removed, allowance) <= allowance {
-      pending.push(Branch { removed, undecided: next })
+    others = labels[..next] + labels[undecided..]
+    if count_series(metrics, others, allowance) <= allowance {
+      pending.push(Branch { labels: others, undecided: next })
     }
   }
 
   // If the steps ran out, it's better to lose the undecided labels than the whole family.
   best = pending.pop() else return :bounds_differ
-  removed = candidates[..best.undecided] + best.removed
-  if is_uniform or can_merge(metrics, removed) { :remove(removed) } else { :gave_up }
+  if is_uniform or can_merge(metrics, best.labels) { :remove(best.labels) } else { :gave_up }
 }
 
 // Counts the series that would be left, but stops as soon as there are more than `enough`.
 fn count_series(metrics: Metrics, removed: [Str], enough: Int) -> Size {
+  spec entries = metrics.entry_list()
+  claim if result <= enough { result == series_left(entries, Set.of(removed)) }
+
   names = Set.of(removed)
   var seen = Set<List<Label>>(), count: Size = 0
-  for labels, readings in metrics {
-    if seen.add(without(labels, names)) { count = add_counts(count, readings.size) }
+  for done in 0..metrics.size {
+    invariant count == series_left(entries[..done], names)
+    invariant every kept: List<Label> { seen.has(kept) == has_source(kept, entries[..done], names) }
+
+    if seen.add(without(metrics.key_at(done), names)) {
+      count = add_counts(count, metrics.value_at(done).size)
+    }
+
     if count > enough { break }
   }
 
