@@ -5,6 +5,7 @@
 must only panic explicitly
 
 import ./src/decision
+import ./src/family { Family }
 import ./src/page as pages
 import ./src/policy { Policy }
 import ./src/report { FamilyReport }
@@ -29,12 +30,30 @@ export fn reduce(page: [u8], policy: Policy) -> Reduction fails Problem {
     fail :bad_page(PageProblem { line_number: bad.line_number, message: bad.mistake.message })
   }
 
+  reduce_families(families, policy)
+}
+
+fn reduce_families(families: [Family], policy: Policy) -> Reduction {
+  // Every family is reported, and is within its allowance unless the report says that it's
+  // withheld.
+  claim result.families.size == families.size
+  claim every i, family in families { is_accounted_for(family, result.families[i], policy) }
+
   var output = "", reports = List<FamilyReport>()
-  for family in families {
+  for done, family in families {
+    invariant reports.size == done
+    invariant every i in 0..done { is_accounted_for(families[i], reports[i], policy) }
+
     decided = decision.decide(family, policy)
     write.add_family(edit output, family, decided)
     reports.push(report.describe(family, policy.allowance_for(family.name), decided))
   }
 
   Reduction { page: output, explanation: report.explain(reports), families: reports }
+}
+
+spec fn is_accounted_for(family: Family, account: FamilyReport, policy: Policy) -> Bool {
+  account.name == family.name
+    and (account.outcome is :withheld(_)
+      or account.series_after <= policy.allowance_for(family.name))
 }

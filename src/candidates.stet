@@ -1,23 +1,23 @@
 // Lists the labels that may be removed from a family.
 
 import ./family { Family, Metrics }
-import ./policy { Policy, any_other_label }
+import ./policy { Policy }
 import ./syntax { Label }
 
 // Returns the labels that the family has and that may be removed, with the first to go first.
 pub fn removable_labels(family: Family, policy: Policy) -> List<Str> {
   from family
+  claim every label in result { policy.permits_removing(family.name, label) }
 
-  listed = policy.removable_for(family.name)
   var ranked = List<(Size, Int, Str)>()
   for name, value_count in count_values(family.metrics) {
-    if policy.protects(family.name, name) { continue }
-    place =
-      listed.find_where(entry => entry == name) else listed.find(any_other_label) else continue
+    invariant every entry in ranked { policy.permits_removing(family.name, entry.2) }
+
+    rank = policy.removal_rank(family.name, name) else continue
 
     // Among the labels that `*` stands for, the one with the most values is likeliest to be
     // careless.
-    ranked.push((place, -value_count, name))
+    ranked.push((rank, -value_count, name))
   }
 
   ranked.sort()

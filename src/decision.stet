@@ -2,7 +2,7 @@
 
 import ./candidates { removable_labels }
 import ./family { Family, Flaw, Metrics, series_in }
-import ./merge { merge }
+import ./merge { are_placed, are_totals, have_sources, kept_labels, merge }
 import ./policy { Policy, Rule }
 import ./search
 import ./syntax { Kind }
@@ -30,11 +30,42 @@ pub type Decision = unchanged | reduced(Reduced) | withheld(Reason)
 pub fn decide(family: Family, policy: Policy) -> Decision {
   from family
   spec allowance = policy.allowance_for(family.name)
+  spec entries = family.metrics.entry_list()
 
   // A sound family that fits is left alone, and any other is reduced until it fits or else
   // withheld.
   claim (result is :unchanged) == (family.flaw is none and family.sample_lines.size <= allowance)
   claim if result is :reduced(reduced) { series_in(reduced.metrics) <= allowance }
+
+  // Every metric goes into one with the same boundaries, and with all its labels but those removed.
+  claim if result is :reduced(reduced) {
+    are_placed(entries, reduced.metrics, Set.of(reduced.removed))
+      and have_sources(reduced.metrics, entries, Set.of(reduced.removed))
+  }
+
+  // Counters and histograms keep their totals, and nothing else is combined without a rule.
+  claim if result is :reduced(reduced) {
+    if family.declared_kind is some(:counter | :histogram) {
+      are_totals(reduced.metrics, entries, Set.of(reduced.removed))
+    } else {
+      policy.rule_for(family.name) is not none
+    }
+  }
+
+  claim if result is :reduced(reduced) {
+    every label in reduced.removed { policy.permits_removing(family.name, label) }
+  }
+
+  // One tenant's numbers never end up under another's name, or under none.
+  claim if result is :reduced(reduced) {
+    every entry in entries {
+      every label in entry.key {
+        if policy.lists_as_protected(family.name, label.name) {
+          kept_labels(entry.key, Set.of(reduced.removed)).has(label)
+        }
+      }
+    }
+  }
 
   if family.flaw is some(flaw) { return :withheld(:malformed(flaw)) }
   if family.sample_lines.size <= policy.allowance_for(family.name) { return :unchanged }

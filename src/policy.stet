@@ -6,7 +6,7 @@ import ./syntax
 pub type Rule = sum | min | max
 
 // In a list of removable labels, this stands for every label that isn't named.
-pub const any_other_label = "*"
+const any_other_label = "*"
 
 // What's special about one family. Its lists add to the policy's, and its removable labels go
 // first.
@@ -67,21 +67,50 @@ fn check_limits(allowance: Int, removable: [Text], protected: [Text]) fails BadP
 }
 
 pub fn Policy.allowance_for(self, family: Str) -> Int {
+  claim result
+    == if @families.has(family) and @families[family].allowance is some(own) {
+      own
+    } else {
+      @allowance
+    }
+
   @families.get(family)?.allowance else @allowance
 }
 
-pub fn Policy.rule_for(self, family: Str) -> Rule? { (try @families.get(family)).rule }
+pub fn Policy.rule_for(self, family: Str) -> Rule? {
+  claim result == if @families.has(family) { @families[family].rule } else { none }
 
-// The entries that permit a label to be removed from this family, in order of preference.
-pub fn Policy.removable_for(self, family: Str) -> List<Text> {
-  if @families.get(family) is some(own) { own.removable + @removable } else { @removable }
+  (try @families.get(family)).rule
+}
+
+// Where a label comes in the order of removal, or none if this family may not lose it.
+pub fn Policy.removal_rank(self, family: Str, label: Str) -> Size? {
+  claim if result is not none { @permits_removing(family, label) }
+
+  if @protects(family, label) { return none }
+  listed = if @families.get(family) is some(own) { own.removable + @removable } else { @removable }
+  listed.find_where(entry => entry == label) else listed.find(any_other_label)
 }
 
 // `le` and `quantile` are always protected. A histogram without its TYPE line has `le` as an
 // ordinary label, and adding its buckets to each other would count observations many times over.
-pub fn Policy.protects(self, family: Str, label: Str) -> Bool {
+fn Policy.protects(self, family: Str, label: Str) -> Bool {
   label == "le"
     or label == "quantile"
     or @protected.has(label)
     or (@families.get(family) is some(own) and own.protected.has(label))
 }
+
+// The next three say what a policy means, for claims about the code that applies it.
+
+pub spec fn Policy.lists_as_protected(self, family: Str, label: Str) -> Bool {
+  @protected.has(label) or (@families.has(family) and @families[family].protected.has(label))
+}
+
+pub spec fn Policy.permits_removing(self, family: Str, label: Str) -> Bool {
+  not @lists_as_protected(family, label)
+    and (is_listed(label, @removable)
+      or (@families.has(family) and is_listed(label, @families[family].removable)))
+}
+
+spec fn is_listed(label: Str, entries: [Text]) -> Bool { entries.has(label) or entries.has("*") }
