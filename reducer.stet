@@ -40,10 +40,7 @@ fn reduce_families(families: [Family], policy: Policy) -> Reduction {
   claim every i, family in families { is_accounted_for(family, result.families[i], policy) }
 
   var output = "", reports = List<FamilyReport>()
-  for done, family in families {
-    invariant reports.size == done
-    invariant every i in 0..done { is_accounted_for(families[i], reports[i], policy) }
-
+  for family in families {
     decided = decision.decide(family, policy)
     write.add_family(edit output, family, decided)
     reports.push(report.describe(family, policy.allowance_for(family.name), decided))

@@ -39,6 +39,7 @@ pub fn merge(metrics: Metrics, removed: Set<Str>, rule: Rule) -> Metrics? {
 
   var merged: Metrics = Map()
   for done in 0..metrics.size {
+    // The claims hold of the metrics that have been merged so far.
     invariant are_placed(entries[..done], merged, removed)
     invariant have_sources(merged, entries[..done], removed)
     invariant series_in(merged) == series_left(entries[..done], removed)

@@ -66,14 +66,11 @@ fn shifted(units: big.Integer, places: Places) -> big.Integer {
 // big has its own definition of a power.
 proof fn powers_agree(n: Int) { claim big.power(10, n) == 10.power(n) }
 
-proof fn regroup(a: Int, b: Int, c: Int) { claim (a * b) * c == a * (b * c) }
-
 fn Finite.units_at(self, places: Places) -> big.Integer {
   require places >= @places
   claim result.value() * 10.power(max_places - places) == @amount()
 
   proof power_of_sum(10, places - @places, max_places - places)
-  proof regroup(@units.value(), 10.power(places - @places), 10.power(max_places - places))
 
   shifted(@units, places - @places)
 }

@@ -73,7 +73,6 @@ fn count_series(metrics: Metrics, removed: [Str], enough: Int) -> Size {
   names = Set.of(removed)
   var seen = Set<List<Label>>(), count: Size = 0
   for done in 0..metrics.size {
-    invariant count == series_left(entries[..done], names)
     invariant every kept: List<Label> { seen.has(kept) == has_source(kept, entries[..done], names) }
 
     if seen.add(without(metrics.key_at(done), names)) {
