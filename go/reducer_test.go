@@ -148,3 +148,16 @@ hits{tenant="0"} 576460752303673487500000
 hits{tenant="1"} 576460752303673488000000
 `)
 }
+
+func TestManyLabelNames(t *testing.T) {
+	var page strings.Builder
+	page.WriteString("# TYPE hits counter\n")
+	for label := range 50_000 {
+		fmt.Fprintf(&page, "hits{user_%d=\"x\"} 1\n", label)
+	}
+
+	// The search keeps one label at each of its 256 steps, and then removes the rest.
+	reduction := mustReduce(t, page.String(), Policy{Allowance: 1000, Removable: []string{"*"}, MemoryLimit: 64 << 20})
+	expectEqual(t, reduction.Families[0].SeriesAfter, 257)
+	expectEqual(t, strings.Split(string(reduction.Page), "\n")[1], "hits 49744")
+}

@@ -15,9 +15,10 @@ pub type Choice =
   | bounds_differ
   | gave_up
 
-// The family fits without `labels`. The first `undecided` of them may yet be kept. The rest have to
-// go, and the metrics can be merged without those.
-data Branch { labels: List<Str>, undecided: Size } where undecided <= labels.size
+// The candidates from `undecided` on are settled, and `removed` has those of them that go. The
+// metrics can be merged without `removed`. A branch doesn't list the undecided candidates, since a
+// page may have a million of them.
+data Branch { removed: List<Str>, undecided: Size }
 
 pub spec fn fits(metrics: Metrics, removed: [Str], allowance: Int) -> Bool {
   series_left(metrics.entry_list(), Set.of(removed)) <= allowance
@@ -38,31 +39,38 @@ pub fn choose(metrics: Metrics, candidates: [Str], allowance: Int, max_steps: In
   // This is true of all counters and gauges and most histograms, which then never backtrack.
   is_uniform = metrics.all((_, readings) => have_same_parts(readings, metrics.value_at(0)))
 
-  var pending: List<Branch> = [Branch { labels: candidates, undecided: candidates.size }]
+  var pending: List<Branch> = [Branch { removed: [], undecided: candidates.size }]
   for _ in 0..max_steps {
-    invariant every branch in pending { fits(metrics, branch.labels, allowance) }
+    // Every branch fits if all its undecided candidates go as well.
     invariant every branch in pending {
-      every label in branch.labels { candidates.has(label) }
+      branch.undecided <= candidates.size
+        and fits(metrics, candidates[..branch.undecided] + branch.removed, allowance)
     }
 
-    Branch { labels, undecided } = pending.pop() else break
-    if undecided == 0 { return :remove(labels) }
+    invariant every branch in pending {
+      every label in branch.removed { candidates.has(label) }
+    }
+
+    Branch { removed, undecided } = pending.pop() else break
+    if undecided == 0 { return :remove(removed) }
 
     next = undecided - 1
-    if is_uniform or can_merge(metrics, labels[next..]) {
-      pending.push(Branch { labels, undecided: next })
+    with_next = [candidates[next]] + removed
+    prove candidates[..next] + with_next == candidates[..undecided] + removed
+    if is_uniform or can_merge(metrics, with_next) {
+      pending.push(Branch { removed: with_next, undecided: next })
     }
 
     // Keeping the label is pushed last so that it's tried first.
-    others = labels[..next] + labels[undecided..]
-    if count_series(metrics, others, allowance) <= allowance {
-      pending.push(Branch { labels: others, undecided: next })
+    if count_series(metrics, candidates[..next] + removed, allowance) <= allowance {
+      pending.push(Branch { removed, undecided: next })
     }
   }
 
   // If the steps ran out, it's better to lose the undecided labels than the whole family.
   best = pending.pop() else return :bounds_differ
-  if is_uniform or can_merge(metrics, best.labels) { :remove(best.labels) } else { :gave_up }
+  removed = candidates[..best.undecided] + best.removed
+  if is_uniform or can_merge(metrics, removed) { :remove(removed) } else { :gave_up }
 }
 
 // Counts the series that would be left, but stops as soon as there are more than `enough`.
