@@ -39,10 +39,14 @@ pub fn merge(metrics: Metrics, removed: Set<Str>, rule: Rule) -> Metrics? {
 
   var merged: Metrics = Map()
   for done in 0..metrics.size {
-    // The claims hold of the metrics that have been merged so far.
+    // Each metric so far has its place.
     invariant are_placed(entries[..done], merged, removed)
+
+    // Nothing else has been added.
     invariant have_sources(merged, entries[..done], removed)
     invariant series_in(merged) == series_left(entries[..done], removed)
+
+    // The totals are exact so far.
     invariant if rule == :sum { are_totals(merged, entries[..done], removed) }
 
     spec before = merged

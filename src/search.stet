@@ -56,7 +56,6 @@ pub fn choose(metrics: Metrics, candidates: [Str], allowance: Int, max_steps: In
 
     next = undecided - 1
     with_next = [candidates[next]] + removed
-    prove candidates[..next] + with_next == candidates[..undecided] + removed
     if is_uniform or can_merge(metrics, with_next) {
       pending.push(Branch { removed: with_next, undecided: next })
     }
