@@ -19,3 +19,36 @@
 5. Other readings are combined only under a rule that the policy declares.
 6. No family goes missing in silence: one that can't fit is withheld whole, and reported.
 7. No page, however damaged, crashes the collector.
+
+## Other rules that a user would notice
+**Reading**
+- One line that can't be read fails the whole page, with its line number. So does a TYPE line that
+  contradicts an earlier line, or that would give two families a series of the same name.
+- A family is withheld as malformed, even if it fits, when it repeats a series, lacks a number in `le`
+  or `quantile`, or is a histogram with a line that isn't a bucket, a sum or a count.
+- CR LF, a missing last newline, a repeated TYPE line and scattered lines of a family are accepted.
+  Noticing a download that was cut short is the collector's job.
+- A value has to be within the range of a 64-bit float, with at most 1,074 decimal places.
+- A label with an empty value is the same as no label, as it is in Prometheus.
+- A histogram with no TYPE line is read as separate untyped families.
+- Values aren't judged: a negative counter, or buckets that don't rise, are passed on and added.
+
+**Combining**
+- Boundaries are compared as floats, so `1` and `1.0` match, and the first spelling is written.
+  Histograms also have to agree on whether they have a sum and a count.
+- A summary's sum and count are added, and its quantiles follow `min` or `max`. Under `sum`, one that
+  has quantiles is withheld if it's over its allowance.
+- A rule on a counter or a histogram is ignored.
+- NaN makes a sum NaN, and `min` and `max` pass over it.
+- A combined line has the latest of its timestamps, or none if any of its lines had none.
+- A family is withheld if one of its totals would be too large for a 64-bit float.
+- A label is removed from the whole family or not at all. A family's own removable labels go before
+  the policy's, and ties under `*` go by name.
+- If the search runs out of steps, the labels that it hasn't settled are all removed. If that would
+  combine different boundaries, the family is withheld.
+
+**Writing**
+- Families are written in the order that they first appear, each with its first HELP line and its
+  type. Other comments are dropped, and a withheld family leaves nothing on the page.
+- A family that fits keeps its sample lines exactly. A reduced one has its labels sorted by name, with
+  `le` or `quantile` last and empty ones left out, and its values in plain digits.
