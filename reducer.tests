@@ -147,6 +147,49 @@ test "histograms with different boundaries are withheld" {
     == "no labels to remove were found within max_search_steps"
 }
 
+// Whether two histograms, or two summaries, with one boundary each are combined.
+fn are_combined(kind: Str, first: Str, second: Str) -> Bool {
+  (name, label) = if kind == "histogram" { ("m_bucket", "le") } else { ("m", "quantile") }
+  line = combined(
+    kind,
+    :max,
+    "{name}\{u='a',{label}='{first}'} 0",
+    "{name}\{u='b',{label}='{second}'} 7",
+  )
+  if line == "{name}\{{label}=\"{first}\"} 7" { return true }
+
+  expect line == "it only fits if series with different buckets or quantiles are combined"
+  false
+}
+
+test "boundaries that are close but not equal don't match" {
+  (first, second) = each(
+    ("1", "1.0000000001"),
+    ("1", "1.0000000000000002"),
+    ("0.3", "0.30000000000000004"),
+    ("16777216", "16777217"),
+    ("0", "5e-324"),
+    ("1", "-1"),
+    ("1.7976931348623157e308", "+Inf"),
+    ("-Inf", "+Inf"),
+  )
+  expect not are_combined(each("histogram", "summary"), first, second)
+}
+
+test "one boundary matches itself in any spelling" {
+  (first, second) = each(("1", "1.0"), ("0.005", "5e-3"), ("-0", "0"), ("+Inf", "infinity"))
+  expect are_combined(each("histogram", "summary"), first, second)
+}
+
+test "boundaries that differ in any one bit don't match" (bits: u64) {
+  first = F64.from_bits(bits)
+  for bit in 0..64 {
+    second = F64.from_bits(bits ^ (u64(1) << bit))
+    if first.is_nan() or second.is_nan() { continue }
+    expect are_combined("histogram", "{first}", "{second}") == (first == second)
+  }
+}
+
 test "a counter that isn't finite makes its total so" {
   expect combined("counter", none, `m{u='a'} 1`, `m{u='b'} Inf`) == "m +Inf"
   expect combined("counter", none, `m{u='a'} NaN`, `m{u='b'} 1`) == "m NaN"

@@ -94,6 +94,17 @@ fn parse_bound(text: Str) -> u64? {
   (if bound == 0.0 { 0.0 } else { bound }).ordered_bits()
 }
 
+spec fn spelled_float(text: Str) -> F64? { text.to_float() else text.bytes.to_inf_or_nan() }
+
+// Every number is a boundary, and two are the same one only if they're equal to the last bit.
+pub proof fn bounds_match_only_if_equal(a: Str, b: Str) {
+  claim (parse_bound(a) is not none) == (spelled_float(a) is some(x) and not x.is_nan())
+  claim if parse_bound(a) is not none and parse_bound(b) is not none {
+    (parse_bound(a) == parse_bound(b))
+      == (spelled_float(a) is some(x) and spelled_float(b) is some(y) and x == y)
+  }
+}
+
 // Puts each metric's readings in order, and looks for repeats, which adding would count twice.
 pub fn Family.finish(edit self) {
   for at in 0..@metrics.size {
