@@ -87,6 +87,58 @@ test "counters are added exactly, and keep the labels that they can" {
   ]
 }
 
+// Two tenants stay apart, and keep their spelling, when they lose another label.
+fn expect_kept_apart(first: Str, second: Str) {
+  header = "# TYPE m counter\n"
+  page = header
+    + "m\{tenant=\"{first}\",user=\"1\"} 1\n"
+    + "m\{tenant=\"{second}\",user=\"2\"} 10\n"
+    + "m\{tenant=\"{first}\",user=\"3\"} 100\n"
+  expect reduce(page, Policy { allowance: 2, removable: ["*"], protected: ["tenant"] }).page
+    == header + "m\{tenant=\"{first}\"} 101\nm\{tenant=\"{second}\"} 10\n"
+}
+
+test "label values that are nearly the same stay apart" {
+  values: List<Text> = [
+    "a",
+    "a ",
+    " a",
+    "a\t",
+    "a\r",
+    "a\u{0}",
+    "a\u{a0}",
+    "A",
+    " ",
+    "  ",
+    "a b",
+    "a  b",
+    "1",
+    "01",
+    "1.0",
+    "\u{e9}",
+    "e\u{301}",
+    `a\n`,
+    `a\\n`,
+    `a\"`,
+    `a\",user=\"1`,
+    "a".repeat(5000) + "1",
+    "a".repeat(5000) + "2",
+  ]
+  for i, first in values {
+    for second in values[..i] { expect_kept_apart(first, second) }
+  }
+}
+
+fn escaped(value: Str) -> Text {
+  value.replace(`\`, `\\`).replace(`"`, `\"`).replace("\n", `\n`)
+}
+
+test "one more character makes another label value" (value: Text, extra: Char) {
+  if value.is_empty() { return }  // That's the same as no label.
+  expect_kept_apart(escaped(value), escaped("{value}{extra}"))
+  expect_kept_apart(escaped(value), escaped("{extra}{value}"))
+}
+
 test "every line of a histogram counts toward its allowance" {
   var lines: List<Text> = ["# TYPE wait histogram"]
   for user in ["a", "b"] {

@@ -43,6 +43,9 @@ fn is_name(text: Str, allowed: AsciiSet) -> Bool {
 
 // A blank line counts as a comment.
 pub fn parse_line(text: Str) -> Line fails Mistake {
+  // A label's value is never trimmed or tidied, which could make two tenants into one.
+  claim if succeeds and result is :sample(sample) { are_verbatim(sample.labels, text) }
+
   var scanner = scan.new(text)
   scanner.skip_while(blanks)
   if scanner.is_at_end() { return :comment }
@@ -61,6 +64,9 @@ fn parse_comment(edit scanner: Scanner) -> Line fails Mistake {
 }
 
 fn parse_sample(edit scanner: Scanner) -> Sample fails Mistake {
+  proved require is_within(scanner, scanner.text)
+  claim if succeeds { are_verbatim(result.labels, old scanner.text) }
+
   name = scanner.eat_while(metric_name_bytes)
   is_ended = scanner.peek_byte() is none | some(' ' | '\t' | '{')
   if not is_ended or not is_metric_name(name) { fail :bad_metric_name }
@@ -75,8 +81,13 @@ fn parse_sample(edit scanner: Scanner) -> Sample fails Mistake {
 
 // Reads up to and including the closing brace, which a comma may come before.
 fn parse_labels(edit scanner: Scanner) -> List<Label> fails Mistake {
+  proved require is_within(scanner, scanner.text)
+  claim if succeeds { are_verbatim(result, old scanner.text) }
+
   var labels = List<Label>()
   while not eat_mark(edit scanner, "}") {
+    invariant is_within(scanner, old scanner.text) and are_verbatim(labels, old scanner.text)
+
     name = scanner.eat_while(label_name_bytes)
     if not is_label_name(name) { fail :bad_label_name }
     if not eat_mark(edit scanner, "=") { fail :bad_label_value }
@@ -95,18 +106,33 @@ fn parse_labels(edit scanner: Scanner) -> List<Label> fails Mistake {
 }
 
 fn parse_quoted(edit scanner: Scanner) -> Str fails Mistake {
+  proved require is_within(scanner, scanner.text)
+  claim is_within(scanner, old scanner.text)
+
+  // The value is all that lies between the quotes that it consumes.
+  spec opening = old scanner.offset() + (old scanner.rest).bytes.skip(0, blanks)
+  claim if succeeds {
+    is_quoted(result, scanner.text, opening) and scanner.offset() == opening + result.size + 2
+  }
+
   if not eat_mark(edit scanner, "\"") { fail :bad_label_value }
 
   start = scanner.offset()
+  prove start == opening + 1
+  prove scanner.text.bytes[opening] == '"'
   _ = scanner.eat_until_one_of(quote_or_backslash)
   while scanner.eat("\\") {
+    invariant is_within(scanner, old scanner.text) and start <= scanner.offset()
+
     // Readers disagree on what any other escape means, so we couldn't tell which series are equal.
     if scanner.next() is not some('\\' | '"' | 'n') { fail :bad_escape }
     _ = scanner.eat_until_one_of(quote_or_backslash)
   }
 
   value = scanner.text_since(start)
+  prove value.bytes == scanner.text.bytes[start..scanner.offset()]
   if not scanner.eat("\"") { fail :bad_label_value }
+  prove scanner.text.bytes[scanner.offset() - 1] == '"'
   value
 }
 
@@ -119,4 +145,25 @@ fn eat_mark(edit scanner: Scanner, mark: Str) -> Bool {
 fn next_word(edit scanner: Scanner) -> Str {
   scanner.skip_while(blanks)
   scanner.eat_until_one_of(blanks)
+}
+
+// The scanner is reading this line, and what it has left is the line's end.
+spec fn is_within(scanner: Scanner, line: Str) -> Bool {
+  scanner.text == line and scanner.rest.bytes == line.bytes[scanner.offset()..]
+}
+
+// Each value is in the line, byte for byte, with a quote on either side.
+spec fn are_verbatim(labels: [Label], line: Str) -> Bool {
+  every label in labels {
+    any opening in 0..line.size { is_quoted(label.value, line, opening) }
+  }
+}
+
+spec fn is_quoted(value: Str, line: Str, opening: Int) -> Bool {
+  closing = opening + 1 + value.size
+  0 <= opening
+    and closing < line.size
+    and line.bytes[opening] == '"'
+    and line.bytes[closing] == '"'
+    and line.bytes[opening + 1..closing] == value.bytes
 }

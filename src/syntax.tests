@@ -30,6 +30,7 @@ test "a sample has a name, labels, a value and perhaps a timestamp" {
 }
 
 test "a label's value may hold anything" {
+  expect described(`m{a=" x ",b=" "} 1`) == `m [a=< x > b=< >] 1`
   expect described(`m{a="},b=# é"} 1`) == `m [a=<},b=# é>] 1`
   expect described(`m{a="C:\\dir\n\"x\"",b="\\"} 1`) == `m [a=<C:\\dir\n\"x\"> b=<\\>] 1`
 }
