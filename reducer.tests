@@ -160,6 +160,16 @@ test "every line of a histogram counts toward its allowance" {
     == :withheld(:too_many_series(4))
 }
 
+test "le and quantile stay, in a family of any type" {
+  label = each("le", "quantile")
+  header = each("", "# TYPE m counter\n", "# TYPE m gauge\n")
+  page = header + page_of(["m\{{label}='1'} 2", "m\{{label}='2'} 5"])
+  own = FamilyPolicy { removable: [copy label], rule: :sum }
+  families = Map.of_pairs<Text, FamilyPolicy>([("m", own)])
+  expect reduce(page, Policy { allowance: 1, removable: ["*"], families }).families[0].outcome
+    == :withheld(:too_many_series(2))
+}
+
 // What becomes of a family `m` of two lines, when it's allowed one: that line, or why there's none.
 fn combined(kind: Str, rule: Rule?, first: Str, second: Str, max_search_steps: u32 = 9) -> Text {
   families = Map.of_pairs<Text, FamilyPolicy>([("m", FamilyPolicy { rule })])

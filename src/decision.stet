@@ -56,11 +56,16 @@ pub fn decide(family: Family, policy: Policy) -> Decision {
     every label in reduced.removed { policy.permits_removing(family.name, label) }
   }
 
+  // Buckets or quantiles are never added to each other, even in a family with no TYPE line.
+  claim if result is :reduced(reduced) {
+    not reduced.removed.has("le") and not reduced.removed.has("quantile")
+  }
+
   // One tenant's numbers never end up under another's name, or under none.
   claim if result is :reduced(reduced) {
     every entry in entries {
       every label in entry.key {
-        if policy.lists_as_protected(family.name, label.name) {
+        if policy.is_protected(family.name, label.name) {
           kept_labels(entry.key, Set.of(reduced.removed)).has(label)
         }
       }

@@ -85,7 +85,7 @@ pub fn Policy.rule_for(self, family: Str) -> Rule? {
 
 // Where a label comes in the order of removal, or none if this family may not lose it.
 pub fn Policy.removal_rank(self, family: Str, label: Str) -> Size? {
-  claim if result is not none { @permits_removing(family, label) }
+  claim (result is not none) == @permits_removing(family, label)
 
   if @protects(family, label) { return none }
   listed = if @families.get(family) is some(own) { own.removable + @removable } else { @removable }
@@ -103,12 +103,14 @@ fn Policy.protects(self, family: Str, label: Str) -> Bool {
 
 // The next three say what a policy means, for claims about the code that applies it.
 
-pub spec fn Policy.lists_as_protected(self, family: Str, label: Str) -> Bool {
-  @protected.has(label) or (@families.has(family) and @families[family].protected.has(label))
+pub spec fn Policy.is_protected(self, family: Str, label: Str) -> Bool {
+  label is "le" | "quantile"
+    or @protected.has(label)
+    or (@families.has(family) and @families[family].protected.has(label))
 }
 
 pub spec fn Policy.permits_removing(self, family: Str, label: Str) -> Bool {
-  not @lists_as_protected(family, label)
+  not @is_protected(family, label)
     and (is_listed(label, @removable)
       or (@families.has(family) and is_listed(label, @families[family].removable)))
 }
