@@ -2,7 +2,7 @@
 
 import ./candidates { removable_labels }
 import ./family { Family, Flaw, Metrics, series_in }
-import ./merge { are_placed, are_totals, have_sources, kept_labels, merge }
+import ./merge { are_combined, are_placed, have_sources, kept_labels, merge }
 import ./policy { Policy, Rule }
 import ./search
 import ./syntax { Kind }
@@ -43,12 +43,22 @@ pub fn decide(family: Family, policy: Policy) -> Decision {
       and have_sources(reduced.metrics, entries, Set.of(reduced.removed))
   }
 
-  // Counters and histograms keep their totals, and nothing else is combined without a rule.
+  // Counters and histograms keep their totals, and anything else follows its declared rule.
   claim if result is :reduced(reduced) {
     if family.declared_kind is some(:counter | :histogram) {
-      are_totals(reduced.metrics, entries, Set.of(reduced.removed))
+      are_combined(reduced.metrics, entries, Set.of(reduced.removed), :sum)
     } else {
-      policy.rule_for(family.name) is not none
+      policy.rule_for(family.name) is some(rule)
+        and are_combined(reduced.metrics, entries, Set.of(reduced.removed), rule)
+    }
+  }
+
+  // A summary's quantiles are never added up.
+  claim if result is :reduced(_)
+      and family.declared_kind == :summary
+      and policy.rule_for(family.name) == :sum {
+    every entry in entries {
+      every reading in entry.value { reading.part.role != :quantile }
     }
   }
 

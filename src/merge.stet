@@ -2,7 +2,7 @@
 
 part merge_spec
 
-import ./family { Metrics, Reading, series_in }
+import ./family { Metrics, Reading, Role, series_in }
 import ./number { Number }
 import ./policy { Rule }
 import ./syntax { Label }
@@ -35,7 +35,7 @@ pub fn merge(metrics: Metrics, removed: Set<Str>, rule: Rule) -> Metrics? {
   claim if result is some(merged) { are_placed(entries, merged, removed) }
   claim if result is some(merged) { have_sources(merged, entries, removed) }
   claim if result is some(merged) { series_in(merged) == series_left(entries, removed) }
-  claim if result is some(merged) and rule == :sum { are_totals(merged, entries, removed) }
+  claim if result is some(merged) { are_combined(merged, entries, removed, rule) }
 
   var merged: Metrics = Map()
   for done in 0..metrics.size {
@@ -46,8 +46,8 @@ pub fn merge(metrics: Metrics, removed: Set<Str>, rule: Rule) -> Metrics? {
     invariant have_sources(merged, entries[..done], removed)
     invariant series_in(merged) == series_left(entries[..done], removed)
 
-    // The totals are exact so far.
-    invariant if rule == :sum { are_totals(merged, entries[..done], removed) }
+    // The values are right so far.
+    invariant are_combined(merged, entries[..done], removed, rule)
 
     spec before = merged
     kept = without(metrics.key_at(done), removed)
@@ -68,12 +68,15 @@ pub fn merge(metrics: Metrics, removed: Set<Str>, rule: Rule) -> Metrics? {
 fn absorb_all(edit totals: List<Reading>, readings: [Reading], rule: Rule) {
   require totals.size == readings.size
   claim parts_match(totals, old totals)
-  claim if rule == :sum { are_sums(totals, old totals, readings) }
+  claim are_steps(totals, old totals, readings, rule)
 
   for i in 0..readings.size { absorb(edit totals[i], readings[i], rule) }
 }
 
 fn absorb(edit total: Reading, reading: Reading, rule: Rule) {
+  claim total.part == old total.part
+  claim is_step(total.value, old total.value, reading.value, rule_of(total.part.role, rule))
+
   total.value = match if total.part.role is :value | :quantile { rule } else { Rule.sum } {
     :sum => total.value.plus(reading.value)
     :min => total.value.least(reading.value)

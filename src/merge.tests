@@ -46,13 +46,17 @@ test "histograms with different parts aren't added" {
   expect merged("histogram", :sum, [first, `m_bucket{job='a',le='2'} 5`]) == [": 1", "a: 5"]
 }
 
-test "a summary's quantiles follow the rule, and its count is added" {
-  expect merged("summary", :max, [
+test "a summary's quantiles follow the rule, and its sum and count are added" {
+  lines: List<Str> = [
     `m{user='1',quantile='0.9'} 8`,
+    `m_sum{user='1'} 1.5`,
     `m_count{user='1'} 10`,
     `m{user='2',quantile='0.9'} 5`,
+    `m_sum{user='2'} 3`,
     `m_count{user='2'} 20`,
-  ]) == [": 8 30"]
+  ]
+  expect merged("summary", :max, lines) == [": 8 4.5 30"]
+  expect merged("summary", :min, lines) == [": 5 4.5 30"]
 }
 
 test "a combined line has the latest timestamp, or none if any line had none" {

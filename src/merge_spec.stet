@@ -36,11 +36,40 @@ pub spec fn series_left(entries: [Entry], removed: Set<Str>) -> Int {
     + if has_source(kept_labels(last.key, removed), earlier, removed) { 0 } else { last.value.size }
 }
 
-// Each merged line is the exact total of the lines that went into it.
-pub spec fn are_totals(merged: Metrics, entries: [Entry], removed: Set<Str>) -> Bool {
+// Each merged line is the exact total of the lines that went into it, or their least or greatest.
+// Under `sum`, they're all totals.
+pub spec fn are_combined(merged: Metrics, entries: [Entry], removed: Set<Str>, rule: Rule) -> Bool {
   every kept, totals in merged {
-    every at, total in totals { is_total(total.value, entries, removed, kept, at) }
+    every at, total in totals {
+      is_combined(total.value, entries, removed, kept, at, rule_of(total.part.role, rule))
+    }
   }
+}
+
+// Buckets, sums and counts are added, whatever the family's rule is.
+spec fn rule_of(role: Role, rule: Rule) -> Rule {
+  if role is :bucket | :sum | :count { :sum } else { rule }
+}
+
+spec fn is_combined(
+  value: Number,
+  entries: [Entry],
+  removed: Set<Str>,
+  kept: [Label],
+  at: Int,
+  rule: Rule,
+) -> Bool {
+  if rule == :sum { return is_total(value, entries, removed, kept, at) }
+
+  // It's one of the lines, and none of them beats it.
+  (any entry in entries { share(entry, removed, kept, at) == value }) and every entry in entries {
+    if share(entry, removed, kept, at) is some(other) { not beats(other, value, rule) }
+  }
+}
+
+// Under `min` or `max`, any number beats NaN.
+spec fn beats(a: Number, b: Number, rule: Rule) -> Bool {
+  (b is :nan and a is not :nan) or if rule == :min { a.is_less(b) } else { b.is_less(a) }
 }
 
 // A total is infinite or NaN only if one of its lines is.
@@ -74,17 +103,21 @@ spec fn amount(value: Number?) -> Int {
   if value is some(known) { known.amount() } else { 0 }
 }
 
-spec fn is_sum(total: Number, a: Number, b: Number) -> Bool {
-  if a is :finite(_) and b is :finite(_) {
+// Whether `total` is what the rule makes of two values.
+spec fn is_step(total: Number, a: Number, b: Number, rule: Rule) -> Bool {
+  if rule != :sum {
+    total == if beats(b, a, rule) { b } else { a }
+  } else if a is :finite(_) and b is :finite(_) {
     total is :finite(_) and total.amount() == a.amount() + b.amount()
   } else {
     total is not :finite(_)
   }
 }
 
-spec fn are_sums(totals: [Reading], a: [Reading], b: [Reading]) -> Bool {
-  totals.size == a.size == b.size
-    and every i in 0..totals.size { is_sum(totals[i].value, a[i].value, b[i].value) }
+spec fn are_steps(totals: [Reading], a: [Reading], b: [Reading], rule: Rule) -> Bool {
+  totals.size == a.size == b.size and every i in 0..totals.size {
+    is_step(totals[i].value, a[i].value, b[i].value, rule_of(a[i].part.role, rule))
+  }
 }
 
 // One pass of the loop in `merge` keeps its invariants.
@@ -103,7 +136,7 @@ proof fn merging_one_more(
 
   require are_placed(entries[..done], before, removed)
   require have_sources(before, entries[..done], removed)
-  require if rule == :sum { are_totals(before, entries[..done], removed) }
+  require are_combined(before, entries[..done], removed, rule)
   require every other: List<Label> {
     other == kept or identical(after.get(other), before.get(other))
   }
@@ -112,26 +145,32 @@ proof fn merging_one_more(
     and if before.get(kept) is some(earlier) {
       parts_match(totals, earlier)
         and parts_match(earlier, readings)
-        and (rule != :sum or are_sums(totals, earlier, readings))
+        and are_steps(totals, earlier, readings, rule)
     } else {
       identical(totals, readings)
     }
 
   claim are_placed(entries[..done + 1], after, removed)
   claim have_sources(after, entries[..done + 1], removed)
-  claim if rule == :sum { are_totals(after, entries[..done + 1], removed) }
+  claim are_combined(after, entries[..done + 1], removed, rule)
 
-  if rule == :sum {
-    prove every labels, totals in after {
-      every at, total in totals {
-        is_total(total.value, entries[..done + 1], removed, labels, at)
-      }
-    } by {
-      if before.get(labels) is some(earlier) {
-        total_grows(earlier[at].value, total.value, entries, done, removed, labels, at)
-      } else {
-        total_starts(total.value, entries, done, before, removed, labels, at)
-      }
+  prove every labels, totals in after {
+    every at, total in totals {
+      is_combined(
+        total.value,
+        entries[..done + 1],
+        removed,
+        labels,
+        at,
+        rule_of(total.part.role, rule),
+      )
+    }
+  } by {
+    spec own_rule = rule_of(total.part.role, rule)
+    if before.get(labels) is some(earlier) {
+      total_grows(earlier[at].value, total.value, entries, done, removed, labels, at, own_rule)
+    } else {
+      total_starts(total.value, entries, done, before, removed, labels, at, own_rule)
     }
   }
 }
@@ -144,16 +183,17 @@ proof fn total_grows(
   removed: Set<Str>,
   kept: [Label],
   at: Int,
+  rule: Rule,
 ) {
   require 0 <= done < entries.size
-  require is_total(before, entries[..done], removed, kept, at)
+  require is_combined(before, entries[..done], removed, kept, at, rule)
   require if share(entries[done], removed, kept, at) is some(value) {
-    is_sum(after, before, value)
+    is_step(after, before, value, rule)
   } else {
     after == before
   }
 
-  claim is_total(after, entries[..done + 1], removed, kept, at)
+  claim is_combined(after, entries[..done + 1], removed, kept, at, rule)
 }
 
 proof fn total_starts(
@@ -164,9 +204,10 @@ proof fn total_starts(
   removed: Set<Str>,
   kept: [Label],
   at: Int,
+  rule: Rule,
 ) {
   require 0 <= done < entries.size
   require are_placed(entries[..done], merged, removed), not merged.has(kept)
   require share(entries[done], removed, kept, at) == total
-  claim is_total(total, entries[..done + 1], removed, kept, at)
+  claim is_combined(total, entries[..done + 1], removed, kept, at, rule)
 }

@@ -20,6 +20,15 @@ pub spec fn Number.amount(self) -> Int {
   if self is :finite(finite) { finite.amount() } else { 0 }
 }
 
+// The order of the numbers, for claims. NaN is neither less nor greater than anything.
+pub spec fn Number.is_less(self, other: Number) -> Bool {
+  match self {
+    :negative_infinity => other is :finite(_) | :infinity
+    :finite(_) => other is :infinity or (other is :finite(_) and @amount() < other.amount())
+    :infinity | :nan => false
+  }
+}
+
 // Reads a value such as `12`, `1.5e+06`, `+Inf` or `NaN`. Returns none for anything else, and for a
 // number that's too large for a 64-bit float or has more places than one.
 pub fn parse(text: Str) -> Number? {
@@ -87,6 +96,8 @@ fn Finite.plus(self, other: Finite) -> Finite {
 }
 
 fn Finite.is_below(self, other: Finite) -> Bool {
+  claim result == (@amount() < other.amount())
+
   if @places == other.places { return @units.compare(other.units) < 0 }
 
   places = max(@places, other.places)
@@ -108,6 +119,8 @@ pub fn Number.plus(self, other: Number) -> Number {
 }
 
 fn Number.is_below(self, other: Number) -> Bool {
+  claim result == @is_less(other)
+
   match (self, other) {
     (:finite(a), :finite(b)) => a.is_below(b)
     (:nan, _) | (_, :nan) | (:infinity, _) | (_, :negative_infinity) => false
