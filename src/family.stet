@@ -56,8 +56,30 @@ pub data Family {
 
 pub fn Family.kind(self) -> Kind { @declared_kind else :untyped }
 
+// Every sample line has a reading, unless the family is flawed and so will be withheld.
+pub spec fn Family.is_whole(self) -> Bool {
+  @flaw is not none or series_in(@metrics) == @sample_lines.size
+}
+
 pub fn Family.add(edit self, take sample: Sample, role: Role, line: Str, line_number: Size) {
   from line
+  spec key = metric_labels((old sample).labels, role)
+
+  claim @sample_lines == old @sample_lines + [line]
+  claim if (old self).is_whole() { @is_whole() }
+
+  // Unless the family is flawed, the sample joins the metric that has exactly its labels.
+  claim if @flaw is none {
+    old @flaw is none
+      and @metrics.get(key) is some(readings)
+      and readings.last() is some(reading)
+      and is_reading_of(reading, old sample, role)
+      and identical(readings[..readings.size - 1], (old @metrics).get(key) else [])
+  }
+
+  claim every other: List<Label> {
+    other == key or identical(@metrics.get(other), (old @metrics).get(other))
+  }
 
   @sample_lines.push(line)
   if role == :value and @kind() == :histogram { return @note_flaw(line_number, :stray_line) }
@@ -87,6 +109,26 @@ pub fn Family.add(edit self, take sample: Sample, role: Role, line: Str, line_nu
   })
 }
 
+// The labels that tell one metric from another.
+spec fn metric_labels(labels: [Label], role: Role) -> [Label] {
+  at = labels.find_where(label => label.name == role.bound_label)
+  (if at is some(found) { labels.without(found) } else { labels }).filter(
+    label => label.value != ""
+  )
+}
+
+spec fn is_reading_of(reading: Reading, sample: Sample, role: Role) -> Bool {
+  reading.value == sample.value
+    and reading.timestamp == sample.timestamp
+    and reading.part.role == role
+    and if role.bound_label is some(name) {
+      sample.labels.has(Label { name, value: reading.bound_text })
+        and parse_bound(reading.bound_text) == reading.part.bound
+    } else {
+      reading.part.bound == 0
+    }
+}
+
 // Bounds are compared as floats, as they are in storage, so "1", "1.0" and "1e0" are one boundary.
 fn parse_bound(text: Str) -> u64? {
   bound = try (text.to_float() else text.bytes.to_inf_or_nan())
@@ -107,10 +149,23 @@ pub proof fn bounds_match_only_if_equal(a: Str, b: Str) {
 
 // Puts each metric's readings in order, and looks for repeats, which adding would count twice.
 pub fn Family.finish(edit self) {
+  claim @sample_lines == old @sample_lines
+  claim if (old self).is_whole() { @is_whole() }
+  claim is_reordered(@metrics, old @metrics)
+
   for at in 0..@metrics.size {
+    invariant is_reordered(@metrics, old @metrics)
+
     edit readings = @metrics.value_at(at)
     readings.sort_by(reading => (Int(reading.part.role), reading.part.bound))
     if first_repeat(readings) is some(line_number) { @note_flaw(line_number, :repeated_series) }
+  }
+}
+
+spec fn is_reordered(after: Metrics, before: Metrics) -> Bool {
+  after.size == before.size and every at in 0..after.size {
+    after.key_at(at) == before.key_at(at)
+      and is_permutation(after.value_at(at), before.value_at(at))
   }
 }
 

@@ -1,7 +1,7 @@
 // Groups the lines of a whole page into families.
 
 import ./family { Family, Role }
-import ./syntax { Kind, Mistake }
+import ./syntax { Kind, Mistake, is_sample }
 
 pub data BadPage { line_number: Size, mistake: Mistake }
 
@@ -10,19 +10,40 @@ type Families = Map<Str, Family>
 // Returns the families in the order that they first appear. A family's lines needn't be together.
 // One line that can't be read fails the page, since nothing says which total it belonged to.
 pub fn parse(page: [u8]) -> List<Family> fails BadPage {
+  // Every sample line on the page is in some family, and has a reading there.
+  claim if succeeds {
+    every family in result { family.is_whole() }
+  }
+
+  claim if succeeds and page.utf8() is some(text) {
+    result.sum(family => family.sample_lines.size) == text.lines().count(line => is_sample(line))
+  }
+
   text = page.utf8() else fail BadPage { line_number: first_invalid_line(page), mistake: :not_utf8 }
 
   var families: Families = Map()
   for index, line in text.lines() {
+    invariant line_count(families) == text.lines()[..index].count(each => is_sample(each))
+    invariant every _, family in families { family.is_whole() }
+
     line_number = index + 1
     add_line(edit families, line, line_number) catch mistake {
       fail BadPage { line_number, mistake }
     }
   }
 
+  spec total = line_count(families)
   var finished = List<Family>()
   for (_, family) in take families.into_list() { finished.push(family) }
-  for edit family in finished { family.finish() }
+  prove every each in finished { each.is_whole() }
+  prove finished.sum(each => each.sample_lines.size) == total
+  for edit family in finished {
+    invariant every each in finished { each.is_whole() }
+    invariant finished.sum(each => each.sample_lines.size) == total
+
+    family.finish()
+  }
+
   finished
 }
 
@@ -33,6 +54,13 @@ fn first_invalid_line(page: [u8]) -> Size {
 
 fn add_line(edit families: Families, line: Str, line_number: Size) fails Mistake {
   from line
+  claim if (every _, family in old families { family.is_whole() }) {
+    every _, family in families { family.is_whole() }
+  }
+
+  claim if succeeds {
+    line_count(families) == line_count(old families) + if is_sample(line) { 1 } else { 0 }
+  }
 
   match take syntax.parse_line(line) {
     :comment => {}
@@ -51,6 +79,10 @@ fn add_line(edit families: Families, line: Str, line_number: Size) fails Mistake
       family.add(sample, role, line, line_number)
     }
   }
+}
+
+spec fn line_count(families: Families) -> Int {
+  families.values().sum(family => family.sample_lines.size)
 }
 
 const suffixed_roles: [Role; 3] = [:bucket, :sum, :count]

@@ -43,6 +43,8 @@ fn is_name(text: Str, allowed: AsciiSet) -> Bool {
 
 // A blank line counts as a comment.
 pub fn parse_line(text: Str) -> Line fails Mistake {
+  claim if succeeds { (result is :sample(_)) == is_sample(text) }
+
   // A label's value is never trimmed or tidied, which could make two tenants into one.
   claim if succeeds and result is :sample(sample) { are_verbatim(sample.labels, text) }
 
@@ -145,6 +147,11 @@ fn eat_mark(edit scanner: Scanner, mark: Str) -> Bool {
 fn next_word(edit scanner: Scanner) -> Str {
   scanner.skip_while(blanks)
   scanner.eat_until_one_of(blanks)
+}
+
+// Any line that isn't blank or a comment.
+pub spec fn is_sample(line: Str) -> Bool {
+  line.bytes.get(line.bytes.skip(0, blanks)) is some(first) and first != '#'
 }
 
 // The scanner is reading this line, and what it has left is the line's end.
