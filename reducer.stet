@@ -4,7 +4,7 @@
 // proved.
 must only panic explicitly
 
-import ./src/decision
+import ./src/decision { decide }
 import ./src/family { Family }
 import ./src/page as pages
 import ./src/policy { Policy }
@@ -25,6 +25,12 @@ pub type Problem = bad_page(PageProblem) | bad_policy(Text)
 pub data PageProblem { line_number: Size, message: Text }
 
 export fn reduce(page: [u8], policy: Policy) -> Reduction fails Problem {
+  // Only a bad policy or an unreadable page is refused, and any other page is reduced whole.
+  claim succeeds == (policy.check() succeeds and pages.parse(page) succeeds)
+  claim if succeeds {
+    pages.parse(page) returns families and is_reduction(result, families, policy)
+  }
+
   policy.check() catch bad { fail :bad_policy("{bad}") }
   families = pages.parse(page) catch bad {
     fail :bad_page(PageProblem { line_number: bad.line_number, message: bad.mistake.message })
@@ -39,9 +45,15 @@ fn reduce_families(families: [Family], policy: Policy) -> Reduction {
   claim result.families.size == families.size
   claim every i, family in families { is_accounted_for(family, result.families[i], policy) }
 
+  // The page and the reports come from the same decisions.
+  claim is_reduction(result, families, policy)
+
   var output = "", reports = List<FamilyReport>()
-  for family in families {
-    decided = decision.decide(family, policy)
+  for done, family in families {
+    invariant output.bytes == page_text(families[..done], policy)
+    invariant are_reports(reports, families[..done], policy)
+
+    decided = decide(family, policy)
     write.add_family(edit output, family, decided)
     reports.push(report.describe(family, policy.allowance_for(family.name), decided))
   }
@@ -53,4 +65,21 @@ spec fn is_accounted_for(family: Family, account: FamilyReport, policy: Policy) 
   account.name == family.name
     and (account.outcome is :withheld(_)
       or account.series_after <= policy.allowance_for(family.name))
+}
+
+// The page holds what was decided for each family, in order, and nothing else. The reports say so.
+spec fn is_reduction(reduction: Reduction, families: [Family], policy: Policy) -> Bool {
+  reduction.page.bytes == page_text(families, policy)
+    and are_reports(reduction.families, families, policy)
+    and reduction.explanation == report.explain(reduction.families)
+}
+
+spec fn page_text(families: [Family], policy: Policy) -> [u8] {
+  families.flat_map(family => write.family_text(family, decide(family, policy)))
+}
+
+spec fn are_reports(reports: [FamilyReport], families: [Family], policy: Policy) -> Bool {
+  reports.size == families.size and every i, family in families {
+    reports[i].is_true_of(family, policy.allowance_for(family.name), decide(family, policy))
+  }
 }

@@ -153,8 +153,21 @@ fn Finite.digits(self) -> Text {
   "{sign}{whole}.{digits.last_bytes(@places)}".without_trailing_zeros()
 }
 
+// How a number is written, for claims about the page. A fraction's digits are left to the code.
+pub spec fn Number.spelling(self) -> [u8] {
+  match self {
+    :finite(finite) if finite.places == 0 => signed_decimal(finite.units.value())
+    :finite(finite) => finite.digits().bytes
+    :infinity => "+Inf".bytes
+    :negative_infinity => "-Inf".bytes
+    :nan => "NaN".bytes
+  }
+}
+
 pub Number is Shown {
   fn text(self) -> Text {
+    claim result.bytes == @spelling()
+
     match self {
       :finite(finite) => finite.digits()
       :infinity => "+Inf"

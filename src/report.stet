@@ -1,7 +1,7 @@
 // Says what became of each family, as data for a program and in words for a person.
 
 import ./decision { Decision, Reason }
-import ./family { Family, add_counts, series_count }
+import ./family { Family, add_counts, series_count, series_in }
 import ./syntax { Kind }
 
 // `reduced` has the labels that were removed.
@@ -17,6 +17,8 @@ pub data FamilyReport {
 }
 
 pub fn describe(family: Family, allowance: Int, decision: Decision) -> FamilyReport {
+  claim result.is_true_of(family, allowance, decision)
+
   series_before = family.sample_lines.size
   (series_after, outcome) = match decision {
     :unchanged => (series_before, Outcome.unchanged)
@@ -34,6 +36,28 @@ pub fn describe(family: Family, allowance: Int, decision: Decision) -> FamilyRep
     series_after,
     outcome,
   }
+}
+
+pub spec fn FamilyReport.is_true_of(
+  self,
+  family: Family,
+  allowance: Int,
+  decision: Decision,
+) -> Bool {
+  @name == family.name
+    and @kind == (family.declared_kind else :untyped)
+    and @allowance == allowance
+    and @series_before == family.sample_lines.size
+    and match decision {
+      :unchanged => @outcome is :unchanged and @series_after == @series_before
+      :reduced(reduced) => {
+        @outcome is :reduced(removed)
+          and removed.size == reduced.removed.size
+          and (every i, label in removed { label == reduced.removed[i] })
+          and @series_after == series_in(reduced.metrics)
+      }
+      :withheld(reason) => @outcome == :withheld(reason) and @series_after == 0
+    }
 }
 
 // Returns a line of totals, and then a line for each family that was changed.
