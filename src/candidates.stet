@@ -8,9 +8,21 @@ import ./syntax { Label }
 pub fn removable_labels(family: Family, policy: Policy) -> List<Str> {
   from family
   claim every label in result { policy.permits_removing(family.name, label) }
+  claim every labels, _ in family.metrics {
+    every label in labels {
+      if policy.permits_removing(family.name, label.name) { result.has(label.name) }
+    }
+  }
 
   var ranked = List<(Size, Int, Str)>()
-  for name, value_count in count_values(family.metrics) {
+  value_counts = count_values(family.metrics)
+  for name, value_count in value_counts {
+    invariant every done, _ in value_counts {
+      if not _rest.has(done) and policy.permits_removing(family.name, done) {
+        any entry in ranked { entry.2 == done }
+      }
+    }
+
     invariant every entry in ranked { policy.permits_removing(family.name, entry.2) }
 
     rank = policy.removal_rank(family.name, name) else continue
@@ -21,12 +33,21 @@ pub fn removable_labels(family: Family, policy: Policy) -> List<Str> {
   }
 
   ranked.sort()
+  prove every name, _ in value_counts {
+    if policy.permits_removing(family.name, name) {
+      any entry in ranked { entry.2 == name }
+    }
+  }
+
   ranked.map(((_, _, name)) => name)
 }
 
 // Counts each label's distinct values.
 fn count_values(metrics: Metrics) -> Map<Str, Size> {
   from metrics
+  claim every labels, _ in metrics {
+    every label in labels { result.has(label.name) }
+  }
 
   var distinct = Set<Label>()
   for labels, _ in metrics { distinct.extend(labels) }

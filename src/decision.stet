@@ -2,7 +2,7 @@
 
 import ./candidates { removable_labels }
 import ./family { Family, Flaw, Metrics, series_in }
-import ./merge { are_combined, are_placed, have_sources, kept_labels, merge }
+import ./merge { are_combined, are_placed, have_sources, kept_labels, merge, series_left }
 import ./policy { Policy, Rule }
 import ./search
 import ./syntax { Kind }
@@ -36,6 +36,9 @@ pub fn decide(family: Family, policy: Policy) -> Decision {
   // withheld.
   claim (result is :unchanged) == (family.flaw is none and family.sample_lines.size <= allowance)
   claim if result is :reduced(reduced) { series_in(reduced.metrics) <= allowance }
+
+  // A family isn't withheld without cause.
+  claim if result is :withheld(reason) { is_cause(reason, family, policy) }
 
   // Every metric goes into one with the same boundaries, and with all its labels but those removed.
   claim if result is :reduced(reduced) {
@@ -87,6 +90,27 @@ pub fn decide(family: Family, policy: Policy) -> Decision {
 
   reduced = reduce_family(family, policy) catch reason { return :withheld(reason) }
   :reduced(reduced)
+}
+
+spec fn is_cause(reason: Reason, family: Family, policy: Policy) -> Bool {
+  match reason {
+    :too_many_series(fewest) => {
+      fewest > policy.allowance_for(family.name)
+        and fewest
+          == series_left(family.metrics.entry_list(), Set.of(removable_labels(family, policy)))
+    }
+    :no_rule => family.declared_kind is not some(:counter | :histogram)
+      and policy.rule_for(family.name) is none
+    :summed_quantiles => {
+      (family.declared_kind is some(:counter | :histogram) or policy.rule_for(family.name) == :sum)
+        and any _, readings in family.metrics {
+          any reading in readings { reading.part.role == :quantile }
+        }
+    }
+    :bounds_differ | :search_limit => not search.are_alike(family.metrics)
+    :out_of_range => true  // This one is only tested.
+    :malformed(flaw) => family.flaw == flaw
+  }
 }
 
 // Counters and histograms are always added, whatever the policy declares.

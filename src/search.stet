@@ -4,7 +4,7 @@
 // added. So removing labels one after another could miss a choice that works, and we backtrack.
 
 import ./family { Metrics, add_counts }
-import ./merge { has_source, have_same_parts, series_left, without }
+import ./merge { has_source, have_same_parts, parts_match, series_left, without }
 import ./syntax { Label }
 
 pub type Choice =
@@ -24,6 +24,10 @@ pub spec fn fits(metrics: Metrics, removed: [Str], allowance: Int) -> Bool {
   series_left(metrics.entry_list(), Set.of(removed)) <= allowance
 }
 
+pub spec fn are_alike(metrics: Metrics) -> Bool {
+  every _, readings in metrics { parts_match(readings, metrics.value_at(0)) }
+}
+
 // Settles the candidates from last to first, and keeps each one if the family can fit with it. So
 // no label is removed needlessly, unless that takes more than `max_steps` steps to work out.
 pub fn choose(metrics: Metrics, candidates: [Str], allowance: Int, max_steps: Int) -> Choice {
@@ -32,6 +36,13 @@ pub fn choose(metrics: Metrics, candidates: [Str], allowance: Int, max_steps: In
   claim if result is :remove(labels) {
     every label in labels { candidates.has(label) }
   }
+
+  // If the metrics all have the same parts, the only obstacle is that there are too many.
+  claim if result is :too_many_series(fewest) {
+    fewest > allowance and fewest == series_left(metrics.entry_list(), Set.of(candidates))
+  }
+
+  claim if are_alike(metrics) { result is :remove(_) | :too_many_series(_) }
 
   fewest = count_series(metrics, candidates, Int.max_value())
   if fewest > allowance { return :too_many_series(fewest) }
@@ -50,6 +61,8 @@ pub fn choose(metrics: Metrics, candidates: [Str], allowance: Int, max_steps: In
     invariant every branch in pending {
       every label in branch.removed { candidates.has(label) }
     }
+
+    invariant if is_uniform { not pending.is_empty() }
 
     Branch { removed, undecided } = pending.pop() else break
     if undecided == 0 { return :remove(removed) }
