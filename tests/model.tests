@@ -3,135 +3,209 @@
 import random
 import /reducer { reduce }
 import /src/policy { FamilyPolicy, Policy, Rule }
+import /src/report { FamilyReport, Outcome }
+import ./cases { Family, Label, Part, Series, Value, draw_case }
 
-const label_names: List<Text> = ["a", "b", "c", "d"]
-
-// A row is a counter, a gauge or a histogram. A label's value is 0 if the row doesn't have it.
-data Row { labels: List<Int>, bounds: List<Int>, values: List<Int> }
-
-data Case {
-  kind: Text,
-  rows: List<Row>,
-  allowance: Int,
-  removable: List<Int>,
-  protected: List<Int>,
-  rule: Rule?,
+fn own_policy(family: Family, policy: Policy) -> FamilyPolicy {
+  policy.families.get(family.name) else FamilyPolicy {}
 }
 
-fn draw_case(edit rng: random.Rng) -> Case {
-  kind = ["counter", "gauge", "histogram", "histogram"][rng.below(4)]
-  layouts: List<List<Int>> = [[1, 5], [1, 6], [1]]
-  layout_label = rng.below(4)
-
-  var rows = List<Row>()
-  for _ in 0..=rng.below(12) {
-    labels = List.filled_by(4, _ => rng.below(3))
-
-    // Buckets usually follow one label, as they do on real pages.
-    layout = if rng.below(8) == 0 { rng.below(3) } else { labels[layout_label] }
-    bounds: List<Int> = if kind == "histogram" { layouts[layout] } else { [0] }
-    values = List.filled_by(bounds.size, _ => (1 << 53) + rng.below(100))
-    if rows.all(row => row.labels != labels) { rows.push(Row { labels, bounds, values }) }
-  }
-
-  var removable: List<Int> = [0, 1, 2, 3]
-  rng.shuffle(edit removable)
-  removable.truncate(2 + rng.below(3))
-  protected = [0, 1, 2, 3].filter(_ => rng.below(8) == 0)
-  rule = Rule.all.get(rng.below(4))
-  Case { kind, rows, allowance: rng.below(line_count(rows) + 2), removable, protected, rule }
+fn allowance_of(family: Family, policy: Policy) -> Int {
+  own_policy(family, policy).allowance else policy.allowance
 }
 
-fn line_count(rows: [Row]) -> Int { rows.sum(row => row.values.size) }
+fn rule_of(family: Family, policy: Policy) -> Rule? {
+  if family.kind is :counter | :histogram { :sum } else { own_policy(family, policy).rule }
+}
 
-fn page_text(kind: Str, rows: [Row]) -> Text {
-  var text = "# TYPE m {kind}\n"
-  for row in rows {
-    for i, value in row.values {
-      var pairs = List<Text>()
-      for label, label_value in row.labels {
-        if label_value != 0 { pairs.push("{label_names[label]}=\"{label_value}\"") }
-      }
+// The family's labels that may go, with the first to go first.
+fn permitted_labels(family: Family, policy: Policy) -> List<Text> {
+  own = own_policy(family, policy)
+  listed = own.removable + policy.removable
+  protected = own.protected + policy.protected + ["le", "quantile"]
 
-      if kind == "histogram" { pairs.push("le=\"{row.bounds[i]}\"") }
-      name = if kind == "histogram" { "m_bucket" } else { "m" }
-      text.add(
-        if pairs.is_empty() { "{name} {value}\n" } else { "{name}\{{pairs.join(",")}} {value}\n" }
-      )
+  labels = Set.of(family.series.flat_map(series => series.labels)).keys()
+  names = Set.of(labels.map(label => label.name)).keys()
+  others = names
+    .filter(name => not listed.has(name))
+    .sorted()
+    .sorted_by(name => -labels.count(label => label.name == name))
+
+  var order = List<Text>()
+  for entry in listed {
+    meant: List<Text> = if entry == "*" { others } else { [entry] }
+    for name in meant {
+      if names.has(name) and not protected.has(name) { _ = order.push_unique(name) }
     }
   }
 
-  text
+  order
 }
 
-// The rows without these labels, or none if that would combine rows that mustn't be.
-fn rows_without(case: Case, removed: [Int]) -> List<Row>? {
-  var rows = List<Row>()
-  for row in case.rows {
-    labels = List.filled_by(4, label => if removed.has(label) { 0 } else { row.labels[label] })
-    at = rows.find_where(earlier => earlier.labels == labels) else {
-      rows.push(Row { ..row, labels })
+fn combine(rule: Rule, a: Value, b: Value) -> Value {
+  if rule == :sum {
+    if a is :hundredths(x) and b is :hundredths(y) { return :hundredths(x + y) }
+    if a is :hundredths(_) or a == b { return b }
+    return if b is :hundredths(_) { a } else { :nan }
+  }
+
+  rising = [a, b].filter(value => value != :nan).sorted_by(value => match value {
+    :hundredths(n) => (0, n)
+    else => (if value == :infinity { 1 } else { -1 }, i128(0))
+  })
+
+  (if rule == :min { rising.first() } else { rising.last() }) else :nan
+}
+
+fn position(part: Part) -> Int {
+  match part {
+    :plain => 0
+    :bound(at) => at
+    :sum => 100
+    :count => 101
+  }
+}
+
+// The series without these labels, or none if that would combine metrics with different parts.
+fn series_without(family: Family, rule: Rule, removed: [Text]) -> List<Series>? {
+  var merged = Map<List<Label>, List<Series>>()
+  for labels, unsorted in family.series.group_by(series => series.labels) {
+    kept = labels.filter(label => not removed.has(label.name))
+    metric = unsorted.sorted_by(series => position(series.part))
+    edit totals = merged.get(kept) else {
+      merged[kept] = metric.map(series => Series { ..series, labels: kept })
       continue
     }
 
-    if rows[at].bounds != row.bounds { return none }
-    rule = if case.kind == "gauge" { try case.rule } else { Rule.sum }
-    for i, value in row.values {
-      rows[at].values[i] = match rule {
-        :sum => rows[at].values[i] + value
-        :min => min(rows[at].values[i], value)
-        :max => max(rows[at].values[i], value)
+    if totals.map(total => total.part) != metric.map(series => series.part) { return none }
+    for i, series in metric {
+      edit total = totals[i]
+      is_added = series.part is :sum | :count
+      total.value = combine(if is_added { :sum } else { rule }, total.value, series.value)
+      total.timestamp = if total.timestamp is some(a) and series.timestamp is some(b) {
+        max(a, b)
+      } else {
+        none
       }
     }
   }
 
-  rows
+  merged.values().flat_map(metric => metric)
 }
 
-// Counting in binary, with the first label as the lowest bit, tries the choices in order of
-// preference.
-fn best_choice(case: Case) -> (List<Int>, List<Row>)? {
-  permitted = case.removable.filter(label => not case.protected.has(label))
+fn reduced_line(family: Family, series: Series) -> Text {
+  pairs = cases.label_pairs(family.kind, series)
+  var line = cases.series_name(family.name, family.kind, series.part)
+  if not pairs.is_empty() { line.add("\{{pairs.join(",")}}") }
+  line.add(" {cases.plain_digits(series.value)}")
+  if series.timestamp is some(ms) { line.add(" {ms}") }
+  line
+}
+
+// What should become of a family, or a few words on why it should be withheld.
+type Fate = unchanged | reduced(List<Text>, List<Series>) | withheld(Text)
+
+fn best_fate(family: Family, policy: Policy) -> Fate {
+  distinct = Set.of(family.series.map(series => (series.labels, series.part)))
+  if distinct.size < family.series.size { return :withheld("malformed") }
+
+  allowance = allowance_of(family, policy)
+  if family.series.size <= allowance { return :unchanged }
+
+  rule = rule_of(family, policy) else return :withheld("no rule")
+  has_quantiles = family.kind == :summary and family.series.any(series => series.part is :bound(_))
+  if has_quantiles and rule == :sum { return :withheld("summed quantiles") }
+
+  // Counting in binary, with the first label as the lowest bit, tries the choices in order of
+  // preference.
+  permitted = permitted_labels(family, policy)
   for choice in 0..1 << permitted.size {
-    var removed = List<Int>()
+    var removed = List<Text>()
     for bit, label in permitted {
       if ((choice >> bit) & 1) == 1 { removed.push(label) }
     }
 
-    if rows_without(case, removed) is some(rows) and line_count(rows) <= case.allowance {
-      return (removed, rows)
+    if series_without(family, rule, removed) is some(series) and series.size <= allowance {
+      return :reduced(removed, series)
     }
   }
 
-  none
+  fewest = series_without(family, rule, permitted) else return :withheld("mixed bounds")
+  :withheld("at least {fewest.size}")
 }
 
-fn names(labels: [Int]) -> List<Text> { labels.map(label => copy label_names[label]) }
+fn is_reported(fate: Fate, outcome: Outcome) -> Bool {
+  match (fate, outcome) {
+    (:unchanged, :unchanged) => true
+    (:reduced(removed, _), :reduced(reported)) => reported == removed
+    (:withheld(why), :withheld(reason)) => match reason {
+      :malformed(flaw) => why == "malformed" and flaw.fault == :repeated_series
+      :no_rule => why == "no rule"
+      :summed_quantiles => why == "summed quantiles"
+      // A family with mixed bounds may also have too many series, and then either reason is true.
+      :too_many_series(fewest) => why == "at least {fewest}" or why == "mixed bounds"
+      :bounds_differ => why == "mixed bounds"
+      :search_limit => why == "out of steps"
+      :out_of_range => false
+    }
+    else => false
+  }
+}
+
+// Checks a family's report, and returns what the page should have for it.
+fn expect_fate(fate: Fate, family: Family, policy: Policy, report: FamilyReport) -> Text {
+  lines: List<Text> = match fate {
+    :unchanged => family.lines
+    :reduced(_, series) => series.map(each => reduced_line(family, each))
+    :withheld(_) => []
+  }
+
+  expect is_reported(fate, report.outcome)
+  expect report == FamilyReport {
+    name: family.name,
+    kind: family.kind,
+    allowance: allowance_of(family, policy),
+    series_before: family.series.size,
+    series_after: lines.size,
+    outcome: report.outcome,
+  }
+
+  if fate is :withheld(_) { "" } else { (family.headers + lines).join("\n") + "\n" }
+}
 
 test "the library agrees with the model" (seed: u64) {
   var rng = random.new(seed)
-  for _ in 0..20 {
+  for _ in 0..10 {
     case = draw_case(edit rng)
-    policy = Policy {
-      allowance: case.allowance,
-      removable: names(case.removable),
-      protected: names(case.protected),
-      families: Map.of_pairs<Text, FamilyPolicy>([("m", FamilyPolicy { rule: case.rule })]),
+    reduction = reduce(case.page, case.policy)
+    expect reduction.families.size == case.families.size
+
+    var page = ""
+    for i, family in case.families {
+      fate = best_fate(family, case.policy)
+      page.add(expect_fate(fate, family, case.policy, reduction.families[i]))
     }
 
-    reduction = reduce(page_text(case.kind, case.rows), policy)
-    report = reduction.families[0]
-    expect report.series_before == line_count(case.rows)
-
-    if best_choice(case) is some((removed, rows)) {
-      expect reduction.page == page_text(case.kind, rows)
-      expect report.series_after == line_count(rows)
-      expect report.outcome
-        == if removed.is_empty() { :unchanged } else { :reduced(names(removed)) }
-    } else {
-      expect reduction.page == "" and report.series_after == 0 and report.outcome is :withheld(_)
-    }
-
-    expect reduce(reduction.page, policy).page == reduction.page
+    expect reduction.page == page
+    expect reduce(reduction.page, case.policy).page == reduction.page
   }
+}
+
+test "the drawn cases reach every fate, for every kind and rule" {
+  var rng = random.new(1), reached = Set<Text>()
+  for _ in 0..400 {
+    case = draw_case(edit rng)
+    for family in case.families {
+      reached.add(match best_fate(family, case.policy) {
+        :unchanged => "unchanged"
+        :reduced(_, _) => "{family.kind.name} {rule_of(family, case.policy)?.name else ""}"
+        :withheld(why) => why.trim_end_chars(ascii_set("0123456789 "))
+      })
+    }
+  }
+
+  expect reached.keys().sorted().join(", ")
+    == "at least, counter sum, gauge max, gauge min, gauge sum, histogram sum, malformed, "
+      + "mixed bounds, no rule, summary max, summary min, summary sum, summed quantiles, "
+      + "unchanged, untyped max, untyped min, untyped sum"
 }
