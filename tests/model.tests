@@ -191,6 +191,36 @@ test "the library agrees with the model" (seed: u64) {
   }
 }
 
+test "a search that's cut short may remove more, but breaks no rule" (seed: u64) {
+  var rng = random.new(seed)
+  for _ in 0..10 {
+    case = draw_case(edit rng)
+    policy = Policy { ..case.policy, max_search_steps: u32(rng.below(5)) }
+    reduction = reduce(case.page, policy)
+
+    var page = ""
+    for i, family in case.families {
+      report = reduction.families[i]
+      var fate = best_fate(family, policy)
+      if report.outcome is :reduced(removed) {
+        rule = rule_of(family, policy) else panic("a family was reduced with no rule")
+        series = series_without(family, rule, removed) else panic("different parts were combined")
+        expect fate is :reduced(_, _) and series.size <= allowance_of(family, policy)
+        expect removed == permitted_labels(family, policy).filter(label => removed.has(label))
+        fate = :reduced(removed, series)
+      } else if report.outcome == :withheld(:search_limit) {
+        // The search only gives up if some choice of labels would combine different parts.
+        expect series_without(family, :sum, permitted_labels(family, policy)) is none
+        fate = :withheld("out of steps")
+      }
+
+      page.add(expect_fate(fate, family, policy, report))
+    }
+
+    expect reduction.page == page
+  }
+}
+
 test "the drawn cases reach every fate, for every kind and rule" {
   var rng = random.new(1), reached = Set<Text>()
   for _ in 0..400 {
