@@ -139,6 +139,12 @@ test "one more character makes another label value" (value: Text, extra: Char) {
   expect_kept_apart(escaped(value), escaped("{extra}{value}"))
 }
 
+test "the explanation names every label that was removed" {
+  page = page_of([`# TYPE m counter`, `m{a='1',b='1'} 1`, `m{a='2',b='2'} 1`])
+  expect reduce(page, Policy { allowance: 1, removable: ["b", "a"] }).explanation.lines()[1]
+    == "m (2 series, allowance 1): reduced to 1 by removing b, a"
+}
+
 test "every line of a histogram counts toward its allowance" {
   var lines: List<Text> = ["# TYPE wait histogram"]
   for user in ["a", "b"] {

@@ -70,6 +70,12 @@ test "a type can't contradict an earlier line" {
   expect parse(page) fails BadPage { line_number: 2, mistake: :conflicting_type }
 }
 
+test "the first flaw on the page is the one that's reported" {
+  expect parse("m 1\nm 2\nm 3\n")[0].flaw == Flaw { line_number: 2, fault: :repeated_series }
+  expect parse("# TYPE m histogram\nm_sum 1\nm_sum 2\nm 3\n")[0].flaw
+    == Flaw { line_number: 3, fault: :repeated_series }
+}
+
 fn flaw(kind: Str, first: Str, second: Str) -> Text {
   page = "# TYPE m {kind}\n{first}\n{second}\n"
   Flaw { line_number, fault } = parse(page)[0].flaw else return "none"

@@ -35,6 +35,24 @@ test "a label's value may hold anything" {
   expect described(`m{a="C:\\dir\n\"x\"",b="\\"} 1`) == `m [a=<C:\\dir\n\"x\"> b=<\\>] 1`
 }
 
+test "a name has letters, digits and underscores, and a metric's may have colons" {
+  for code in 0..128 {
+    c = Char(u8(code))
+    may_start = "abcdefghijklmnopqrstuvwxyzABCDEFGHIJKLMNOPQRSTUVWXYZ_".contains("{c}")
+    may_follow = may_start or "0123456789".contains("{c}")
+    expect is_label_name("{c}x") == may_start and is_label_name("x{c}") == may_follow
+    expect is_metric_name("{c}x") == (may_start or c == ':')
+    expect is_metric_name("x{c}") == (may_follow or c == ':')
+  }
+}
+
+test "names are read whole, and keep their case" {
+  name = "Long_name9".repeat(each(1, 500))
+  expect described("{name}:a\{{name}b=\"1\",{name}B=\"2\"} 3")
+    == "{name}:a [{name}B=<2> {name}b=<1>] 3"
+  expect described("# TYPE {name} gauge") == "gauge {name}"
+}
+
 test described {
   `9lives 1`               => "bad_metric_name"
   `disk-1 2`               => "bad_metric_name"
@@ -43,6 +61,7 @@ test described {
   `# TYPE m meter`         => "bad_type"
   `# TYPE m gauge too`     => "bad_type"
   `m{1a="x"} 1`            => "bad_label_name"
+  `m{a:b="x"} 1`           => "bad_label_value"
   `m{,} 1`                 => "bad_label_name"
   `m{`                     => "bad_label_name"
   `m{a} 1`                 => "bad_label_value"
