@@ -267,3 +267,24 @@ test "a total that a reader would refuse is withheld" {
   expect combined("counter", none, `m{u='a'} 1e308`, `m{u='b'} 1e308`)
     == "a total would be too large for a 64-bit float"
 }
+
+test "one total that's too large is enough, and the other families are kept" {
+  page = page_of([
+    `# TYPE m histogram`,
+    `m_count{job='small'} 1`,
+    `m_sum{job='large',u='a'} -1e308`,
+    `m_count{job='large',u='a'} 1`,
+    `m_sum{job='large',u='b'} -1e308`,
+    `m_count{job='large',u='b'} 1`,
+    `up 1`,
+  ])
+  reduction = reduce(page, Policy { allowance: 3, removable: ["u"] })
+  expect reduction.families[0].outcome == :withheld(:out_of_range)
+  expect reduction.page == "up 1\n"
+}
+
+test "only the final total has to be in range" {
+  page = page_of([`# TYPE m counter`, `m{u='a'} 1e308`, `m{u='b'} 1e308`, `m{u='c'} -1e308`])
+  expect reduce(page, Policy { allowance: 1, removable: ["u"] }).page.lines()[1]
+    == "m 1" + "0".repeat(308)
+}

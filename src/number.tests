@@ -66,6 +66,24 @@ test "a sum can leave the range of a float" {
   expect not largest.plus(largest).is_in_float_range()
 }
 
+test "the range ends where a number would round to infinity" {
+  expect number("1.7976931348623157e308").plus(number("1e292")).is_in_float_range()
+  expect not number("1.7976931348623157e308").plus(number("1.1e292")).is_in_float_range()
+  expect not number("-1.7976931348623157e308").plus(number("-1.1e292")).is_in_float_range()
+}
+
+test "the last of 1,074 decimal places is kept" {
+  expect sum("1e308", "1e-1074") == "1" + "0".repeat(308) + "." + "0".repeat(1073) + "1"
+}
+
+test "a whole number of any length is written back digit for digit" (first: u64, more: List<u8>) {
+  if first == 0 { return }
+  digits = "{first}" + more.first_items(90).map(byte => "{byte}").join("")
+  expect rewritten(digits) == digits
+  expect rewritten("-{digits}") == "-{digits}"
+  expect rewritten("0.{digits}e{digits.size}") == digits
+}
+
 test "any float is written back as the same float" (bits: u64) {
   float = F64.from_bits(bits)
   if float.is_finite() { expect rewritten("{float}").to_float() == float }
