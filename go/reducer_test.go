@@ -2,6 +2,8 @@ package reducer
 
 import (
 	"fmt"
+	"math/big"
+	"math/rand/v2"
 	"reflect"
 	"strings"
 	"sync"
@@ -46,6 +48,50 @@ func TestEveryFamilyIsReported(t *testing.T) {
 		{Name: "heat", Type: "gauge", Allowance: 1, SeriesBefore: 1, SeriesAfter: 1},
 		{Name: "twice", Type: "untyped", Allowance: 2, SeriesBefore: 2, Withheld: Malformed},
 	})
+}
+
+func TestEveryTypeIsNamed(t *testing.T) {
+	for _, name := range []string{"counter", "gauge", "histogram", "summary", "untyped"} {
+		expectEqual(t, mustReduce(t, "# TYPE m "+name, Policy{}).Families[0].Type, name)
+	}
+}
+
+// The reading of numbers and the writing of fractions aren't proved, so Go's own arithmetic checks them.
+func TestTotalsAgreeWithExactFractions(t *testing.T) {
+	random := rand.New(rand.NewPCG(1, 2))
+	digits := func(most int) string {
+		text := make([]byte, 1+random.IntN(most))
+		for i := range text {
+			text[i] = "0000123456789"[random.IntN(13)]
+		}
+		return string(text)
+	}
+
+	var page strings.Builder
+	page.WriteString("# TYPE m counter\n")
+	totals := make([]big.Rat, 5000)
+	for tenant := range totals {
+		for user := range 3 {
+			value := []string{"", "", "+", "-"}[random.IntN(4)] + digits(40)
+			if random.IntN(2) == 0 {
+				value += "." + digits(40)
+			}
+			if random.IntN(3) == 0 {
+				value += fmt.Sprintf("%c%+03d", "eE"[random.IntN(2)], random.IntN(500)-250)
+			}
+			exact, _ := new(big.Rat).SetString(value)
+			totals[tenant].Add(&totals[tenant], exact)
+			fmt.Fprintf(&page, "m{tenant=\"%d\",user=\"%d\"} %s\n", tenant, user, value)
+		}
+	}
+
+	reduction := mustReduce(t, page.String(), Policy{Allowance: len(totals), Removable: []string{"user"}})
+	lines := strings.Split(string(reduction.Page), "\n")
+	expectEqual(t, len(lines), len(totals)+2)
+	for tenant := range totals {
+		places, _ := totals[tenant].FloatPrec()
+		expectEqual(t, lines[1+tenant], fmt.Sprintf("m{tenant=\"%d\"} %s", tenant, totals[tenant].FloatString(places)))
+	}
 }
 
 func TestRulesAndLabelsReachTheLibrary(t *testing.T) {
@@ -116,6 +162,45 @@ func TestRunningOutOfMemoryEndsOnlyThatCall(t *testing.T) {
 	expectEqual(t, string(mustReduce(t, page, Policy{Allowance: 100_000}).Page), page)
 }
 
+func TestMemoryMayRunOutAtAnyPoint(t *testing.T) {
+	page := usersPage(2000) + "twice 1\ntwice 1\n"
+	policy := Policy{Allowance: 1, Families: map[string]FamilyPolicy{"hits": {Removable: []string{"*"}}}}
+	want := mustReduce(t, page, policy)
+	for policy.MemoryLimit = 1; policy.MemoryLimit < 64<<20; policy.MemoryLimit += 1 + policy.MemoryLimit/50 {
+		reduction, err := Reduce([]byte(page), policy)
+		if err == nil {
+			expectEqual(t, reduction, want)
+			return
+		}
+		expectEqual(t, err, ErrOutOfMemory)
+	}
+	t.Error("no limit was enough")
+}
+
+func TestCallsAtOnceKeepTheirOwnTotalsAndErrors(t *testing.T) {
+	var callers sync.WaitGroup
+	for caller := range 16 {
+		callers.Add(1)
+		go func() {
+			defer callers.Done()
+			users := 1000 + caller
+			page := usersPage(users)
+			for range 20 {
+				_, err := Reduce([]byte(page), Policy{MemoryLimit: 1 << 16})
+				expectEqual(t, err, ErrOutOfMemory)
+				_, err = Reduce([]byte(page+"<html>"), Policy{})
+				expectEqual[error](t, err, &PageError{users + 2, "expected a metric name"})
+
+				reduction, err := Reduce([]byte(page), Policy{Allowance: 1, Removable: []string{"user"}})
+				if err != nil || string(reduction.Page) != fmt.Sprintf("# TYPE hits counter\nhits %d\n", users) {
+					t.Errorf("caller %d didn't get its own total: %v", caller, err)
+				}
+			}
+		}()
+	}
+	callers.Wait()
+}
+
 func TestManyCallsAtOnce(t *testing.T) {
 	var callers sync.WaitGroup
 	for caller := range 16 {
@@ -160,4 +245,32 @@ func TestManyLabelNames(t *testing.T) {
 	reduction := mustReduce(t, page.String(), Policy{Allowance: 1000, Removable: []string{"*"}, MemoryLimit: 64 << 20})
 	expectEqual(t, reduction.Families[0].SeriesAfter, 257)
 	expectEqual(t, strings.Split(string(reduction.Page), "\n")[1], "hits 49744")
+}
+
+// Each of these pages is huge in one way, as a search for recursion or a runaway allocation.
+func TestLopsidedPages(t *testing.T) {
+	const header = "# TYPE m counter\n"
+	zeros := strings.Repeat("0", 1_000_000)
+	var labels strings.Builder
+	for label := range 20_000 {
+		fmt.Fprintf(&labels, "l%d=\"x\",", label)
+	}
+
+	policy := Policy{Allowance: 1, Removable: []string{"*"}, MemoryLimit: 64 << 20}
+	for _, line := range []string{
+		"m{" + labels.String() + "} 1",
+		`m{u="` + strings.Repeat(`\\`, 1_000_000) + `"} 1`,
+		"m{u=\"\x00\"} 1" + strings.Repeat("\n", 1_000_000),
+		`m{u="a"} ` + zeros + "1." + zeros,
+		`m{u="a"} 0.` + zeros + "1e1000001",
+		`m{u="a"} 1` + zeros + "e-1000000",
+		`m{u="a"} 1e` + zeros,
+	} {
+		expectEqual(t, string(mustReduce(t, header+line+"\nm 2\n", policy).Page), header+"m 3\n")
+	}
+
+	for _, value := range []string{"1" + zeros, "0." + zeros + "1", "1e999999999", "1e-999999999"} {
+		_, err := Reduce([]byte("m "+value), policy)
+		expectEqual[error](t, err, &PageError{1, "expected a number within the range of a 64-bit float"})
+	}
 }
