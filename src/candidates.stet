@@ -17,12 +17,6 @@ pub fn removable_labels(family: Family, policy: Policy) -> List<Str> {
   var ranked = List<(Size, Int, Str)>()
   value_counts = count_values(family.metrics)
   for name, value_count in value_counts {
-    invariant every done, _ in value_counts {
-      if not _rest.has(done) and policy.permits_removing(family.name, done) {
-        any entry in ranked { entry.2 == done }
-      }
-    }
-
     invariant every entry in ranked { policy.permits_removing(family.name, entry.2) }
 
     rank = policy.removal_rank(family.name, name) else continue

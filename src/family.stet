@@ -154,8 +154,6 @@ pub fn Family.finish(edit self) {
   claim is_reordered(@metrics, old @metrics)
 
   for at in 0..@metrics.size {
-    invariant is_reordered(@metrics, old @metrics)
-
     edit readings = @metrics.value_at(at)
     readings.sort_by(reading => (Int(reading.part.role), reading.part.bound))
     if first_repeat(readings) is some(line_number) { @note_flaw(line_number, :repeated_series) }

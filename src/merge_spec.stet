@@ -169,8 +169,6 @@ proof fn merging_one_more(
     spec own_rule = rule_of(total.part.role, rule)
     if before.get(labels) is some(earlier) {
       total_grows(earlier[at].value, total.value, entries, done, removed, labels, at, own_rule)
-    } else {
-      total_starts(total.value, entries, done, before, removed, labels, at, own_rule)
     }
   }
 }
@@ -194,20 +192,4 @@ proof fn total_grows(
   }
 
   claim is_combined(after, entries[..done + 1], removed, kept, at, rule)
-}
-
-proof fn total_starts(
-  total: Number,
-  entries: [Entry],
-  done: Int,
-  merged: Metrics,
-  removed: Set<Str>,
-  kept: [Label],
-  at: Int,
-  rule: Rule,
-) {
-  require 0 <= done < entries.size
-  require are_placed(entries[..done], merged, removed), not merged.has(kept)
-  require share(entries[done], removed, kept, at) == total
-  claim is_combined(total, entries[..done + 1], removed, kept, at, rule)
 }

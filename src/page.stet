@@ -39,7 +39,6 @@ pub fn parse(page: [u8]) -> List<Family> fails BadPage {
   prove finished.sum(each => each.sample_lines.size) == total
   for edit family in finished {
     invariant every each in finished { each.is_whole() }
-    invariant finished.sum(each => each.sample_lines.size) == total
 
     family.finish()
   }

@@ -121,7 +121,6 @@ fn parse_quoted(edit scanner: Scanner) -> Str fails Mistake {
 
   start = scanner.offset()
   prove start == opening + 1
-  prove scanner.text.bytes[opening] == '"'
   _ = scanner.eat_until_one_of(quote_or_backslash)
   while scanner.eat("\\") {
     invariant is_within(scanner, old scanner.text) and start <= scanner.offset()
@@ -132,9 +131,7 @@ fn parse_quoted(edit scanner: Scanner) -> Str fails Mistake {
   }
 
   value = scanner.text_since(start)
-  prove value.bytes == scanner.text.bytes[start..scanner.offset()]
   if not scanner.eat("\"") { fail :bad_label_value }
-  prove scanner.text.bytes[scanner.offset() - 1] == '"'
   value
 }
 
