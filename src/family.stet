@@ -16,7 +16,15 @@ pub table Role | suffix: Str | bound_label: Str? {
 // and sorts as that number does. It's 0 for the other roles.
 pub data Part { role: Role, bound: u64 }
 
-pub data Reading { part: Part, bound_text: Str, value: Number, timestamp: Int?, line_number: Size }
+pub type Reading {
+  pub readonly part: Part,
+  pub readonly bound_text: Str,
+  pub value: Number,
+  pub timestamp: Int?,
+  line_number: Size,
+}
+  // The boundary that's compared is always the one that's written.
+  claim if @part.role is :bucket | :quantile { parse_bound(@bound_text) == @part.bound }
 
 // A metric is the readings that share their labels: one for a counter or a gauge, and several for a
 // histogram or a summary. The labels are sorted by name, and leave out a bound and any empty value.
