@@ -10,6 +10,9 @@
 - **Which label goes first?** The one that the policy lists first, and only if that's needed.
 - **What if histograms with different buckets would meet?** The label that tells them apart stays,
   and other labels are tried. They're never cut down to the buckets that they share.
+- **Is a counter or an untyped family with an `le` label a histogram?** Taken not to be: only a TYPE
+  line makes one. It keeps `le`, but if it's a counter or has a rule, its lines are combined one
+  boundary at a time, even where two sets of them have different boundaries.
 
 ## Rules that must always hold
 1. A counter's total is the same after reduction, to the last digit.
@@ -29,7 +32,9 @@
 - CR LF, a missing last newline, a repeated TYPE line and scattered lines of a family are accepted.
   Noticing a download that was cut short is the collector's job.
 - A value has to be within the range of a 64-bit float, with at most 1,074 decimal places.
-- A label with an empty value is the same as no label, as it is in Prometheus.
+- A label with an empty value is the same as no label, as it is in Prometheus. Other values are
+  compared byte for byte, so blanks, case and Unicode spelling all tell them apart.
+- A HELP or TYPE line with no samples makes a family of no series, which is written and reported.
 - A histogram with no TYPE line is read as separate untyped families.
 - Values aren't judged: a negative counter, or buckets that don't rise, are passed on and added.
 
