@@ -215,6 +215,20 @@ test "histograms with different boundaries are withheld" {
     == "no labels to remove were found within max_search_steps"
 }
 
+test "buckets with different boundaries aren't added, even if no TYPE line says histogram" {
+  header = each("", "# TYPE m_bucket untyped\n", "# TYPE m_bucket counter\n")
+  page = header + page_of([
+    `m_bucket{pod='a',le='0.1'} 90`,
+    `m_bucket{pod='a',le='+Inf'} 100`,
+    `m_bucket{pod='b',le='0.5'} 5`,
+    `m_bucket{pod='b',le='+Inf'} 10`,
+  ])
+  families = Map.of_pairs<Text, FamilyPolicy>([("m_bucket", FamilyPolicy { rule: :sum })])
+  reduction = reduce(page, Policy { allowance: 3, removable: ["pod"], families })
+  expect reduction.page == ""
+  expect reduction.families[0].outcome == :withheld(:bounds_differ)
+}
+
 // Whether two histograms, or two summaries, with one boundary each are combined.
 fn are_combined(kind: Str, first: Str, second: Str) -> Bool {
   (name, label) = if kind == "histogram" { ("m_bucket", "le") } else { ("m", "quantile") }
