@@ -67,7 +67,7 @@ pub fn draw_case(edit rng: Rng) -> Case {
 }
 
 fn draw_family(edit rng: Rng, name: Str) -> Family {
-  kind = pick<Kind>(edit rng, Kind.all + [:histogram, :histogram])
+  kind = pick<Kind>(edit rng, Kind.all + [:histogram, :histogram, :summary])
   var headers = List<Text>()
   if rng.chance(0.5) { headers.push("# HELP {name} It's \"{name}\".") }
   if kind != :untyped or rng.chance(0.5) { headers.push("# TYPE {name} {kind.name}") }
@@ -85,13 +85,17 @@ fn draw_family(edit rng: Rng, name: Str) -> Family {
 }
 
 fn draw_series(edit rng: Rng, kind: Kind) -> List<Series> {
-  var names = copy label_names
-  if rng.chance(0.2) { names.insert(3, pick<Text>(edit rng, ["le", "quantile"])) }
-  names.retain(name => name != bound_label(kind))
-
   // With only two values and a gap, many metrics meet.
   values = rng.sample(label_values, 2) + [""]
-  has_bounds = kind == :histogram or rng.chance(0.6)
+  has_bounds = kind == :histogram or rng.chance(if kind == :summary { 0.6 } else { 0.3 })
+
+  // In a counter, a gauge or an untyped family, `le` is an ordinary label unless it's a number.
+  var names = copy label_names
+  if rng.chance(0.2) { names.insert(3, pick<Text>(edit rng, ["le", "quantile"])) }
+  if has_bounds or kind == :summary or values.any(value => value.to_float() is not none) {
+    names.retain(name => name != bound_label(kind))
+  }
+
   layouts = List.filled_by(3, _ => draw_parts(edit rng, kind, has_bounds))
   layout_label = rng.below(names.size + 2)
   timestamp_chance = pick(edit rng, [0.0, 0.0, 0.8, 1.0])
@@ -122,14 +126,17 @@ fn draw_series(edit rng: Rng, kind: Kind) -> List<Series> {
 }
 
 fn draw_parts(edit rng: Rng, kind: Kind, has_bounds: Bool) -> List<Part> {
-  if kind is not :histogram | :summary { return [:plain] }
-
   // The two boundaries that are closest are the likeliest.
   var parts = List<Part>()
   if has_bounds { parts.push(:bound(rng.between(3, 4))) }
   if has_bounds and rng.chance(0.4) { _ = parts.push_unique(:bound(rng.below(bounds.size))) }
-  if rng.chance(0.7) { parts.push(:sum) }
-  if rng.chance(0.7) or parts.is_empty() { parts.push(:count) }
+  if kind is :histogram | :summary {
+    if rng.chance(0.7) { parts.push(:sum) }
+    if rng.chance(0.7) or parts.is_empty() { parts.push(:count) }
+  } else if parts.is_empty() or rng.chance(0.1) {
+    parts.push(:plain)
+  }
+
   parts
 }
 
@@ -143,8 +150,8 @@ fn draw_value(edit rng: Rng) -> Value {
   }
 }
 
-pub fn bound_label(kind: Kind) -> Str? {
-  if kind == :histogram { "le" } else if kind == :summary { "quantile" } else { none }
+fn bound_label(kind: Kind) -> Str {
+  if kind == :summary { "quantile" } else { "le" }
 }
 
 pub fn series_name(family: Str, kind: Kind, part: Part) -> Text {
@@ -159,10 +166,7 @@ pub fn series_name(family: Str, kind: Kind, part: Part) -> Text {
 // Each label as it's written, with any bound last.
 pub fn label_pairs(kind: Kind, series: Series) -> List<Text> {
   var pairs = series.labels.map(label => "{label.name}=\"{label.value}\"")
-  if series.part is :bound(_) and bound_label(kind) is some(name) {
-    pairs.push("{name}=\"{series.bound_text}\"")
-  }
-
+  if series.part is :bound(_) { pairs.push("{bound_label(kind)}=\"{series.bound_text}\"") }
   pairs
 }
 

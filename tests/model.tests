@@ -59,7 +59,7 @@ fn combine(rule: Rule, a: Value, b: Value) -> Value {
 
 fn position(part: Part) -> Int {
   match part {
-    :plain => 0
+    :plain => -1
     :bound(at) => at
     :sum => 100
     :count => 101
