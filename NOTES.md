@@ -10,9 +10,9 @@
 - **Which label goes first?** The one that the policy lists first, and only if that's needed.
 - **What if histograms with different buckets would meet?** The label that tells them apart stays,
   and other labels are tried. They're never cut down to the buckets that they share.
-- **Is a counter or an untyped family with an `le` label a histogram?** Taken not to be: only a TYPE
-  line makes one. It keeps `le`, but if it's a counter or has a rule, its lines are combined one
-  boundary at a time, even where two sets of them have different boundaries.
+- **Is a counter or an untyped family with an `le` label a histogram?** Its lines are taken as
+  buckets wherever `le` is a number, in a gauge too, so they're combined only when their boundaries
+  match. A family that uses `le` for some other number may be withheld for that.
 
 ## Rules that must always hold
 1. A counter's total is the same after reduction, to the last digit.
@@ -27,15 +27,17 @@
 **Reading**
 - One line that can't be read fails the whole page, with its line number. So does a TYPE line that
   contradicts an earlier line, or that would give two families a series of the same name.
-- A family is withheld as malformed, even if it fits, when it repeats a series, lacks a number in `le`
-  or `quantile`, or is a histogram with a line that isn't a bucket, a sum or a count.
+- A family is withheld as malformed, even if it fits, when it repeats a series or a boundary, has a
+  histogram's bucket or a summary's quantile without a number in `le` or `quantile`, or is a histogram
+  with a line that isn't a bucket, a sum or a count.
 - CR LF, a missing last newline, a repeated TYPE line and scattered lines of a family are accepted.
   Noticing a download that was cut short is the collector's job.
 - A value has to be within the range of a 64-bit float, with at most 1,074 decimal places.
 - A label with an empty value is the same as no label, as it is in Prometheus. Other values are
   compared byte for byte, so blanks, case and Unicode spelling all tell them apart.
 - A HELP or TYPE line with no samples makes a family of no series, which is written and reported.
-- A histogram with no TYPE line is read as separate untyped families.
+- A histogram with no TYPE line is read as separate untyped families. Each needs its own rule, and
+  they may lose different labels.
 - Values aren't judged: a negative counter, or buckets that don't rise, are passed on and added.
 
 **Combining**
@@ -56,4 +58,4 @@
 - Families are written in the order that they first appear, each with its first HELP line and its
   type. Other comments are dropped, and a withheld family leaves nothing on the page.
 - A family that fits keeps its sample lines exactly. A reduced one has its labels sorted by name, with
-  `le` or `quantile` last and empty ones left out, and its values in plain digits.
+  its boundary or quantile last and empty ones left out, and its values in plain digits.

@@ -3,10 +3,12 @@
 import ./number { Number }
 import ./syntax { Kind, Label, Sample }
 
-// What a line measures, with the ending on its name and the label that holds its bound.
+// What a line measures, with the ending on its name and the label that holds its bound. A
+// bare bucket is one whose family isn't declared as a histogram, and so has the line's whole name.
 pub table Role | suffix: Str | bound_label: Str? {
   value        | ""          | none
   bucket       | "_bucket"   | "le"
+  bare_bucket  | ""          | "le"
   quantile     | ""          | "quantile"
   sum          | "_sum"      | none
   count        | "_count"    | none
@@ -24,10 +26,11 @@ pub type Reading {
   line_number: Size,
 }
   // The boundary that's compared is always the one that's written.
-  claim if @part.role is :bucket | :quantile { parse_bound(@bound_text) == @part.bound }
+  claim if @part.role.bound_label is not none { parse_bound(@bound_text) == @part.bound }
 
-// A metric is the readings that share their labels: one for a counter or a gauge, and several for a
-// histogram or a summary. The labels are sorted by name, and leave out a bound and any empty value.
+// A metric is the readings that share their labels: one for a plain counter or gauge, and several
+// for a histogram or a summary. The labels are sorted by name, and leave out a bound and any empty
+// value.
 pub type Metrics = Map<List<Label>, List<Reading>>
 
 pub fn add_counts(a: Size, b: Size) -> Size {
@@ -63,6 +66,19 @@ pub data Family {
 }
 
 pub fn Family.kind(self) -> Kind { @declared_kind else :untyped }
+
+// The role of a line that has the family's own name. Federation publishes a histogram's buckets as
+// untyped, and some services as a counter, but they still can't be added unless their bounds match.
+pub fn Family.own_role(self, labels: [Label]) -> Role {
+  match @kind() {
+    :histogram => :value
+    :summary => :quantile
+    :counter | :gauge | :untyped => {
+      has_bound = labels.any(label => label.name == "le" and parse_bound(label.value) is not none)
+      if has_bound { :bare_bucket } else { :value }
+    }
+  }
+}
 
 // Every sample line has a reading, unless the family is flawed and so will be withheld.
 pub spec fn Family.is_whole(self) -> Bool {

@@ -27,8 +27,8 @@ pub fn have_same_parts(a: [Reading], b: [Reading]) -> Bool {
   true
 }
 
-// Returns none if two metrics with different parts would meet. `rule` applies to plain values and
-// quantiles. Buckets, sums and counts are always added.
+// Returns none if two metrics with different parts would meet. A histogram's buckets, and any sum
+// or count, are always added. `rule` applies to the other lines.
 pub fn merge(metrics: Metrics, removed: Set<Str>, rule: Rule) -> Metrics? {
   from metrics
   spec entries = metrics.entry_list()
@@ -77,7 +77,8 @@ fn absorb(edit total: Reading, reading: Reading, rule: Rule) {
   claim total.part == old total.part
   claim is_step(total.value, old total.value, reading.value, rule_of(total.part.role, rule))
 
-  total.value = match if total.part.role is :value | :quantile { rule } else { Rule.sum } {
+  follows_rule = total.part.role is :value | :bare_bucket | :quantile
+  total.value = match if follows_rule { rule } else { Rule.sum } {
     :sum => total.value.plus(reading.value)
     :min => total.value.least(reading.value)
     :max => total.value.greatest(reading.value)

@@ -46,7 +46,7 @@ pub spec fn are_combined(merged: Metrics, entries: [Entry], removed: Set<Str>, r
   }
 }
 
-// Buckets, sums and counts are added, whatever the family's rule is.
+// A histogram's buckets, and any sum or count, are added, whatever the family's rule is.
 spec fn rule_of(role: Role, rule: Rule) -> Rule {
   if role is :bucket | :sum | :count { :sum } else { rule }
 }

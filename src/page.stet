@@ -74,7 +74,7 @@ fn add_line(edit families: Families, line: Str, line_number: Size) fails Mistake
     :sample(sample) => {
       (name, part_role) = owner(families, sample.name) else (sample.name, Role.value)
       edit family = families.get_or_insert(name, Family { name })
-      role = if part_role == :value and family.kind() == :summary { :quantile } else { part_role }
+      role = if part_role == :value { family.own_role(sample.labels) } else { part_role }
       family.add(sample, role, line, line_number)
     }
   }
