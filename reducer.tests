@@ -229,6 +229,22 @@ test "buckets with different boundaries aren't added, even if no TYPE line says 
   expect reduction.families[0].outcome == :withheld(:bounds_differ)
 }
 
+test "a histogram that fits isn't withheld for having many labels" {
+  // The two handlers have different buckets, so handler has to stay, and then code has to go.
+  constant_labels = "app='a',cluster='a',env='a',node='a',pod='a',region='a',team='a',version='a'"
+  var page = "# TYPE m histogram\n"
+  for (handler, bound) in [("login", "0.1"), ("export", "60")] {
+    for code in [200, 500] {
+      page.add(page_of([
+        "m_bucket\{{constant_labels},handler='{handler}',code='{code}',le='{bound}'} 1",
+      ]))
+    }
+  }
+
+  report = reduce(page, Policy { allowance: 2, removable: ["*", "code"] }).families[0]
+  expect report.outcome == :reduced(["code"])
+}
+
 // Whether two histograms, or two summaries, with one boundary each are combined.
 fn are_combined(kind: Str, first: Str, second: Str) -> Bool {
   (name, label) = if kind == "histogram" { ("m_bucket", "le") } else { ("m", "quantile") }
