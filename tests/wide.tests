@@ -1,0 +1,52 @@
+// Draws histograms with too many labels for the model to try every choice. Each is built from a
+// known answer: it fits if just the one or two labels that its buckets follow are kept.
+
+import random { Rng }
+import /reducer { reduce }
+import /src/policy { Policy }
+
+// A row has a value for each label.
+type Row = List<Int>
+
+// As on real pages, most of the other labels have only one or two values.
+fn draw_rows(edit rng: Rng, labels: [Int], deciding: [Int]) -> List<Row> {
+  value_counts = labels.map(label => {
+    if deciding.has(label) { rng.between(2, 5) } else { [1, 1, 1, 2, 2, 30][rng.below(6)] }
+  })
+
+  Set.of(List.filled_by(40, _ => value_counts.map(count => rng.below(count)))).keys()
+}
+
+// The rows as they look with only these labels.
+fn distinct(rows: [Row], kept: [Int]) -> Int {
+  Set.of(rows.map(row => kept.map(label => row[label]))).size
+}
+
+test "a histogram is kept if one or two of 15 labels keep its buckets apart" (seed: u64) {
+  var rng = random.new(seed)
+  labels = List.filled_by(rng.between(10, 15), label => label)
+  deciding = rng.sample(labels, 1 + rng.below(2))
+  rows = draw_rows(edit rng, labels, deciding)
+
+  var page = "# TYPE m histogram\n"
+  for row in rows {
+    pairs = labels.map(label => "l{label}=\"{row[label]}\"").join(",")
+    page.add("m_bucket\{{pairs},le=\"{deciding.sum(label => row[label]) % 3}\"} 1\n")
+  }
+
+  var removable = labels.map(label => "l{label}")
+  rng.shuffle(edit removable)
+  removable.insert(rng.below(labels.size), "*")
+  removable.retain(name => name == "*" or rng.chance(0.3))
+  allowance = distinct(rows, deciding) + rng.below(3)
+  reduction = reduce(page, Policy { allowance, removable })
+
+  removed = match reduction.families[0].outcome {
+    :unchanged => List<Text>()
+    :reduced(names) => names
+    :withheld(reason) => panic("a family that could fit was withheld: {reason}")
+  }
+
+  kept = labels.filter(label => not removed.has("l{label}"))
+  expect reduction.families[0].series_after == distinct(rows, kept) <= allowance
+}
