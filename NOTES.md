@@ -52,7 +52,9 @@
 - A label is removed from the whole family or not at all. A family's own removable labels go before
   the policy's, and ties under `*` go by name.
 - If the search runs out of steps, the labels that it hasn't settled are all removed. If that would
-  combine different boundaries, the family is withheld.
+  combine different boundaries, a second search looks for the fewest labels that keep them apart, and
+  others then stay if there's room. By default it finds any one among 255 labels, or any two among
+  15. The family is withheld if it finds none.
 
 **Writing**
 - Families are written in the order that they first appear, each with its first HELP line and its

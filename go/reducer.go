@@ -21,8 +21,9 @@ type Policy struct {
 	Protected []string `json:"protected"`
 	// Families is keyed by the name on a family's TYPE line.
 	Families map[string]FamilyPolicy `json:"families"`
-	// MaxSearchSteps limits the time spent on one family. Each step settles one label, and reads the
-	// family once or twice. Zero means 256, which is enough to try every choice among seven labels.
+	// MaxSearchSteps limits a search for labels to remove. Each step reads the family once or twice.
+	// A family with mixed boundaries may take three searches, and any other takes one. Zero means
+	// 256, which is enough to try every choice among seven labels.
 	MaxSearchSteps uint32 `json:"max_search_steps"`
 	// MemoryLimit is the most bytes that the library may use in one call. Zero means no limit.
 	MemoryLimit uint64 `json:"memory_limit"`

@@ -29,8 +29,8 @@ pub data Policy {
   protected: List<Text> = [],
   // The key is the name on the family's TYPE line.
   families: Map<Text, FamilyPolicy> = Map(),
-  // Limits the time spent on one family. Each step settles one label, and reads the family once or
-  // twice.
+  // Limits a search for labels to remove. Each step reads the family once or twice. A family with
+  // mixed boundaries may take three searches, and any other takes one.
   max_search_steps: u32 = default_max_search_steps,
 }
 

@@ -2,6 +2,8 @@
 //
 // Removing more labels never makes more series, but it may bring together histograms that can't be
 // added. So removing labels one after another could miss a choice that works, and we backtrack.
+// That tries choices in order of preference, and with many labels it may never reach one that
+// works. So if it runs out of steps, we first find a few labels that keep those histograms apart.
 
 import ./family { Metrics, add_counts }
 import ./merge { has_source, have_same_parts, parts_match, series_left, without }
@@ -24,18 +26,18 @@ pub spec fn fits(metrics: Metrics, removed: [Str], allowance: Int) -> Bool {
   series_left(metrics.entry_list(), Set.of(removed)) <= allowance
 }
 
+spec fn is_choice(removed: [Str], metrics: Metrics, candidates: [Str], allowance: Int) -> Bool {
+  fits(metrics, removed, allowance) and every label in removed { candidates.has(label) }
+}
+
 pub spec fn are_alike(metrics: Metrics) -> Bool {
   every _, readings in metrics { parts_match(readings, metrics.value_at(0)) }
 }
 
-// Settles the candidates from last to first, and keeps each one if the family can fit with it. So
-// no label is removed needlessly, unless that takes more than `max_steps` steps to work out.
+// Makes up to three searches, each of at most `max_steps` steps.
 pub fn choose(metrics: Metrics, candidates: [Str], allowance: Int, max_steps: Int) -> Choice {
   from candidates
-  claim if result is :remove(labels) { fits(metrics, labels, allowance) }
-  claim if result is :remove(labels) {
-    every label in labels { candidates.has(label) }
-  }
+  claim if result is :remove(labels) { is_choice(labels, metrics, candidates, allowance) }
 
   // If the metrics all have the same parts, the only obstacle is that there are too many.
   claim if result is :too_many_series(fewest) {
@@ -46,6 +48,24 @@ pub fn choose(metrics: Metrics, candidates: [Str], allowance: Int, max_steps: In
 
   fewest = count_series(metrics, candidates, Int.max_value())
   if fewest > allowance { return :too_many_series(fewest) }
+
+  preferred = settle(metrics, candidates, allowance, max_steps)
+  if preferred is not :gave_up { return preferred }
+
+  coarse = keep_apart(metrics, candidates, allowance, max_steps)
+  :remove(safe) = coarse else return coarse
+
+  // Any of these can go, so this search only has to keep as many as there's room for.
+  settle(metrics, safe, allowance, max_steps)
+}
+
+// Settles the candidates from last to first, and keeps each one if the family can fit with it. So
+// no label is removed needlessly, unless that takes more than `max_steps` steps to work out.
+fn settle(metrics: Metrics, candidates: [Str], allowance: Int, max_steps: Int) -> Choice {
+  from candidates
+  proved require fits(metrics, candidates, allowance)
+  claim if result is :remove(labels) { is_choice(labels, metrics, candidates, allowance) }
+  claim if are_alike(metrics) { result is :remove(_) } else { result is not :too_many_series(_) }
 
   // This is true of all counters and gauges and most histograms, which then never backtrack.
   is_uniform = metrics.all((_, readings) => have_same_parts(readings, metrics.value_at(0)))
@@ -69,7 +89,7 @@ pub fn choose(metrics: Metrics, candidates: [Str], allowance: Int, max_steps: In
 
     next = undecided - 1
     with_next = [candidates[next]] + removed
-    if is_uniform or can_merge(metrics, with_next) {
+    if is_uniform or find_clash(metrics, with_next) is none {
       pending.push(Branch { removed: with_next, undecided: next })
     }
 
@@ -82,7 +102,32 @@ pub fn choose(metrics: Metrics, candidates: [Str], allowance: Int, max_steps: In
   // If the steps ran out, it's better to lose the undecided labels than the whole family.
   best = pending.pop() else return :bounds_differ
   removed = candidates[..best.undecided] + best.removed
-  if is_uniform or can_merge(metrics, removed) { :remove(removed) } else { :gave_up }
+  if is_uniform or find_clash(metrics, removed) is none { :remove(removed) } else { :gave_up }
+}
+
+// Keeps as few of the candidates as it can. Wherever two metrics clash, a label that tells them
+// apart has to stay, so only those are tried. Among n candidates, it finds any one label that's
+// enough in n + 1 steps, and any two in n * n + 1.
+fn keep_apart(metrics: Metrics, candidates: [Str], allowance: Int, max_steps: Int) -> Choice {
+  from candidates
+  claim if result is :remove(labels) { is_choice(labels, metrics, candidates, allowance) }
+  claim result is not :too_many_series(_)
+
+  // The sets of labels to try keeping, with the smallest first.
+  var queue: List<Set<Str>> = [Set()]
+  for step in 0..max_steps {
+    kept = queue.get(step) else return :bounds_differ
+    removed = candidates.filter(label => not kept.has(label))
+    if count_series(metrics, removed, allowance) > allowance { continue }
+
+    differing = find_clash(metrics, removed) else return :remove(removed)
+    for label in reverse removed {
+      if queue.size >= max_steps { break }
+      if differing.has(label) { queue.push(kept.union(Set.of([label]))) }
+    }
+  }
+
+  :gave_up
 }
 
 // Counts the series that would be left, but stops as soon as there are more than `enough`.
@@ -105,13 +150,20 @@ fn count_series(metrics: Metrics, removed: [Str], enough: Int) -> Size {
   count
 }
 
-fn can_merge(metrics: Metrics, removed: [Str]) -> Bool {
+// Looks for two metrics with different parts that would meet, and returns the names of the labels
+// that tell them apart now.
+fn find_clash(metrics: Metrics, removed: [Str]) -> Set<Str>? {
+  from metrics
+
   names = Set.of(removed)
   var first_positions = Map<List<Label>, Size>()
   for at in 0..metrics.size {
     first = first_positions.get_or_insert(without(metrics.key_at(at), names), at)
-    if not have_same_parts(metrics.value_at(first), metrics.value_at(at)) { return false }
+    if not have_same_parts(metrics.value_at(first), metrics.value_at(at)) {
+      (a, b) = (Set.of(metrics.key_at(first)), Set.of(metrics.key_at(at)))
+      return Set.of(a.difference(b).union(b.difference(a)).map(label => label.name))
+    }
   }
 
-  true
+  none
 }

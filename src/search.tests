@@ -1,13 +1,19 @@
+import random
 import ./page
 
 // Each row is a histogram with one bucket: a character for each of the labels a, b and c, and then
 // its boundary. The candidates are a, b and c, in that order.
-fn chosen(rows: Str, allowance: Int, max_steps: Int = 100) -> Text {
+fn page_of(rows: Str) -> Text {
   var text = "# TYPE m histogram\n"
   for row in rows.words() {
     text.add("m_bucket\{a=\"{row[0]}\",b=\"{row[1]}\",c=\"{row[2]}\",le=\"{row[3]}\"} 1\n")
   }
 
+  text
+}
+
+fn chosen(rows: Str, allowance: Int, max_steps: Int = 100) -> Text {
+  text = page_of(rows)
   families = page.parse(text) catch _ { panic("the test's page can't be read") }
   match choose(families[0].metrics, ["a", "b", "c"], allowance, max_steps) {
     :remove(labels) => labels.join(" ")
@@ -45,4 +51,21 @@ test "when the steps run out, the undecided labels go if they can" {
   expect chosen(cube, 4, max_steps: 0) == "a b c"
   expect chosen(cube, 4, max_steps: 1) == "a b"
   expect chosen("0001 0011 1002 1012", 2, max_steps: 1) == "gave up"
+}
+
+test "keeping histograms apart finds a choice exactly when there is one" (seed: u64) {
+  var rng = random.new(seed)
+  rows = rng.sample(cube.words().list(), 1 + rng.below(8)).map(row => "{row[..3]}{rng.below(2)}")
+  text = page_of(rows.join(" "))
+  families = page.parse(text)
+  allowance = 1 + rng.below(rows.size)
+
+  choice = keep_apart(families[0].metrics, ["a", "b", "c"], allowance, 100)
+  if chosen(rows.join(" "), allowance) == "bounds differ" {
+    expect choice is :bounds_differ
+  } else {
+    expect choice is :remove(labels)
+      and merge.merge(families[0].metrics, Set.of(labels), :sum) is some(merged)
+      and merged.size <= allowance
+  }
 }
