@@ -67,6 +67,8 @@ func TestAMistypedPolicyIsRefused(t *testing.T) {
 		`{"protect": ["tenant"]}`,
 		`{"families": {"up": {"protect": ["tenant"]}}}`,
 		`{"allowance": 1}, "protected": ["tenant"]}`,
+		`{"protected": ["tenant"], "removable": ["*"], "protected": ["region"]}`,
+		`{"families": {"up": {"protected": ["tenant"]}, "up": {"allowance": 1}}}`,
 	} {
 		if _, err := parsePolicy([]byte(text)); err == nil {
 			t.Errorf("accepted %s", text)
