@@ -1,9 +1,13 @@
 package main
 
 import (
+	"fmt"
 	"os"
+	"reflect"
 	"strings"
 	"testing"
+
+	"metrics/reducer"
 )
 
 const demoPolicy = "../../../demo/policy.json"
@@ -73,5 +77,39 @@ func TestAMistypedPolicyIsRefused(t *testing.T) {
 		if _, err := parsePolicy([]byte(text)); err == nil {
 			t.Errorf("accepted %s", text)
 		}
+	}
+}
+
+// A later key would replace an earlier one, so no setting may be given twice, in any spelling.
+func TestEverySettingIsAcceptedOnceAndRefusedTwice(t *testing.T) {
+	for layout, settings := range map[string]reflect.Type{
+		`{%s}`: reflect.TypeFor[reducer.Policy](),
+		`{"families": {"first": {"rule": "sum", "protected": ["a", "a"]}, "up": {%s}}}`: reflect.TypeFor[reducer.FamilyPolicy](),
+	} {
+		for _, field := range reflect.VisibleFields(settings) {
+			key := field.Tag.Get("json")
+			for _, spelling := range []string{key, strings.ToUpper(key), fmt.Sprintf(`\u%04x%s`, key[0], key[1:])} {
+				once := fmt.Sprintf(`"%s": null`, spelling)
+				expectAccepted(t, fmt.Sprintf(layout, once), true)
+				expectAccepted(t, fmt.Sprintf(layout, fmt.Sprintf(`"%s": null, %s`, key, once)), false)
+			}
+		}
+	}
+}
+
+func TestFamiliesAreToldApartByTheirExactNames(t *testing.T) {
+	names := []string{"up", "UP", "families", "Families"}
+	for _, first := range names {
+		for _, second := range names {
+			text := fmt.Sprintf(`{"families": {%q: {"rule": "sum"}, "other": {}, %q: {"rule": "sum"}}}`, first, second)
+			expectAccepted(t, text, first != second)
+		}
+	}
+}
+
+func expectAccepted(t *testing.T, text string, want bool) {
+	t.Helper()
+	if _, err := parsePolicy([]byte(text)); (err == nil) != want {
+		t.Errorf("%s: got the error %v", text, err)
 	}
 }
