@@ -13,6 +13,7 @@ import (
 	"fmt"
 	"io"
 	"os"
+	"strings"
 
 	"metrics/reducer"
 )
@@ -63,5 +64,39 @@ func parsePolicy(text []byte) (reducer.Policy, error) {
 	if _, err := decoder.Token(); err != io.EOF {
 		return policy, errors.New("there's more text after the policy")
 	}
-	return policy, nil
+	return policy, checkKeys(json.NewDecoder(bytes.NewReader(text)), 0)
+}
+
+// The keys at this depth of a policy are the names of families.
+const familiesDepth = 1
+
+// checkKeys reads one value and refuses any key that's repeated in it. Decode keeps only the last,
+// so a second "protected" would undo the first.
+func checkKeys(decoder *json.Decoder, depth int) error {
+	opening, err := decoder.Token()
+	if _, isNested := opening.(json.Delim); err != nil || !isNested {
+		return err
+	}
+	seen := map[string]bool{}
+	for decoder.More() {
+		if opening == json.Delim('{') {
+			token, err := decoder.Token()
+			if err != nil {
+				return err
+			}
+			key := token.(string)
+			if depth != familiesDepth {
+				key = strings.ToUpper(key) // Decode ignores the case of a setting's name.
+			}
+			if seen[key] {
+				return fmt.Errorf("%q is given twice", token)
+			}
+			seen[key] = true
+		}
+		if err := checkKeys(decoder, depth+1); err != nil {
+			return err
+		}
+	}
+	_, err = decoder.Token()
+	return err
 }
