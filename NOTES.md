@@ -13,6 +13,14 @@
 - **Is a counter or an untyped family with an `le` label a histogram?** Its lines are taken as
   buckets wherever `le` is a number, in a gauge too, so they're combined only when their boundaries
   match. A family that uses `le` for some other number may be withheld for that.
+- **May quantiles be added in a family that isn't declared as a summary?** They are, in a counter or
+  under `sum`, so two 90th percentiles of 1 and 2 make 3. They could be withheld, as a summary's are.
+- **Should a report say that the search ran out of steps?** It doesn't, unless the family is withheld.
+  So a family with over 256 removable labels may lose some needlessly, and look like any other.
+- **Does a family's own `*` cover a label that the policy lists?** No, so that label goes last. With
+  `user` in the policy and `*` in the family, `code` may be removed while `user` stays.
+- **Should a page with no last newline be refused?** It isn't, so a download that's cut inside its last
+  value gives a smaller number.
 
 ## Rules that must always hold
 1. A counter's total is the same after reduction, to the last digit.
