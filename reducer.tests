@@ -229,6 +229,42 @@ test "buckets with different boundaries aren't added, even if no TYPE line says 
   expect reduction.families[0].outcome == :withheld(:bounds_differ)
 }
 
+// The page that's left of a family `rpc` when it may lose `pod`, or why it's withheld.
+fn without_pods(lines: [Str], allowance: Int, rule: Rule?) -> Text {
+  families = Map.of_pairs<Text, FamilyPolicy>([("rpc", FamilyPolicy { rule })])
+  reduction = reduce(page_of(lines), Policy { allowance, removable: ["pod"], families })
+  if reduction.families[0].outcome is :withheld(reason) { "{reason}" } else { reduction.page }
+}
+
+test "quantiles aren't added, even if no TYPE line says summary" {
+  (a, b) = (`rpc{pod='a',quantile='0.9'} 1`, `rpc{pod='b',quantile='0.9'} 2`)
+  expect without_pods([a, b], 1, :sum) == "summed_quantiles"
+  expect without_pods([`# TYPE rpc counter`, a, b], 1, none) == "summed_quantiles"
+  expect without_pods([`# TYPE rpc counter`, a, b], 1, :max) == "summed_quantiles"
+  expect without_pods([a, b], 1, :max) == page_of([`rpc{quantile='0.9'} 2`])
+  expect without_pods([a, b], 2, :sum) == page_of([a, b])
+}
+
+test "a gauge's quantiles are combined only where they match" {
+  lines: List<Str> = [
+    `# TYPE rpc gauge`,
+    `rpc{pod='a',quantile='0.5'} 8`,
+    `rpc{pod='a',quantile='0.9'} 9`,
+    `rpc{pod='b',quantile='0.5'} 1`,
+  ]
+  expect without_pods(lines + [`rpc{pod='b',quantile='0.99'} 2`], 3, :max) == "bounds_differ"
+  expect without_pods(lines + [`rpc{pod='b',quantile='0.90'} 2`], 3, :max)
+    == page_of([`# TYPE rpc gauge`, `rpc{quantile='0.5'} 8`, `rpc{quantile='0.9'} 9`])
+}
+
+test "quantile is an ordinary label if it isn't a number, or if the line is a bucket" {
+  expect without_pods([`rpc{pod='a',quantile='high'} 1`, `rpc{pod='b',quantile='high'} 2`], 1, :sum)
+    == page_of([`rpc{quantile='high'} 3`])
+
+  (a, b) = (`rpc{pod='a',le='1',quantile='0.9'} 1`, `rpc{pod='b',le='1.0',quantile='0.9'} 2`)
+  expect without_pods([a, b], 1, :sum) == page_of([`rpc{quantile='0.9',le='1'} 3`])
+}
+
 test "a histogram that fits isn't withheld for having many labels" {
   // The two handlers have different buckets, so handler has to stay, and then code has to go.
   constant_labels = "app='a',cluster='a',env='a',node='a',pod='a',region='a',team='a',version='a'"

@@ -88,6 +88,8 @@ test flaw {
   "counter", `m{a=""} 1`, `m 1`                                => "repeated_series at 3"
   "counter", `m{le="1"} 1`, `m{le="1.0"} 1`                    => "repeated_series at 3"
   "counter", `m{le="acme"} 1`, `m{le="NaN"} 1`                 => "none"
+  "gauge", `m{quantile="0.9"} 1`, `m{quantile="0.90"} 1`       => "repeated_series at 3"
+  "gauge", `m{quantile="high"} 1`, `m{quantile="NaN"} 1`       => "none"
   "histogram", `m_bucket{le="1"} 1`, `m_bucket{le="1.0"} 1`    => "repeated_series at 3"
   "histogram", `m_bucket{le="0"} 1`, `m_bucket{le="-0"} 1`     => "repeated_series at 3"
   "histogram", `m_bucket{le="0"} 1`, `m_bucket{le="5e-324"} 1` => "none"
