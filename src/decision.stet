@@ -56,10 +56,10 @@ pub fn decide(family: Family, policy: Policy) -> Decision {
     }
   }
 
-  // A summary's quantiles are never added up.
+  // Quantiles are never added up, whatever type their family has.
   claim if result is :reduced(_)
-      and family.declared_kind == :summary
-      and policy.rule_for(family.name) == :sum {
+      and (family.declared_kind is some(:counter | :histogram)
+        or policy.rule_for(family.name) == :sum) {
     every entry in entries {
       every reading in entry.value { reading.part.role != :quantile }
     }

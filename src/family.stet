@@ -89,6 +89,13 @@ pub fn Family.add(edit self, take sample: Sample, role: Role, line: Str, line_nu
   from line
   spec key = metric_labels((old sample).labels, role)
 
+  // A bucket or a quantile is never filed as a plain value, which could be added to any other.
+  proved require if role == :value and @kind() != :histogram {
+    every label in sample.labels {
+      if label.name is "le" | "quantile" { parse_bound(label.value) is none }
+    }
+  }
+
   claim @sample_lines == old @sample_lines + [line]
   claim if (old self).is_whole() { @is_whole() }
 

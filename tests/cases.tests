@@ -7,7 +7,7 @@ import /src/syntax { Kind }
 pub type Value = hundredths(i128) | infinity | negative_infinity | nan
 
 // Which line of a metric this is. Parts sort in the order that they're written.
-pub type Part = plain | bound(Int) | sum | count
+pub type Part = plain | bucket(Int) | quantile(Int) | sum | count
 
 // Each boundary's spellings, in rising order.
 const bounds: List<List<Text>> = [
@@ -87,16 +87,22 @@ fn draw_family(edit rng: Rng, name: Str) -> Family {
 fn draw_series(edit rng: Rng, kind: Kind) -> List<Series> {
   // With only two values and a gap, many metrics meet.
   values = rng.sample(label_values, 2) + [""]
-  has_bounds = kind == :histogram or rng.chance(if kind == :summary { 0.6 } else { 0.3 })
-
-  // In a counter, a gauge or an untyped family, `le` is an ordinary label unless it's a number.
-  var names = copy label_names
-  if rng.chance(0.2) { names.insert(3, pick<Text>(edit rng, ["le", "quantile"])) }
-  if has_bounds or kind == :summary or values.any(value => value.to_float() is not none) {
-    names.retain(name => name != bound_label(kind))
+  (has_buckets, has_quantiles) = match kind {
+    :histogram => (true, false)
+    :summary => (false, rng.chance(0.6))
+    :counter | :gauge | :untyped => (rng.chance(0.3), rng.chance(0.3))
   }
 
-  layouts = List.filled_by(3, _ => draw_parts(edit rng, kind, has_bounds))
+  layouts = List.filled_by(3, _ => draw_parts(edit rng, kind, has_buckets, has_quantiles))
+  has_numbers = values.any(value => value.to_float() is not none)
+
+  var names = copy label_names
+  extra = pick<Text>(edit rng, ["le", "quantile"])
+  if rng.chance(0.3)
+      and layouts.all(parts => parts.all(part => is_ordinary(extra, has_numbers, kind, part))) {
+    names.insert(3, extra)
+  }
+
   layout_label = rng.below(names.size + 2)
   timestamp_chance = pick(edit rng, [0.0, 0.0, 0.8, 1.0])
 
@@ -115,7 +121,11 @@ fn draw_series(edit rng: Rng, kind: Kind) -> List<Series> {
       series.push(Series {
         labels,
         part,
-        bound_text: if part is :bound(at) { pick(edit rng, bounds[at]) } else { "" },
+        bound_text: if part is :bucket(at) | :quantile(at) {
+          pick(edit rng, bounds[at])
+        } else {
+          ""
+        },
         value: draw_value(edit rng),
         timestamp: if rng.chance(timestamp_chance) { rng.between(-5, 5) } else { none },
       })
@@ -125,11 +135,27 @@ fn draw_series(edit rng: Rng, kind: Kind) -> List<Series> {
   series
 }
 
-fn draw_parts(edit rng: Rng, kind: Kind, has_bounds: Bool) -> List<Part> {
-  // The two boundaries that are closest are the likeliest.
+// Whether a line can have `le` or `quantile` as an ordinary label, and still be this part.
+fn is_ordinary(name: Str, is_number: Bool, kind: Kind, part: Part) -> Bool {
+  match part {
+    :plain => not is_number
+    :bucket(_) => name == "quantile"
+    :quantile(_) => name == "le" and (kind == :summary or not is_number)
+    :sum | :count => true
+  }
+}
+
+// The two boundaries that are closest are the likeliest.
+fn draw_bounds(edit rng: Rng) -> List<Int> {
+  var drawn: List<Int> = [rng.between(3, 4)]
+  if rng.chance(0.4) { _ = drawn.push_unique(rng.below(bounds.size)) }
+  drawn
+}
+
+fn draw_parts(edit rng: Rng, kind: Kind, has_buckets: Bool, has_quantiles: Bool) -> List<Part> {
   var parts = List<Part>()
-  if has_bounds { parts.push(:bound(rng.between(3, 4))) }
-  if has_bounds and rng.chance(0.4) { _ = parts.push_unique(:bound(rng.below(bounds.size))) }
+  if has_buckets { parts += draw_bounds(edit rng).map(at => Part.bucket(at)) }
+  if has_quantiles { parts += draw_bounds(edit rng).map(at => Part.quantile(at)) }
   if kind is :histogram | :summary {
     if rng.chance(0.7) { parts.push(:sum) }
     if rng.chance(0.7) or parts.is_empty() { parts.push(:count) }
@@ -150,23 +176,20 @@ fn draw_value(edit rng: Rng) -> Value {
   }
 }
 
-fn bound_label(kind: Kind) -> Str {
-  if kind == :summary { "quantile" } else { "le" }
-}
-
 pub fn series_name(family: Str, kind: Kind, part: Part) -> Text {
   match part {
-    :plain => family
-    :bound(_) => if kind == :histogram { "{family}_bucket" } else { family }
+    :plain | :quantile(_) => family
+    :bucket(_) => if kind == :histogram { "{family}_bucket" } else { family }
     :sum => "{family}_sum"
     :count => "{family}_count"
   }
 }
 
 // Each label as it's written, with any bound last.
-pub fn label_pairs(kind: Kind, series: Series) -> List<Text> {
+pub fn label_pairs(series: Series) -> List<Text> {
   var pairs = series.labels.map(label => "{label.name}=\"{label.value}\"")
-  if series.part is :bound(_) { pairs.push("{bound_label(kind)}=\"{series.bound_text}\"") }
+  if series.part is :bucket(_) { pairs.push("le=\"{series.bound_text}\"") }
+  if series.part is :quantile(_) { pairs.push("quantile=\"{series.bound_text}\"") }
   pairs
 }
 
@@ -185,7 +208,7 @@ pub fn plain_digits(value: Value) -> Text {
 
 // Spells a series in one of the many ways that the format allows.
 fn draw_line(edit rng: Rng, family: Str, kind: Kind, series: Series) -> Text {
-  var pairs = label_pairs(kind, series)
+  var pairs = label_pairs(series)
   unused = pick(edit rng, label_names)
   if rng.chance(0.3) and series.labels.all(label => label.name != unused) {
     pairs.push("{unused}=\"\"")

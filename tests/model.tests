@@ -60,7 +60,8 @@ fn combine(rule: Rule, a: Value, b: Value) -> Value {
 fn position(part: Part) -> Int {
   match part {
     :plain => -1
-    :bound(at) => at
+    :bucket(at) => at
+    :quantile(at) => 50 + at
     :sum => 100
     :count => 101
   }
@@ -94,7 +95,7 @@ fn series_without(family: Family, rule: Rule, removed: [Text]) -> List<Series>? 
 }
 
 fn reduced_line(family: Family, series: Series) -> Text {
-  pairs = cases.label_pairs(family.kind, series)
+  pairs = cases.label_pairs(series)
   var line = cases.series_name(family.name, family.kind, series.part)
   if not pairs.is_empty() { line.add("\{{pairs.join(",")}}") }
   line.add(" {cases.plain_digits(series.value)}")
@@ -113,7 +114,7 @@ fn best_fate(family: Family, policy: Policy) -> Fate {
   if family.series.size <= allowance { return :unchanged }
 
   rule = rule_of(family, policy) else return :withheld("no rule")
-  has_quantiles = family.kind == :summary and family.series.any(series => series.part is :bound(_))
+  has_quantiles = family.series.any(series => series.part is :quantile(_))
   if has_quantiles and rule == :sum { return :withheld("summed quantiles") }
 
   // Counting in binary, with the first label as the lowest bit, tries the choices in order of
