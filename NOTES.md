@@ -13,8 +13,6 @@
 - **Is a counter or an untyped family with an `le` label a histogram?** Its lines are taken as
   buckets wherever `le` is a number, in a gauge too, so they're combined only when their boundaries
   match. A family that uses `le` for some other number may be withheld for that.
-- **May quantiles be added in a family that isn't declared as a summary?** They are, in a counter or
-  under `sum`, so two 90th percentiles of 1 and 2 make 3. They could be withheld, as a summary's are.
 - **Should a report say that the search ran out of steps?** It doesn't, unless the family is withheld.
   So a family with over 256 removable labels may lose some needlessly, and look like any other.
 - **Does a family's own `*` cover a label that the policy lists?** No, so that label goes last. With
@@ -30,14 +28,18 @@
 5. Other readings are combined only under a rule that the policy declares.
 6. No family goes missing in silence: one that can't fit is withheld whole, and reported.
 7. No page, however damaged, crashes the collector.
+8. Quantiles are never added together, whatever type their family has.
 
 ## Other rules that a user would notice
 **Reading**
 - One line that can't be read fails the whole page, with its line number. So does a TYPE line that
   contradicts an earlier line, or that would give two families a series of the same name.
-- A family is withheld as malformed, even if it fits, when it repeats a series or a boundary, has a
-  histogram's bucket or a summary's quantile without a number in `le` or `quantile`, or is a histogram
-  with a line that isn't a bucket, a sum or a count.
+- In a counter, a gauge or an untyped family, a line with a number in `quantile` is a quantile, under
+  a summary's rules, unless it has a number in `le` too. `quantile` is an ordinary protected label if
+  it isn't a number, and on any bucket, sum or count.
+- A family is withheld as malformed, even if it fits, when it repeats a series, a boundary or a
+  quantile, has a histogram's bucket or a summary's quantile without a number in `le` or `quantile`,
+  or is a histogram with a line that isn't a bucket, a sum or a count.
 - CR LF, a missing last newline, a repeated TYPE line and scattered lines of a family are accepted.
   Noticing a download that was cut short is the collector's job.
 - A value has to be within the range of a 64-bit float, with at most 1,074 decimal places.
@@ -52,8 +54,9 @@
 **Combining**
 - Boundaries are compared as floats, so `1` and `1.0` match, and the first spelling is written.
   Histograms also have to agree on whether they have a sum and a count.
-- A summary's sum and count are added, and its quantiles follow `min` or `max`. Under `sum`, one that
-  has quantiles is withheld if it's over its allowance.
+- A summary's sum and count are added. Quantiles follow `min` or `max`, and series combine only where
+  their quantiles match. A family that has quantiles and is over its allowance is withheld if it's a
+  counter or its rule is `sum`.
 - A rule on a counter or a histogram is ignored.
 - NaN makes a sum NaN, and `min` and `max` pass over it.
 - A combined line has the latest of its timestamps, or none if any of its lines had none.

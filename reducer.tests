@@ -169,11 +169,14 @@ test "every line of a histogram counts toward its allowance" {
 test "le and quantile stay, in a family of any type" {
   label = each("le", "quantile")
   header = each("", "# TYPE m counter\n", "# TYPE m gauge\n")
-  page = header + page_of(["m\{{label}='1'} 2", "m\{{label}='2'} 5"])
-  own = FamilyPolicy { removable: [copy label], rule: :sum }
+  (first, second) = each(("1", "2"), ("low", "high"))
+  page = header + page_of(["m\{{label}='{first}'} 2", "m\{{label}='{second}'} 5"])
+  own = FamilyPolicy { removable: [copy label], rule: each(Rule.all) }
   families = Map.of_pairs<Text, FamilyPolicy>([("m", own)])
+  adds_quantiles =
+    label == "quantile" and first == "1" and (own.rule == :sum or header.contains("counter"))
   expect reduce(page, Policy { allowance: 1, removable: ["*"], families }).families[0].outcome
-    == :withheld(:too_many_series(2))
+    == :withheld(if adds_quantiles { :summed_quantiles } else { :too_many_series(2) })
 }
 
 // What becomes of a family `m` of two lines, when it's allowed one: that line, or why there's none.

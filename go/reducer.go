@@ -77,7 +77,7 @@ const (
 	TooManySeries Reason = "too_many_series"
 	// NoRule means that it isn't a counter or a histogram, and has no Rule.
 	NoRule Reason = "no_rule"
-	// SummedQuantiles means that it's a summary with quantiles, and its Rule is Sum.
+	// SummedQuantiles means that it has quantiles, and it's a counter or its Rule is Sum.
 	SummedQuantiles Reason = "summed_quantiles"
 	// BoundsDiffer means that it only fits if series with different buckets or quantiles are combined.
 	BoundsDiffer Reason = "bounds_differ"

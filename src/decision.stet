@@ -13,7 +13,7 @@ pub type Reason =
   | too_many_series(Size)
   // It isn't a counter or a histogram, and the policy declares no rule for it.
   | no_rule
-  // It's a summary with quantiles, and its rule is to add them.
+  // It has quantiles, and it's a counter or its rule is to add them.
   | summed_quantiles
   // It only fits if metrics with different buckets or quantiles are combined.
   | bounds_differ

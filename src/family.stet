@@ -67,17 +67,21 @@ pub data Family {
 
 pub fn Family.kind(self) -> Kind { @declared_kind else :untyped }
 
-// The role of a line that has the family's own name. Federation publishes a histogram's buckets as
-// untyped, and some services as a counter, but they still can't be added unless their bounds match.
+// The role of a line that has the family's own name. Federation publishes buckets and quantiles as
+// untyped, and some services as a counter or a gauge, but that doesn't make them plain values.
 pub fn Family.own_role(self, labels: [Label]) -> Role {
   match @kind() {
     :histogram => :value
     :summary => :quantile
     :counter | :gauge | :untyped => {
-      has_bound = labels.any(label => label.name == "le" and parse_bound(label.value) is not none)
-      if has_bound { :bare_bucket } else { :value }
+      if has_bound(labels, "le") { return :bare_bucket }
+      if has_bound(labels, "quantile") { :quantile } else { :value }
     }
   }
+}
+
+fn has_bound(labels: [Label], name: Str) -> Bool {
+  labels.any(label => label.name == name and parse_bound(label.value) is not none)
 }
 
 // Every sample line has a reading, unless the family is flawed and so will be withheld.
