@@ -357,3 +357,28 @@ test "only the final total has to be in range" {
   expect reduce(page, Policy { allowance: 1, removable: ["u"] }).page.lines()[1]
     == "m 1" + "0".repeat(308)
 }
+
+const users_and_codes: List<Str> = [
+  `# TYPE c counter`,
+  `c{user='a',code='200'} 1`,
+  `c{user='a',code='500'} 2`,
+  `c{user='b',code='200'} 4`,
+  `c{user='b',code='500'} 8`,
+]
+
+// What's left of that counter when it has room for one label, under the policy's list and its own.
+fn with_lists(removable: List<Text>, own: List<Text>) -> Text {
+  families = Map.of_pairs<Text, FamilyPolicy>([("c", FamilyPolicy { removable: own })])
+  reduce(page_of(users_and_codes), Policy { allowance: 2, removable, families }).page
+}
+
+test "a family's star doesn't save a label that the policy would remove first" {
+  by_code = page_of([`# TYPE c counter`, `c{code='200'} 5`, `c{code='500'} 10`])
+  expect with_lists(["user"], own: ["*"]) == by_code
+  expect with_lists(["user", "*"], own: ["*"]) == by_code
+  expect with_lists(["*", "code"], own: ["*"]) == by_code
+
+  by_user = page_of([`# TYPE c counter`, `c{user='a'} 3`, `c{user='b'} 12`])
+  expect with_lists(["*", "user"], own: ["*"]) == by_user
+  expect with_lists(["user"], own: ["*", "user"]) == by_user
+}
