@@ -116,3 +116,19 @@ pub spec fn Policy.permits_removing(self, family: Str, label: Str) -> Bool {
 }
 
 spec fn is_listed(label: Str, entries: [Text]) -> Bool { entries.has(label) or entries.has("*") }
+
+// Whatever a family lists, the labels that it doesn't name go in the policy's order.
+pub proof fn families_keep_the_order(policy: Policy, family: Str, a: Str, b: Str) {
+  require if policy.families.get(family) is some(own) {
+    not own.removable.has(a) and not own.removable.has(b)
+  }
+
+  claim if policy.removal_rank(family, a) is some(first)
+      and policy.removal_rank(family, b) is some(second) {
+    (first < second) == (place(a, policy.removable) < place(b, policy.removable))
+  }
+}
+
+spec fn place(label: Str, entries: [Text]) -> Int {
+  entries.find_where(entry => entry == label) else entries.find("*") else entries.size
+}

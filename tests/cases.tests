@@ -257,7 +257,7 @@ fn draw_policy(edit rng: Rng, families: [Family]) -> Policy {
     if rng.chance(0.15) { continue }
     policy.families[family.name] = FamilyPolicy {
       allowance: if rng.chance(0.7) { draw_allowance(edit rng, family) } else { none },
-      removable: draw_labels(edit rng, "*", 0.2),
+      removable: draw_labels(edit rng, "*", pick(edit rng, [0.2, 0.5])),
       protected: draw_labels(edit rng, "other", 0.05),
       rule: if rng.chance(0.9) { pick(edit rng, Rule.all) } else { none },
     }

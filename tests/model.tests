@@ -18,10 +18,25 @@ fn rule_of(family: Family, policy: Policy) -> Rule? {
   if family.kind is :counter | :histogram { :sum } else { own_policy(family, policy).rule }
 }
 
+// Just before a family's `*` go the labels that the policy names ahead of its own, unless the
+// family names them.
+fn with_policy_labels(entry: Text, own: FamilyPolicy, policy: Policy) -> List<Text> {
+  if entry != "*" { return [entry] }
+
+  var ahead = List<Text>()
+  for label in policy.removable {
+    if label == "*" { break }
+    if not own.removable.has(label) { ahead.push(label) }
+  }
+
+  ahead + [entry]
+}
+
 // The family's labels that may go, with the first to go first.
 fn permitted_labels(family: Family, policy: Policy) -> List<Text> {
   own = own_policy(family, policy)
-  listed = own.removable + policy.removable
+  listed =
+    own.removable.flat_map(entry => with_policy_labels(entry, own, policy)) + policy.removable
   protected = own.protected + policy.protected + ["le", "quantile"]
 
   labels = Set.of(family.series.flat_map(series => series.labels)).keys()
