@@ -15,8 +15,6 @@
   match. A family that uses `le` for some other number may be withheld for that.
 - **Should a report say that the search ran out of steps?** It doesn't, unless the family is withheld.
   So a family with over 256 removable labels may lose some needlessly, and look like any other.
-- **Does a family's own `*` cover a label that the policy lists?** No, so that label goes last. With
-  `user` in the policy and `*` in the family, `code` may be removed while `user` stays.
 - **Should a page with no last newline be refused?** It isn't, so a download that's cut inside its last
   value gives a smaller number.
 
@@ -29,6 +27,7 @@
 6. No family goes missing in silence: one that can't fit is withheld whole, and reported.
 7. No page, however damaged, crashes the collector.
 8. Quantiles are never added together, whatever type their family has.
+9. The order of removal never changes which labels may be removed.
 
 ## Other rules that a user would notice
 **Reading**
@@ -63,6 +62,9 @@
 - A family is withheld if one of its totals would be too large for a 64-bit float.
 - A label is removed from the whole family or not at all. A family's own removable labels go before
   the policy's, and ties under `*` go by name.
+- Where a family lists `*`, the labels that the policy names ahead of its own `*` (all of them, if it
+  has none) go just before the family's `*`, in the policy's order. A label that the family names
+  keeps the place that the family gives it. Those that the policy names after its `*` go last.
 - If the search runs out of steps, the labels that it hasn't settled are all removed. If that would
   combine different boundaries, a second search looks for the fewest labels that keep them apart, and
   others then stay if there's room. By default it finds any one among 255 labels, or any two among

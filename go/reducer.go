@@ -30,7 +30,8 @@ type Policy struct {
 }
 
 // FamilyPolicy says what's special about one family. Its lists add to the Policy's, and its
-// removable labels go first.
+// removable labels go first, except that those that the Policy names ahead of any "*" go just
+// before the family's "*".
 type FamilyPolicy struct {
 	Allowance *int     `json:"allowance"`
 	Removable []string `json:"removable"`

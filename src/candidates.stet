@@ -1,7 +1,7 @@
 // Lists the labels that may be removed from a family.
 
 import ./family { Family, Metrics }
-import ./policy { Policy }
+import ./policy { Policy, Rank }
 import ./syntax { Label }
 
 // Returns the labels that the family has and that may be removed, with the first to go first.
@@ -14,7 +14,7 @@ pub fn removable_labels(family: Family, policy: Policy) -> List<Str> {
     }
   }
 
-  var ranked = List<(Size, Int, Str)>()
+  var ranked = List<(Rank, Int, Str)>()
   value_counts = count_values(family.metrics)
   for name, value_count in value_counts {
     invariant every entry in ranked { policy.permits_removing(family.name, entry.2) }

@@ -32,3 +32,16 @@ test "a family's own lists add to the policy's" {
   expect order(Policy { ..general, families: Map.of_pairs([("m", own)]) }) == "user pod"
   expect order(Policy { ..general, families: Map.of_pairs([("other", own)]) }) == "path pod"
 }
+
+fn order_with(removable: List<Text>, own: List<Text>) -> Text {
+  families = Map.of_pairs<Text, FamilyPolicy>([("m", FamilyPolicy { removable: own })])
+  order(Policy { allowance: 1, removable, families })
+}
+
+test "the labels that the policy names ahead of its star go just before a family's star" {
+  expect order_with(["pod", "job"], own: ["*"]) == "pod job user path"
+  expect order_with(["job"], own: ["pod", "*", "user"]) == "pod job path user"
+  expect order_with(["job", "pod"], own: ["*", "job"]) == "pod user path job"
+  expect order_with(["job", "*", "user"], own: ["*", "path"]) == "job pod path user"
+  expect order_with(["job", "*", "job", "pod", "*"], own: ["*", "user", "*"]) == "job path user pod"
+}

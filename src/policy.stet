@@ -9,7 +9,7 @@ pub type Rule = sum | min | max
 const any_other_label = "*"
 
 // What's special about one family. Its lists add to the policy's, and its removable labels go
-// first.
+// first, except that those that the policy names ahead of any `*` go just before the family's `*`.
 pub data FamilyPolicy {
   allowance: Int? = none,
   removable: List<Text> = [],
@@ -83,13 +83,25 @@ pub fn Policy.rule_for(self, family: Str) -> Rule? {
   (try @families.get(family)).rule
 }
 
+// A position in a family's own list, and then one in the policy's. The lowest goes first.
+pub type Rank = (Size, Size)
+
 // Where a label comes in the order of removal, or none if this family may not lose it.
-pub fn Policy.removal_rank(self, family: Str, label: Str) -> Size? {
+pub fn Policy.removal_rank(self, family: Str, label: Str) -> Rank? {
   claim (result is not none) == @permits_removing(family, label)
 
   if @protects(family, label) { return none }
-  listed = if @families.get(family) is some(own) { own.removable + @removable } else { @removable }
-  listed.find_where(entry => entry == label) else listed.find(any_other_label)
+  own: [Text] = if @families.get(family) is some(entry) { entry.removable } else { [] }
+  if own.find_where(entry => entry == label) is some(at) { return (at, 0) }
+
+  named_at = @removable.find_where(entry => entry == label)
+  star = @removable.find(any_other_label)
+  own_star = own.find(any_other_label) else return (own.size, try (named_at else star))
+
+  // The family's `*` stands for the policy's list as far as its `*`. The rest of it goes last.
+  others_at = star else @removable.size
+  at = named_at else others_at
+  (if at <= others_at { own_star } else { own.size }, at)
 }
 
 // `le` and `quantile` are always protected. A histogram without its TYPE line has `le` as an
