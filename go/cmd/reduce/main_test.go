@@ -3,6 +3,7 @@ package main
 import (
 	"fmt"
 	"os"
+	"path/filepath"
 	"reflect"
 	"strings"
 	"testing"
@@ -63,6 +64,47 @@ func TestNothingIsWrittenAfterAnError(t *testing.T) {
 		if err == nil || !strings.Contains(err.Error(), want) || output.Len() > 0 {
 			t.Errorf("got %v and %q, want only an error with %q", err, &output, want)
 		}
+	}
+}
+
+const counterPage = `# TYPE c counter
+c{user="a",code="200"} 1
+c{user="a",code="500"} 2
+c{user="b",code="200"} 4
+c{user="b",code="500"} 8
+`
+
+// runWith runs the command on counterPage, with this text as its policy file.
+func runWith(t *testing.T, policy string) (page, explanation string, err error) {
+	t.Helper()
+	path := filepath.Join(t.TempDir(), "policy.json")
+	if err := os.WriteFile(path, []byte(policy), 0o600); err != nil {
+		t.Fatal(err)
+	}
+	var stdout, stderr strings.Builder
+	err = run([]string{path}, strings.NewReader(counterPage), &stdout, &stderr)
+	return stdout.String(), stderr.String(), err
+}
+
+func TestAForgottenAllowanceIsRefused(t *testing.T) {
+	for _, policy := range []string{
+		`{"removable":["user"]}`,
+		`{"allowance":null}`,
+		`{"families":{"c":{"allowance":5}}}`,
+		`null`,
+		`{"allowence":5}`,
+	} {
+		page, _, err := runWith(t, policy)
+		if err == nil || !strings.Contains(err.Error(), `"allowance"`) || page != "" {
+			t.Errorf("%s: got %v and %q, want only an error that names the allowance", policy, err, page)
+		}
+	}
+}
+
+func TestAWrittenZeroWithholdsEverything(t *testing.T) {
+	page, explanation, err := runWith(t, `{"allowance":0}`)
+	if err != nil || page != "" || !strings.Contains(explanation, "c (4 series, allowance 0): withheld") {
+		t.Errorf("got %v, %q and %q", err, page, explanation)
 	}
 }
 
