@@ -1,6 +1,7 @@
 package main
 
 import (
+	"encoding/json"
 	"fmt"
 	"os"
 	"path/filepath"
@@ -101,6 +102,36 @@ func TestAForgottenAllowanceIsRefused(t *testing.T) {
 	}
 }
 
+// Go gives a forgotten setting its zero value, which must never cost a family that fits.
+func TestEverySettingIsRequiredOrSafeToForget(t *testing.T) {
+	for layout, settings := range map[string]reflect.Type{
+		`%s`: reflect.TypeFor[reducer.Policy](),
+		`{"allowance": 4, "families": {"c": %s}}`: reflect.TypeFor[reducer.FamilyPolicy](),
+	} {
+		for _, field := range reflect.VisibleFields(settings) {
+			key := field.Tag.Get("json")
+			missing, null := map[string]any{"allowance": 4}, map[string]any{"allowance": 4}
+			delete(missing, key)
+			null[key] = nil
+			for _, given := range []map[string]any{missing, null} {
+				text, err := json.Marshal(given)
+				if err != nil {
+					t.Fatal(err)
+				}
+				policy := fmt.Sprintf(layout, text)
+				page, _, err := runWith(t, policy)
+				if policy == string(text) && key == "allowance" {
+					if err == nil || page != "" {
+						t.Errorf("%s: got %q, want only an error", policy, page)
+					}
+				} else if err != nil || page != counterPage {
+					t.Errorf("%s: got %v and %q, want the whole page", policy, err, page)
+				}
+			}
+		}
+	}
+}
+
 func TestAWrittenZeroWithholdsEverything(t *testing.T) {
 	page, explanation, err := runWith(t, `{"allowance":0}`)
 	if err != nil || page != "" || !strings.Contains(explanation, "c (4 series, allowance 0): withheld") {
@@ -110,11 +141,11 @@ func TestAWrittenZeroWithholdsEverything(t *testing.T) {
 
 func TestAMistypedPolicyIsRefused(t *testing.T) {
 	for _, text := range []string{
-		`{"protect": ["tenant"]}`,
-		`{"families": {"up": {"protect": ["tenant"]}}}`,
+		`{"allowance": 1, "protect": ["tenant"]}`,
+		`{"allowance": 1, "families": {"up": {"protect": ["tenant"]}}}`,
 		`{"allowance": 1}, "protected": ["tenant"]}`,
-		`{"protected": ["tenant"], "removable": ["*"], "protected": ["region"]}`,
-		`{"families": {"up": {"protected": ["tenant"]}, "up": {"allowance": 1}}}`,
+		`{"allowance": 1, "protected": ["tenant"], "removable": ["*"], "protected": ["region"]}`,
+		`{"allowance": 1, "families": {"up": {"protected": ["tenant"]}, "up": {"allowance": 1}}}`,
 	} {
 		if _, err := parsePolicy([]byte(text)); err == nil {
 			t.Errorf("accepted %s", text)
@@ -126,14 +157,18 @@ func TestAMistypedPolicyIsRefused(t *testing.T) {
 func TestEverySettingIsAcceptedOnceAndRefusedTwice(t *testing.T) {
 	for layout, settings := range map[string]reflect.Type{
 		`{%s}`: reflect.TypeFor[reducer.Policy](),
-		`{"families": {"first": {"rule": "sum", "protected": ["a", "a"]}, "up": {%s}}}`: reflect.TypeFor[reducer.FamilyPolicy](),
+		`{"allowance": 1, "families": {"first": {"rule": "sum", "protected": ["a", "a"]}, "up": {%s}}}`: reflect.TypeFor[reducer.FamilyPolicy](),
 	} {
 		for _, field := range reflect.VisibleFields(settings) {
 			key := field.Tag.Get("json")
+			value, others := "null", `, "allowance": 1`
+			if key == "allowance" {
+				value, others = "1", ""
+			}
 			for _, spelling := range []string{key, strings.ToUpper(key), fmt.Sprintf(`\u%04x%s`, key[0], key[1:])} {
-				once := fmt.Sprintf(`"%s": null`, spelling)
+				once := fmt.Sprintf(`"%s": %s%s`, spelling, value, others)
 				expectAccepted(t, fmt.Sprintf(layout, once), true)
-				expectAccepted(t, fmt.Sprintf(layout, fmt.Sprintf(`"%s": null, %s`, key, once)), false)
+				expectAccepted(t, fmt.Sprintf(layout, fmt.Sprintf(`"%s": %s, %s`, key, value, once)), false)
 			}
 		}
 	}
@@ -143,7 +178,7 @@ func TestFamiliesAreToldApartByTheirExactNames(t *testing.T) {
 	names := []string{"up", "UP", "families", "Families"}
 	for _, first := range names {
 		for _, second := range names {
-			text := fmt.Sprintf(`{"families": {%q: {"rule": "sum"}, "other": {}, %q: {"rule": "sum"}}}`, first, second)
+			text := fmt.Sprintf(`{"allowance": 1, "families": {%q: {"rule": "sum"}, "other": {}, %q: {"rule": "sum"}}}`, first, second)
 			expectAccepted(t, text, first != second)
 		}
 	}
