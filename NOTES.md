@@ -48,7 +48,9 @@
 - A histogram with no TYPE line is read as separate untyped families. Each needs its own rule, and
   they may lose different labels.
 - Values aren't judged: a negative counter, or buckets that don't rise, are passed on and added.
-- The command refuses a policy file with a key that it doesn't know, or one that's given twice.
+- The command refuses a policy file with a key that it doesn't know, or one that's given twice. It
+  also refuses one whose top-level `allowance` is missing or null. A written 0 is accepted, and so is
+  0 from Go.
 
 **Combining**
 - Boundaries are compared as floats, so `1` and `1.0` match, and the first spelling is written.

@@ -53,8 +53,23 @@ func run(args []string, input io.Reader, output, explanation io.Writer) error {
 	return err
 }
 
-// parsePolicy refuses what it doesn't know, since a misspelled "protected" would protect nothing.
 func parsePolicy(text []byte) (reducer.Policy, error) {
+	policy, err := decodePolicy(text)
+	if lacksAllowance(text) {
+		err = errors.Join(err, errors.New(`the policy needs a top-level "allowance"`))
+	}
+	return policy, err
+}
+
+// lacksAllowance reports whether the allowance is missing or null. Decoding takes either for 0,
+// which would withhold every family.
+func lacksAllowance(text []byte) bool {
+	var given struct{ Allowance *int }
+	return json.Unmarshal(text, &given) == nil && given.Allowance == nil
+}
+
+// decodePolicy refuses what it doesn't know, since a misspelled "protected" would protect nothing.
+func decodePolicy(text []byte) (reducer.Policy, error) {
 	var policy reducer.Policy
 	decoder := json.NewDecoder(bytes.NewReader(text))
 	decoder.DisallowUnknownFields()
