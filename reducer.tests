@@ -382,3 +382,20 @@ test "a family's star doesn't save a label that the policy would remove first" {
   expect with_lists(["*", "user"], own: ["*"]) == by_user
   expect with_lists(["user"], own: ["*", "user"]) == by_user
 }
+
+// A counter with a series for each mix of two users, two paths and two codes, and room for four.
+fn reduce_cube(max_search_steps: u32) -> Reduction {
+  var page = "# TYPE c counter\n"
+  for n in 0..8 {
+    page.add("c\{user=\"{n / 4}\",path=\"{n / 2 % 2}\",code=\"{n % 2}\"} 1\n")
+  }
+
+  reduce(page, Policy { allowance: 4, removable: ["user", "path", "code"], max_search_steps })
+}
+
+test "a family that loses a label for want of steps is marked" {
+  expect reduce_cube(1).explanation.lines()[1]
+    == "c (8 series, allowance 4): reduced to 2 by removing user, path; the search ran out of steps"
+  expect reduce_cube(each(4, 256)).explanation.lines()[1]
+    == "c (8 series, allowance 4): reduced to 4 by removing user"
+}
