@@ -237,6 +237,33 @@ test "a search that's cut short may remove more, but breaks no rule" (seed: u64)
   }
 }
 
+// Whether every metric has the same boundaries, and the same other parts.
+fn is_alike(family: Family) -> Bool {
+  metrics = family.series.group_by(series => series.labels)
+  Set.of(metrics.map((_, metric) => metric.map(series => position(series.part)).sorted())).size == 1
+}
+
+test "a reduced family is marked if more steps would have removed other labels" (seed: u64) {
+  var rng = random.new(seed)
+  for _ in 0..10 {
+    case = draw_case(edit rng)
+    steps = rng.below(8)
+    reduction = reduce(case.page, Policy { ..case.policy, max_search_steps: u32(steps) })
+    for i, family in case.families {
+      :reduced(removed) = reduction.families[i].outcome else continue
+      :reduced(best, _) = best_fate(family, case.policy) else panic("the model doesn't reduce it")
+      line = reduction.explanation.lines().first_where(each => each.starts_with("{family.name} ("))
+        else panic("a reduced family isn't explained")
+
+      is_marked = line.ends_with("; the search ran out of steps")
+      if removed != best { expect is_marked }
+      if is_alike(family) and permitted_labels(family, case.policy).size < steps {
+        expect not is_marked
+      }
+    }
+  }
+}
+
 test "the drawn cases reach every fate, for every kind and rule" {
   var rng = random.new(1), reached = Set<Text>()
   for _ in 0..400 {
