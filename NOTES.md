@@ -13,8 +13,6 @@
 - **Is a counter or an untyped family with an `le` label a histogram?** Its lines are taken as
   buckets wherever `le` is a number, in a gauge too, so they're combined only when their boundaries
   match. A family that uses `le` for some other number may be withheld for that.
-- **Should a report say that the search ran out of steps?** It doesn't, unless the family is withheld.
-  So a family with over 256 removable labels may lose some needlessly, and look like any other.
 - **Should a page with no last newline be refused?** It isn't, so a download that's cut inside its last
   value gives a smaller number.
 
@@ -28,6 +26,7 @@
 7. No page, however damaged, crashes the collector.
 8. Quantiles are never added together, whatever type their family has.
 9. The order of removal never changes which labels may be removed.
+10. If a reduced family lost a label for want of steps, its report says so.
 
 ## Other rules that a user would notice
 **Reading**
@@ -77,3 +76,6 @@
   type. Other comments are dropped, and a withheld family leaves nothing on the page.
 - A family that fits keeps its sample lines exactly. A reduced one has its labels sorted by name, with
   its boundary or quantile last and empty ones left out, and its values in plain digits.
+- A family that's reduced after any of its searches ran out of steps is marked, in its report and at
+  the end of its line in the explanation, even if more steps would have made no difference. One without
+  mixed boundaries is marked only if it has more removable labels than steps.

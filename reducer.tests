@@ -282,6 +282,9 @@ test "a histogram that fits isn't withheld for having many labels" {
 
   report = reduce(page, Policy { allowance: 2, removable: ["*", "code"] }).families[0]
   expect report.outcome == :reduced(["code"])
+
+  // The last of its three searches had steps to spare, but the first didn't.
+  expect report.ran_out_of_steps
 }
 
 // Whether two histograms, or two summaries, with one boundary each are combined.
@@ -398,4 +401,6 @@ test "a family that loses a label for want of steps is marked" {
     == "c (8 series, allowance 4): reduced to 2 by removing user, path; the search ran out of steps"
   expect reduce_cube(each(4, 256)).explanation.lines()[1]
     == "c (8 series, allowance 4): reduced to 4 by removing user"
+  expect reduce_cube(1).families[0].ran_out_of_steps
+  expect not reduce_cube(each(4, 256)).families[0].ran_out_of_steps
 }

@@ -170,11 +170,12 @@ func goReduction(reduction *C.reducer_Reduction) *Reduction {
 
 func goReport(report *C.reducer_FamilyReport) FamilyReport {
 	family := FamilyReport{
-		Name:         goString(report.name),
-		Type:         typeNames[report.kind],
-		Allowance:    int(report.allowance),
-		SeriesBefore: int(report.series_before),
-		SeriesAfter:  int(report.series_after),
+		Name:          goString(report.name),
+		Type:          typeNames[report.kind],
+		Allowance:     int(report.allowance),
+		SeriesBefore:  int(report.series_before),
+		SeriesAfter:   int(report.series_after),
+		RanOutOfSteps: bool(report.ran_out_of_steps),
 	}
 	details := unsafe.Pointer(&report.outcome.anon0)
 	switch report.outcome.kind {

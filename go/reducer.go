@@ -66,6 +66,9 @@ type FamilyReport struct {
 	SeriesAfter  int
 	// Removed lists the labels that were removed. It's empty unless the family was reduced.
 	Removed []string
+	// RanOutOfSteps says that the family was reduced after a search reached MaxSearchSteps, so more
+	// steps might have saved a label.
+	RanOutOfSteps bool
 	// Withheld says why the family was left off the page. It's empty if it wasn't.
 	Withheld Reason
 }

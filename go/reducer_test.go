@@ -102,6 +102,7 @@ func TestRulesAndLabelsReachTheLibrary(t *testing.T) {
 		reduction := mustReduce(t, page, policy)
 		expectEqual(t, string(reduction.Page), "heat{job=\"x\"} "+want+"\n")
 		expectEqual(t, reduction.Families[0].Removed, []string{"b", "a"})
+		expectEqual(t, reduction.Families[0].RanOutOfSteps, false)
 	}
 }
 
@@ -244,6 +245,7 @@ func TestManyLabelNames(t *testing.T) {
 	// The search keeps one label at each of its 256 steps, and then removes the rest.
 	reduction := mustReduce(t, page.String(), Policy{Allowance: 1000, Removable: []string{"*"}, MemoryLimit: 64 << 20})
 	expectEqual(t, reduction.Families[0].SeriesAfter, 257)
+	expectEqual(t, reduction.Families[0].RanOutOfSteps, true)
 	expectEqual(t, strings.Split(string(reduction.Page), "\n")[1], "hits 49744")
 }
 

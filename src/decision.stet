@@ -23,7 +23,7 @@ pub type Reason =
   | out_of_range
   | malformed(Flaw)
 
-pub data Reduced { removed: List<Str>, metrics: Metrics }
+pub data Reduced { removed: List<Str>, metrics: Metrics, ran_out_of_steps: Bool }
 
 pub type Decision = unchanged | reduced(Reduced) | withheld(Reason)
 
@@ -127,8 +127,10 @@ fn reduce_family(family: Family, policy: Policy) -> Reduced fails Reason {
 
   candidates = removable_labels(family, policy)
   allowance = policy.allowance_for(family.name)
-  removed = match search.choose(family.metrics, candidates, allowance, policy.max_search_steps) {
-    :remove(labels) => labels
+  choice = search.choose(family.metrics, candidates, allowance, policy.max_search_steps)
+  (removed, ran_out_of_steps) = match choice {
+    :remove(labels) => (labels, false)
+    :fall_back(labels) => (labels, true)
     :too_many_series(fewest) => fail :too_many_series(fewest)
     :bounds_differ => fail :bounds_differ
     :gave_up => fail :search_limit
@@ -139,7 +141,7 @@ fn reduce_family(family: Family, policy: Policy) -> Reduced fails Reason {
   }
 
   if not is_in_float_range(metrics) { fail :out_of_range }
-  Reduced { removed, metrics }
+  Reduced { removed, metrics, ran_out_of_steps }
 }
 
 fn has_quantiles(metrics: Metrics) -> Bool {

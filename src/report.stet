@@ -14,6 +14,8 @@ pub data FamilyReport {
   series_before: Size,
   series_after: Size,
   outcome: Outcome,
+  // It was reduced after a search ran out of steps, so more steps might have saved a label.
+  ran_out_of_steps: Bool = false,
 }
 
 pub fn describe(family: Family, allowance: Int, decision: Decision) -> FamilyReport {
@@ -35,6 +37,7 @@ pub fn describe(family: Family, allowance: Int, decision: Decision) -> FamilyRep
     series_before,
     series_after,
     outcome,
+    ran_out_of_steps: decision is :reduced(reduced) and reduced.ran_out_of_steps,
   }
 }
 
@@ -48,6 +51,7 @@ pub spec fn FamilyReport.is_true_of(
     and @kind == (family.declared_kind else :untyped)
     and @allowance == allowance
     and @series_before == family.sample_lines.size
+    and @ran_out_of_steps == (decision is :reduced(made) and made.ran_out_of_steps)
     and match decision {
       :unchanged => @outcome is :unchanged and @series_after == @series_before
       :reduced(reduced) => {
@@ -80,8 +84,9 @@ pub fn explain(reports: [FamilyReport]) -> Text {
       :withheld(reason) => "withheld, because {explain_reason(reason)}"
     }
 
+    mark = if report.ran_out_of_steps { "; the search ran out of steps" } else { "" }
     text.add(
-      "{report.name} ({report.series_before} series, allowance {report.allowance}): {change}\n"
+      "{report.name} ({report.series_before} series, allowance {report.allowance}): {change}{mark}\n"
     )
   }
 

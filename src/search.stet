@@ -11,6 +11,8 @@ import ./syntax { Label }
 
 pub type Choice =
   | remove(List<Str>)
+  // A search ran out of steps. Removing these will do, but more steps might find a better choice.
+  | fall_back(List<Str>)
   // There are this many series even without all the candidates.
   | too_many_series(Size)
   // Every choice that's small enough would combine metrics with different parts.
@@ -37,14 +39,16 @@ pub spec fn are_alike(metrics: Metrics) -> Bool {
 // Makes up to three searches, each of at most `max_steps` steps.
 pub fn choose(metrics: Metrics, candidates: [Str], allowance: Int, max_steps: Int) -> Choice {
   from candidates
-  claim if result is :remove(labels) { is_choice(labels, metrics, candidates, allowance) }
+  claim if result is :remove(labels) | :fall_back(labels) {
+    is_choice(labels, metrics, candidates, allowance)
+  }
 
   // If the metrics all have the same parts, the only obstacle is that there are too many.
   claim if result is :too_many_series(fewest) {
     fewest > allowance and fewest == series_left(metrics.entry_list(), Set.of(candidates))
   }
 
-  claim if are_alike(metrics) { result is :remove(_) | :too_many_series(_) }
+  claim if are_alike(metrics) { result is :remove(_) | :fall_back(_) | :too_many_series(_) }
 
   fewest = count_series(metrics, candidates, Int.max_value())
   if fewest > allowance { return :too_many_series(fewest) }
@@ -56,7 +60,10 @@ pub fn choose(metrics: Metrics, candidates: [Str], allowance: Int, max_steps: In
   :remove(safe) = coarse else return coarse
 
   // Any of these can go, so this search only has to keep as many as there's room for.
-  settle(metrics, safe, allowance, max_steps)
+  refined = settle(metrics, safe, allowance, max_steps)
+
+  // Even if it finished, the first search didn't, and that one had more labels to choose from.
+  if refined is :remove(labels) { :fall_back(labels) } else { refined }
 }
 
 // Settles the candidates from last to first, and keeps each one if the family can fit with it. So
@@ -64,8 +71,15 @@ pub fn choose(metrics: Metrics, candidates: [Str], allowance: Int, max_steps: In
 fn settle(metrics: Metrics, candidates: [Str], allowance: Int, max_steps: Int) -> Choice {
   from candidates
   proved require fits(metrics, candidates, allowance)
-  claim if result is :remove(labels) { is_choice(labels, metrics, candidates, allowance) }
-  claim if are_alike(metrics) { result is :remove(_) } else { result is not :too_many_series(_) }
+  claim if result is :remove(labels) | :fall_back(labels) {
+    is_choice(labels, metrics, candidates, allowance)
+  }
+
+  claim if are_alike(metrics) {
+    result is :remove(_) | :fall_back(_)
+  } else {
+    result is not :too_many_series(_)
+  }
 
   // This is true of all counters and gauges and most histograms, which then never backtrack.
   is_uniform = metrics.all((_, readings) => have_same_parts(readings, metrics.value_at(0)))
@@ -99,10 +113,12 @@ fn settle(metrics: Metrics, candidates: [Str], allowance: Int, max_steps: Int) -
     }
   }
 
-  // If the steps ran out, it's better to lose the undecided labels than the whole family.
   best = pending.pop() else return :bounds_differ
+  if best.undecided == 0 { return :remove(best.removed) }
+
+  // The steps ran out, and it's better to lose the undecided labels than the whole family.
   removed = candidates[..best.undecided] + best.removed
-  if is_uniform or find_clash(metrics, removed) is none { :remove(removed) } else { :gave_up }
+  if is_uniform or find_clash(metrics, removed) is none { :fall_back(removed) } else { :gave_up }
 }
 
 // Keeps as few of the candidates as it can. Wherever two metrics clash, a label that tells them
@@ -111,7 +127,7 @@ fn settle(metrics: Metrics, candidates: [Str], allowance: Int, max_steps: Int) -
 fn keep_apart(metrics: Metrics, candidates: [Str], allowance: Int, max_steps: Int) -> Choice {
   from candidates
   claim if result is :remove(labels) { is_choice(labels, metrics, candidates, allowance) }
-  claim result is not :too_many_series(_)
+  claim result is :remove(_) | :bounds_differ | :gave_up
 
   // The sets of labels to try keeping, with the smallest first.
   var queue: List<Set<Str>> = [Set()]

@@ -17,6 +17,7 @@ fn chosen(rows: Str, allowance: Int, max_steps: Int = 100) -> Text {
   families = page.parse(text) catch _ { panic("the test's page can't be read") }
   match choose(families[0].metrics, ["a", "b", "c"], allowance, max_steps) {
     :remove(labels) => labels.join(" ")
+    :fall_back(labels) => "{labels.join(" ")}, out of steps"
     :too_many_series(fewest) => "at least {fewest}"
     :bounds_differ => "bounds differ"
     :gave_up => "gave up"
@@ -48,8 +49,10 @@ test "a label that keeps different histograms apart stays" {
 }
 
 test "when the steps run out, the undecided labels go if they can" {
-  expect chosen(cube, 4, max_steps: 0) == "a b c"
-  expect chosen(cube, 4, max_steps: 1) == "a b"
+  expect chosen(cube, 4, max_steps: 0) == "a b c, out of steps"
+  expect chosen(cube, 4, max_steps: 1) == "a b, out of steps"
+  expect chosen(cube, 4, max_steps: 2) == "a, out of steps"
+  expect chosen(cube, 4, max_steps: 3) == "a"
   expect chosen("0001 0011 1002 1012", 2, max_steps: 1) == "gave up"
 }
 

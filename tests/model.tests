@@ -184,6 +184,7 @@ fn expect_fate(fate: Fate, family: Family, policy: Policy, report: FamilyReport)
     series_before: family.series.size,
     series_after: lines.size,
     outcome: report.outcome,
+    ran_out_of_steps: fate is :reduced(_, _) and report.ran_out_of_steps,
   }
 
   if fate is :withheld(_) { "" } else { (family.headers + lines).join("\n") + "\n" }
@@ -203,6 +204,7 @@ test "the library agrees with the model" (seed: u64) {
     }
 
     expect reduction.page == page
+    expect not reduction.families.any(report => report.ran_out_of_steps)
     expect reduce(reduction.page, case.policy).page == reduction.page
   }
 }
@@ -256,6 +258,7 @@ test "a reduced family is marked if more steps would have removed other labels" 
         else panic("a reduced family isn't explained")
 
       is_marked = line.ends_with("; the search ran out of steps")
+      expect reduction.families[i].ran_out_of_steps == is_marked
       if removed != best { expect is_marked }
       if is_alike(family) and permitted_labels(family, case.policy).size < steps {
         expect not is_marked
