@@ -40,6 +40,18 @@ pub fn decide(family: Family, policy: Policy) -> Decision {
   // A family isn't withheld without cause.
   claim if result is :withheld(reason) { is_cause(reason, family, policy) }
 
+  // Unless it's marked, a family whose boundaries all match couldn't have kept any label that it
+  // lost. And it's only marked if it has more removable labels than steps.
+  claim if result is :reduced(reduced) and search.are_alike(family.metrics) {
+    if reduced.ran_out_of_steps {
+      removable_labels(family, policy).size > policy.max_search_steps
+    } else {
+      every label in reduced.removed {
+        search.has_to_go(label, reduced.removed, family.metrics, allowance)
+      }
+    }
+  }
+
   // Every metric goes into one with the same boundaries, and with all its labels but those removed.
   claim if result is :reduced(reduced) {
     are_placed(entries, reduced.metrics, Set.of(reduced.removed))

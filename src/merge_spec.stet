@@ -36,6 +36,35 @@ pub spec fn series_left(entries: [Entry], removed: Set<Str>) -> Int {
     + if has_source(kept_labels(last.key, removed), earlier, removed) { 0 } else { last.value.size }
 }
 
+pub proof fn removing_fewer_leaves_more(entries: [Entry], removed: Set<Str>) {
+  claim every fewer: Set<Str> {
+    if removed.has_all(fewer) { series_left(entries, fewer) >= series_left(entries, removed) }
+  } by {
+    if removed.has_all(fewer) { more_metrics_meet(entries, fewer, removed) }
+  }
+}
+
+proof fn more_metrics_meet(entries: [Entry], fewer: Set<Str>, removed: Set<Str>) {
+  require removed.has_all(fewer)
+  claim series_left(entries, fewer) >= series_left(entries, removed)
+
+  if entries.size > 0 {
+    more_metrics_meet(entries[..entries.size - 1], fewer, removed)
+    prove every entry in entries {
+      kept_labels(entry.key, removed) == kept_labels(kept_labels(entry.key, fewer), removed)
+    } by {
+      removing_twice(entry.key, fewer, removed)
+    }
+  }
+}
+
+proof fn removing_twice(labels: [Label], fewer: Set<Str>, removed: Set<Str>) {
+  require removed.has_all(fewer)
+  claim kept_labels(labels, removed) == kept_labels(kept_labels(labels, fewer), removed)
+
+  if labels.size > 0 { removing_twice(labels[..labels.size - 1], fewer, removed) }
+}
+
 // Each merged line is the exact total of the lines that went into it, or their least or greatest.
 // Under `sum`, they're all totals.
 pub spec fn are_combined(merged: Metrics, entries: [Entry], removed: Set<Str>, rule: Rule) -> Bool {

@@ -32,6 +32,15 @@ spec fn is_choice(removed: [Str], metrics: Metrics, candidates: [Str], allowance
   fits(metrics, removed, allowance) and every label in removed { candidates.has(label) }
 }
 
+// If this label stays, no choice among `others` makes the family fit.
+pub spec fn has_to_go(label: Str, others: [Str], metrics: Metrics, allowance: Int) -> Bool {
+  every names: Set<Str> {
+    if not names.has(label) and names.all(name => others.has(name)) {
+      series_left(metrics.entry_list(), names) > allowance
+    }
+  }
+}
+
 pub spec fn are_alike(metrics: Metrics) -> Bool {
   every _, readings in metrics { parts_match(readings, metrics.value_at(0)) }
 }
@@ -49,6 +58,13 @@ pub fn choose(metrics: Metrics, candidates: [Str], allowance: Int, max_steps: In
   }
 
   claim if are_alike(metrics) { result is :remove(_) | :fall_back(_) | :too_many_series(_) }
+
+  // And then no label goes needlessly unless the steps ran out, which takes more labels than steps.
+  claim if are_alike(metrics) and result is :remove(labels) {
+    every label in labels { has_to_go(label, labels, metrics, allowance) }
+  }
+
+  claim if are_alike(metrics) and candidates.size <= max_steps { result is not :fall_back(_) }
 
   fewest = count_series(metrics, candidates, Int.max_value())
   if fewest > allowance { return :too_many_series(fewest) }
@@ -81,11 +97,17 @@ fn settle(metrics: Metrics, candidates: [Str], allowance: Int, max_steps: Int) -
     result is not :too_many_series(_)
   }
 
-  // This is true of all counters and gauges and most histograms, which then never backtrack.
+  claim if are_alike(metrics) and result is :remove(labels) {
+    every label in labels { has_to_go(label, labels, metrics, allowance) }
+  }
+
+  claim if are_alike(metrics) and candidates.size <= max_steps { result is :remove(_) }
+
+  // This is true of any family with no boundaries, and of most others. They never backtrack.
   is_uniform = metrics.all((_, readings) => have_same_parts(readings, metrics.value_at(0)))
 
   var pending: List<Branch> = [Branch { removed: [], undecided: candidates.size }]
-  for _ in 0..max_steps {
+  for step in 0..max_steps {
     // Every branch fits if all its undecided candidates go as well.
     invariant every branch in pending {
       branch.undecided <= candidates.size
@@ -96,12 +118,24 @@ fn settle(metrics: Metrics, candidates: [Str], allowance: Int, max_steps: Int) -
       every label in branch.removed { candidates.has(label) }
     }
 
-    invariant if is_uniform { not pending.is_empty() }
+    // With no backtracking, each step settles a candidate, and removes it only if it has to go.
+    invariant if is_uniform {
+      pending.last() is some(top)
+        and top.undecided == candidates.size - step
+        and every label in top.removed {
+          has_to_go(label, candidates[..top.undecided] + top.removed, metrics, allowance)
+        }
+    }
 
     Branch { removed, undecided } = pending.pop() else break
     if undecided == 0 { return :remove(removed) }
 
     next = undecided - 1
+    proof merge.removing_fewer_leaves_more(
+      metrics.entry_list(),
+      Set.of(candidates[..next] + removed),
+    )
+
     with_next = [candidates[next]] + removed
     if is_uniform or find_clash(metrics, with_next) is none {
       pending.push(Branch { removed: with_next, undecided: next })
@@ -149,6 +183,7 @@ fn keep_apart(metrics: Metrics, candidates: [Str], allowance: Int, max_steps: In
 // Counts the series that would be left, but stops as soon as there are more than `enough`.
 fn count_series(metrics: Metrics, removed: [Str], enough: Int) -> Size {
   spec entries = metrics.entry_list()
+  claim result <= series_left(entries, Set.of(removed))
   claim if result <= enough { result == series_left(entries, Set.of(removed)) }
 
   names = Set.of(removed)
