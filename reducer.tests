@@ -404,3 +404,24 @@ test "a family that loses a label for want of steps is marked" {
   expect reduce_cube(1).families[0].ran_out_of_steps
   expect not reduce_cube(each(4, 256)).families[0].ran_out_of_steps
 }
+
+// The labels k01, k02 and so on.
+fn numbered(count: Int) -> List<Text> { List.filled_by(count, n => "k{(n + 1).zero_pad(2)}") }
+
+// A counter that has a series for each of these labels, and room for one.
+fn reduce_to_one(labels: [Text], max_search_steps: u32 = 256) -> Reduction {
+  page = "# TYPE c counter\n" + labels.map(label => "c\{{label}=\"1\"} 1\n").join("")
+  reduce(page, Policy { allowance: 1, removable: ["*"], max_search_steps })
+}
+
+test "the explanation names 20 removed labels, and the data has them all" {
+  reduction = reduce_to_one(numbered(25))
+  expect reduction.page == "# TYPE c counter\nc 25\n"
+  expect reduction.families[0].outcome == :reduced(numbered(25))
+
+  names = numbered(20).join(", ")
+  expect reduction.explanation.lines()[1]
+    == "c (25 series, allowance 1): reduced to 1 by removing {names} and 5 more"
+  expect reduce_to_one(numbered(20)).explanation.lines()[1]
+    == "c (20 series, allowance 1): reduced to 1 by removing {names}"
+}
