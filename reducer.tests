@@ -425,3 +425,18 @@ test "the explanation names 20 removed labels, and the data has them all" {
   expect reduce_to_one(numbered(20)).explanation.lines()[1]
     == "c (20 series, allowance 1): reduced to 1 by removing {names}"
 }
+
+test "a line names 20 labels, counts the rest, and ends with any mark" (extra: u8, steps: u8) {
+  count = 2 + Int(extra)
+  reduction = reduce_to_one(numbered(count), steps)
+  :reduced(removed) = reduction.families[0].outcome else panic("the family wasn't reduced")
+  expect removed.size == count
+
+  line = reduction.explanation.lines()[1]
+  ending = line.cut_text(" by removing ").1 else panic("no labels are named")
+  (listing, mark) = ending.cut_text("; ")
+  (names, others) = listing.cut_text(" and ")
+  expect names.split_text(", ").map(name => copy name) == removed.first_items(20)
+  if count > 20 { expect others == "{count - 20} more" } else { expect others is none }
+  if count > steps { expect mark == "the search ran out of steps" } else { expect mark is none }
+}

@@ -247,6 +247,10 @@ func TestManyLabelNames(t *testing.T) {
 	expectEqual(t, reduction.Families[0].SeriesAfter, 257)
 	expectEqual(t, reduction.Families[0].RanOutOfSteps, true)
 	expectEqual(t, strings.Split(string(reduction.Page), "\n")[1], "hits 49744")
+	expectEqual(t, len(reduction.Families[0].Removed), 49744)
+	if len(reduction.Explanation) > 1000 {
+		t.Errorf("the explanation has %d bytes", len(reduction.Explanation))
+	}
 }
 
 // Each of these pages is huge in one way, as a search for recursion or a runaway allocation.
