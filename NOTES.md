@@ -79,3 +79,5 @@
 - A family that's reduced after any of its searches ran out of steps is marked, in its report and at
   the end of its line in the explanation, even if more steps would have made no difference. One without
   mixed boundaries is marked only if it has more removable labels than steps.
+- A family's line in the explanation names the first 20 removed labels, and then says how many more
+  there are, ahead of any mark. Its report lists them all.

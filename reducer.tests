@@ -139,7 +139,7 @@ test "one more character makes another label value" (value: Text, extra: Char) {
   expect_kept_apart(escaped(value), escaped("{extra}{value}"))
 }
 
-test "the explanation names every label that was removed" {
+test "the explanation names the removed labels in the order that they went" {
   page = page_of([`# TYPE m counter`, `m{a='1',b='1'} 1`, `m{a='2',b='2'} 1`])
   expect reduce(page, Policy { allowance: 1, removable: ["b", "a"] }).explanation.lines()[1]
     == "m (2 series, allowance 1): reduced to 1 by removing b, a"

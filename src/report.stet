@@ -80,7 +80,7 @@ pub fn explain(reports: [FamilyReport]) -> Text {
   for report in reports {
     change = match report.outcome {
       :unchanged => continue
-      :reduced(removed) => "reduced to {report.series_after} by removing {removed.join(", ")}"
+      :reduced(removed) => "reduced to {report.series_after} by removing {name_labels(removed)}"
       :withheld(reason) => "withheld, because {explain_reason(reason)}"
     }
 
@@ -91,6 +91,15 @@ pub fn explain(reports: [FamilyReport]) -> Text {
   }
 
   text
+}
+
+// A family may lose a million labels, and its line still has to be readable.
+const max_named_labels = 20
+
+fn name_labels(labels: [Text]) -> Text {
+  names = labels.first_items(max_named_labels).join(", ")
+  others = labels.size - max_named_labels
+  if others > 0 { "{names} and {others} more" } else { names }
 }
 
 fn explain_reason(reason: Reason) -> Text {
