@@ -440,3 +440,23 @@ test "a line names 20 labels, counts the rest, and ends with any mark" (extra: u
   if count > 20 { expect others == "{count - 20} more" } else { expect others is none }
   if count > steps { expect mark == "the search ran out of steps" } else { expect mark is none }
 }
+
+test "the label that's listed first goes first, in the second search too" {
+  page = page_of([
+    `# TYPE h histogram`,
+    `h_bucket{a='1',b='1',c='x',d='x',le='1'} 1`,
+    `h_bucket{a='1',b='2',c='x',d='x',le='1'} 2`,
+    `h_bucket{a='2',b='1',c='x',d='x',le='1'} 4`,
+    `h_bucket{a='3',b='3',c='x',d='x',le='2'} 8`,
+  ])
+  policy = Policy { allowance: 3, removable: ["a", "b", "c", "d"], max_search_steps: 2 }
+  reduction = reduce(page, policy)
+  expect reduction.families[0].outcome == :reduced(["a"])
+  expect reduction.families[0].ran_out_of_steps
+  expect reduction.page == page_of([
+    `# TYPE h histogram`,
+    `h_bucket{b='1',c='x',d='x',le='1'} 5`,
+    `h_bucket{b='2',c='x',d='x',le='1'} 2`,
+    `h_bucket{b='3',c='x',d='x',le='2'} 8`,
+  ])
+}

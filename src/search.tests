@@ -72,3 +72,17 @@ test "keeping histograms apart finds a choice exactly when there is one" (seed: 
       and merged.size <= allowance
   }
 }
+
+test "of the labels that would each keep histograms apart, the last one stays" (seed: u64) {
+  var rng = random.new(seed)
+  rows = rng.sample(cube.words().list(), 2 + rng.below(3)).map(row => "{row[..3]}{rng.below(2)}")
+  text = page_of(rows.join(" "))
+  families = page.parse(text)
+  metrics = families[0].metrics
+
+  // These keep no label, and then each one by itself, starting with the last.
+  choices: List<List<Str>> = [["a", "b", "c"], ["a", "b"], ["a", "c"], ["b", "c"]]
+  best = choices.first_where(removed => merge.merge(metrics, Set.of(removed), :sum) is not none)
+    else return
+  expect keep_apart(metrics, ["a", "b", "c"], rows.size, 100) == :remove(best)
+}
