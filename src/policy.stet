@@ -48,6 +48,8 @@ pub BadPolicy is Shown {
 
 // Refuses a name that could never match, since it would leave a label unprotected without a word.
 pub fn Policy.check(self) fails BadPolicy {
+  claim succeeds == @is_sound()
+
   check_limits(@allowance, @removable, @protected)
   for name, family in @families {
     if not syntax.is_metric_name(name) { fail :bad_family(name) }
@@ -55,7 +57,22 @@ pub fn Policy.check(self) fails BadPolicy {
   }
 }
 
+spec fn Policy.is_sound(self) -> Bool {
+  are_sound(@allowance, @removable, @protected) and every name, family in @families {
+    syntax.is_metric_name(name)
+      and are_sound(family.allowance else @allowance, family.removable, family.protected)
+  }
+}
+
+spec fn are_sound(allowance: Int, removable: [Text], protected: [Text]) -> Bool {
+  allowance >= 0
+    and (every label in removable { label == "*" or syntax.is_label_name(label) })
+    and every label in protected { syntax.is_label_name(label) }
+}
+
 fn check_limits(allowance: Int, removable: [Text], protected: [Text]) fails BadPolicy {
+  claim succeeds == are_sound(allowance, removable, protected)
+
   if allowance < 0 { fail :negative_allowance(allowance) }
   for label in removable {
     if label != any_other_label and not syntax.is_label_name(label) { fail :bad_label(label) }

@@ -17,3 +17,15 @@ test "a policy that can't mean what it says is refused" {
   expect with_family("a", FamilyPolicy { allowance: -2 }).check() fails :negative_allowance(-2)
   expect with_family("a", FamilyPolicy { protected: ["job "] }).check() fails :bad_label("job ")
 }
+
+test "a name that could never match is refused in any list, wherever it stands" {
+  bad: Text = each("user ", "", "1st", "a:b", "**")
+  names: List<Text> = each([bad], [bad, "job"], ["job", bad])
+  policy = each(
+    Policy { allowance: 1, removable: names },
+    Policy { allowance: 1, protected: names },
+    with_family("c", FamilyPolicy { removable: names }),
+    with_family("c", FamilyPolicy { protected: names }),
+  )
+  expect policy.check() fails :bad_label(bad)
+}

@@ -139,6 +139,13 @@ func TestAWrittenZeroWithholdsEverything(t *testing.T) {
 	}
 }
 
+func TestALabelThatCouldNeverMatchIsRefused(t *testing.T) {
+	page, _, err := runWith(t, `{"allowance":1,"families":{"c":{"removable":["user "]}}}`)
+	if err == nil || err.Error() != `bad policy: "user " isn't a label name` || page != "" {
+		t.Errorf("got %v and %q", err, page)
+	}
+}
+
 func TestAMistypedPolicyIsRefused(t *testing.T) {
 	for _, text := range []string{
 		`{"allowance": 1, "protect": ["tenant"]}`,
