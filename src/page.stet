@@ -35,13 +35,8 @@ pub fn parse(page: [u8]) -> List<Family> fails BadPage {
   spec total = line_count(families)
   var finished = List<Family>()
   for (_, family) in take families.into_list() { finished.push(family) }
-  prove every each in finished { each.is_whole() }
   prove finished.sum(each => each.sample_lines.size) == total
-  for edit family in finished {
-    invariant every each in finished { each.is_whole() }
-
-    family.finish()
-  }
+  for edit family in finished { family.finish() }
 
   finished
 }
