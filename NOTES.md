@@ -1,20 +1,7 @@
 # Notes
 
 ## Open questions about the spec
-- **Which text format?** Taken to be Prometheus's text format, version 0.0.4. OpenMetrics and quoted
-  metric names aren't read.
-- **What does an allowance count?** Sample lines, since storage keeps a series for each. A histogram
-  with ten buckets, a sum and a count uses twelve.
-- **Is a label permitted unless it's protected, or only if it's listed?** Only if it's listed. A team
-  that wants the other reading lists `*`, which stands for every other label.
-- **Which label goes first?** The one that the policy lists first, and only if that's needed.
-- **What if histograms with different buckets would meet?** The label that tells them apart stays,
-  and other labels are tried. They're never cut down to the buckets that they share.
-- **Is a counter or an untyped family with an `le` label a histogram?** Its lines are taken as
-  buckets wherever `le` is a number, in a gauge too, so they're combined only when their boundaries
-  match. A family that uses `le` for some other number may be withheld for that.
-- **Should a page with no last newline be refused?** It isn't, so a download that's cut inside its last
-  value gives a smaller number.
+None.
 
 ## Rules that must always hold
 1. A counter's total is the same after reduction, to the last digit.
@@ -30,16 +17,22 @@
 
 ## Other rules that a user would notice
 **Reading**
+- A page is in Prometheus's text format, version 0.0.4. OpenMetrics and quoted metric names aren't
+  read.
 - One line that can't be read fails the whole page, with its line number. So does a TYPE line that
   contradicts an earlier line, or that would give two families a series of the same name.
-- In a counter, a gauge or an untyped family, a line with a number in `quantile` is a quantile, under
-  a summary's rules, unless it has a number in `le` too. `quantile` is an ordinary protected label if
-  it isn't a number, and on any bucket, sum or count.
+- In a counter, a gauge or an untyped family, a line with a number in `le` is a bucket, so it's
+  combined only where the boundaries match. Any other line there with a number in `quantile` is a
+  quantile, under a summary's rules. A family that uses either label for some other number may be
+  withheld for that.
+- `quantile` is an ordinary protected label on any bucket, sum or count, and outside a summary if it
+  isn't a number.
 - A family is withheld as malformed, even if it fits, when it repeats a series, a boundary or a
   quantile, has a histogram's bucket or a summary's quantile without a number in `le` or `quantile`,
   or is a histogram with a line that isn't a bucket, a sum or a count.
 - CR LF, a missing last newline, a repeated TYPE line and scattered lines of a family are accepted.
-  Noticing a download that was cut short is the collector's job.
+  So a download that's cut inside its last value gives a smaller number, and noticing that is the
+  collector's job.
 - A value has to be within the range of a 64-bit float, with at most 1,074 decimal places.
 - A label with an empty value is the same as no label, as it is in Prometheus. Other values are
   compared byte for byte, so blanks, case and Unicode spelling all tell them apart.
@@ -51,6 +44,23 @@
   also refuses one whose top-level `allowance` is missing or null. A written 0 is accepted, and so is
   0 from Go.
 
+**Choosing labels**
+- An allowance counts sample lines, since storage keeps a series for each. A histogram with ten
+  buckets, a sum and a count uses twelve.
+- A label may be removed only if it's listed. `*` stands for every other label.
+- The label that's listed first goes first, and only if that's needed.
+- A label is removed from the whole family or not at all. A family's own removable labels go before
+  the policy's, and ties under `*` go by name.
+- Where a family lists `*`, the labels that the policy names ahead of its own `*` (all of them, if it
+  has none) go just before the family's `*`, in the policy's order. A label that the family names
+  keeps the place that the family gives it. Those that the policy names after its `*` go last.
+- If different buckets or quantiles would meet, the label that tells them apart stays, and other
+  labels are tried. They're never cut down to those that they share.
+- If the search runs out of steps, the labels that it hasn't settled are all removed. If that would
+  combine different boundaries, a second search looks for the fewest labels that keep them apart, and
+  others then stay if there's room. By default it finds any one among 255 labels, or any two among
+  15. The family is withheld if it finds none.
+
 **Combining**
 - Boundaries are compared as floats, so `1` and `1.0` match, and the first spelling is written.
   Histograms also have to agree on whether they have a sum and a count.
@@ -61,15 +71,6 @@
 - NaN makes a sum NaN, and `min` and `max` pass over it.
 - A combined line has the latest of its timestamps, or none if any of its lines had none.
 - A family is withheld if one of its totals would be too large for a 64-bit float.
-- A label is removed from the whole family or not at all. A family's own removable labels go before
-  the policy's, and ties under `*` go by name.
-- Where a family lists `*`, the labels that the policy names ahead of its own `*` (all of them, if it
-  has none) go just before the family's `*`, in the policy's order. A label that the family names
-  keeps the place that the family gives it. Those that the policy names after its `*` go last.
-- If the search runs out of steps, the labels that it hasn't settled are all removed. If that would
-  combine different boundaries, a second search looks for the fewest labels that keep them apart, and
-  others then stay if there's room. By default it finds any one among 255 labels, or any two among
-  15. The family is withheld if it finds none.
 
 **Writing**
 - Families are written in the order that they first appear, each with its first HELP line and its
