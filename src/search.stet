@@ -35,7 +35,7 @@ spec fn is_choice(removed: [Str], metrics: Metrics, candidates: [Str], allowance
 // If this label stays, no choice among `others` makes the family fit.
 pub spec fn has_to_go(label: Str, others: [Str], metrics: Metrics, allowance: Int) -> Bool {
   every names: Set<Str> {
-    if not names.has(label) and names.all(name => others.has(name)) {
+    if not names.has(label) and every name in names { others.has(name) } {
       series_left(metrics.entry_list(), names) > allowance
     }
   }
