@@ -1,10 +1,13 @@
 # Notes
 
 ## Open questions about the spec
-None.
+- Should a lost label ever be forgotten? The history mustn't grow with series that have left, but a
+  lost label stays removed. If a service keeps making up label *names* under `*`, those two clash. For
+  now the names are kept and reported, even when no series has them, so that history grows by each name.
 
 ## Rules that must always hold
-1. A counter's total is the same after reduction, to the last digit.
+1. A counter's written total, less what's reported as carried, is the page's total to the last digit.
+   Nothing is carried without a history.
 2. No family on the reduced page has more series than its allowance.
 3. A protected label is never removed, and nor is one that the policy doesn't permit.
 4. Histograms are added together only when their bucket boundaries match.
@@ -14,6 +17,10 @@ None.
 8. Quantiles are never added together, whatever type their family has.
 9. The order of removal never changes which labels may be removed.
 10. If a reduced family lost a label for want of steps, its report says so.
+11. With a history, a counter's combined line never falls from one page to the next, unless it started
+    afresh, its boundaries changed, or a value was negative or not finite.
+12. No history gets a protected label removed, an allowance exceeded or different boundaries added.
+13. A history that's cut short or damaged is refused, and a failed call or run leaves the old one usable.
 
 ## Other rules that a user would notice
 **Reading**
@@ -75,10 +82,37 @@ None.
 **Writing**
 - Families are written in the order that they first appear, each with its first HELP line and its
   type. Other comments are dropped, and a withheld family leaves nothing on the page.
-- A family that fits keeps its sample lines exactly. A reduced one has its labels sorted by name, with
+- An unchanged family keeps its sample lines exactly. A reduced one has its labels sorted by name, with
   its boundary or quantile last and empty ones left out, and its values in plain digits.
 - A family that's reduced after any of its searches ran out of steps is marked, in its report and at
   the end of its line in the explanation, even if more steps would have made no difference. One without
-  mixed boundaries is marked only if it has more removable labels than steps.
+  mixed boundaries is marked only if it has more removable labels than steps, or its history has the mark.
 - A family's line in the explanation names the first 20 removed labels, and then says how many more
   there are, ahead of any mark. Its report lists them all.
+
+**With a history**
+- A lost label stays removed, with any mark for steps. More are searched for only if the family doesn't
+  fit without the lost ones, and they're reported after those.
+- A line of a reduced counter or histogram, or a summary's sum or count, is what was last written for
+  the lines that now go into it, plus its series' growth. Other readings, timestamps and the spelling of
+  boundaries come from this page alone.
+- A series' growth is its value less its last one, or its whole value if it's new or has restarted.
+- A counter has restarted if it fell. Buckets, sum and count restart together when a bucket or the count
+  falls, and a sum that falls alone is negative growth. In a counter that has buckets, those restart
+  together, and a plain line with the same labels restarts by itself.
+- A fall from +Inf or to -Inf is a fall, and a change to or from NaN isn't.
+- If a series' boundaries, quantiles, sum or count come or go, all its lines restart. Earlier lines that
+  couldn't be combined with this page's are left out.
+- A line with NaN or an infinity, now or last time, is this page's plain sum, and carries nothing.
+- A line or a family with no series on this page is forgotten, even if the family's HELP or TYPE line is
+  there. Such a family is never marked as started afresh.
+- What's carried is reported over all of a counter's lines, buckets included, and over the counts of a
+  histogram or a summary. So one with no count reports 0. It can be negative if a value was.
+- A family starts afresh if its type changed, a lost label may no longer be removed, or it would otherwise
+  be withheld. That includes losing its rule, and a line that's too large for a float with or without
+  what it carries. No TYPE line is the same type as `untyped`.
+- A family that's withheld even afresh isn't marked, and its history is kept as it was.
+- A history of no bytes is an empty one, so a file that's cut down to nothing isn't refused.
+- The command writes the next history beside the file before it writes the page, and renames it last. So
+  it writes no page if the folder can't take the history. It follows a link, keeps the file's
+  permissions, and refuses anything but a regular file. Only its owner can read a new one.
