@@ -2,6 +2,7 @@
 // a large counter, and would give a sum that depends on the order of the lines.
 
 import big
+import bytes { Bytes }
 
 // Every 64-bit float can be written out in full in this many decimal places.
 const max_places = 1074
@@ -12,6 +13,7 @@ pub type Places = Int where 0 <= it <= max_places
 pub data Finite { units: big.Integer, places: Places }
 
 pub type Number = finite(Finite) | infinity | negative_infinity | nan
+pub Number is Bytes
 
 // A number as a whole count of the smallest step that can be written, for claims about totals.
 spec fn Finite.amount(self) -> Int { @units.value() * 10.power(max_places - @places) }

@@ -1,0 +1,46 @@
+// What's remembered of one service's last page, and the bytes that the collector stores it as.
+
+import bytes { Bytes }
+import crc
+import ./family { Part }
+import ./number { Number }
+import ./syntax { Kind, Label }
+
+pub data Line { part: Part, value: Number }
+
+// A family's values, filed as its metrics are.
+pub type Lines = Map<List<Label>, List<Line>>
+
+// One family, as of the last page that it was written on.
+pub data Past {
+  kind: Kind,
+  // The labels that it has lost, in the order that they're reported.
+  lost: List<Str> = [],
+  ran_out_of_steps: Bool = false,
+  // The service's own values. A gauge or an untyped family has no use for them, and keeps none.
+  series: Lines = Map(),
+  // What was written in their place, if it has lost any labels.
+  combined: Lines = Map(),
+}
+
+pub data History is Bytes { families: Map<Str, Past> = Map() }
+
+const checksum_size = 4
+
+// A checksum follows the history, since a changed digit would otherwise read as another value.
+pub fn encode(history: History) -> List<u8> {
+  var stored = bytes.encode(history)
+  stored.put_le32(crc.crc32c(0, stored))
+  stored
+}
+
+// Returns none if the bytes are cut short or damaged. No bytes at all are an empty history.
+pub fn decode(stored: [u8]) -> History? {
+  from stored
+
+  if stored.is_empty() { return History {} }
+
+  body = try stored.slice(0, stored.size - checksum_size)
+  if stored.le32(body.size) != crc.crc32c(0, body) { return none }
+  bytes.try_decode<History>(body)
+}
