@@ -6,9 +6,11 @@ must only panic explicitly
 
 import ./src/decision { decide }
 import ./src/family { Family }
+import ./src/history as histories { History }
 import ./src/page as pages
 import ./src/policy { Policy }
 import ./src/report { FamilyReport }
+import ./src/scrape
 import ./src/write
 
 pub data Reduction {
@@ -20,8 +22,11 @@ pub data Reduction {
   families: List<FamilyReport>,
 }
 
+// A reduced page, and the history to pass in with the same service's next one.
+pub data Scrape { reduction: Reduction, history: List<u8> }
+
 // Why nothing could be reduced. Lines are counted from 1.
-pub type Problem = bad_page(PageProblem) | bad_policy(Text)
+pub type Problem = bad_page(PageProblem) | bad_policy(Text) | bad_history
 pub data PageProblem { line_number: Size, message: Text }
 
 export fn reduce(page: [u8], policy: Policy) -> Reduction fails Problem {
@@ -31,12 +36,42 @@ export fn reduce(page: [u8], policy: Policy) -> Reduction fails Problem {
     pages.parse(page) returns families and is_reduction(result, families, policy)
   }
 
-  policy.check() catch bad { fail :bad_policy("{bad}") }
-  families = pages.parse(page) catch bad {
-    fail :bad_page(PageProblem { line_number: bad.line_number, message: bad.mistake.message })
+  reduce_families(read_input(page, policy), policy)
+}
+
+// Reduces one of a service's pages, which have to come in order. The first has an empty history.
+export fn reduce_with_history(page: [u8], policy: Policy, history: [u8]) -> Scrape fails Problem {
+  families = read_input(page, policy)
+  earlier = histories.decode(history) else fail :bad_history
+
+  var output = "", reports = List<FamilyReport>(), next = History {}
+  for family in families {
+    past = earlier.families.get(family.name)
+    verdict = scrape.judge(family, policy, past)
+    write.add_family(edit output, family, verdict.decision)
+    reports.push(FamilyReport {
+      ..report.describe(family, policy.allowance_for(family.name), verdict.decision),
+      started_afresh: verdict.started_afresh,
+    })
+
+    if scrape.remember(family, verdict.decision, past) is some(kept) {
+      next.families.put(family.name, kept)
+    }
   }
 
-  reduce_families(families, policy)
+  Scrape {
+    reduction: Reduction { page: output, explanation: report.explain(reports), families: reports },
+    history: histories.encode(next),
+  }
+}
+
+fn read_input(page: [u8], policy: Policy) -> List<Family> fails Problem {
+  from page
+
+  policy.check() catch bad { fail :bad_policy("{bad}") }
+  pages.parse(page) catch bad {
+    fail :bad_page(PageProblem { line_number: bad.line_number, message: bad.mistake.message })
+  }
 }
 
 fn reduce_families(families: [Family], policy: Policy) -> Reduction {

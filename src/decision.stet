@@ -1,7 +1,7 @@
 // Decides what becomes of one family.
 
 import ./candidates { removable_labels }
-import ./family { Family, Flaw, Metrics, series_in }
+import ./family { Family, Flaw, Metrics, series_count, series_in }
 import ./merge { are_combined, are_placed, have_sources, kept_labels, merge, series_left }
 import ./policy { Policy, Rule }
 import ./search
@@ -131,12 +131,16 @@ table combining_rule(kind: Kind, declared: Rule?) -> Rule? {
   :gauge or :summary or :untyped | _ => declared
 }
 
+fn usable_rule(family: Family, policy: Policy) -> Rule fails Reason {
+  rule = combining_rule(family.kind(), policy.rule_for(family.name)) else fail :no_rule
+  if rule == :sum and has_quantiles(family.metrics) { fail :summed_quantiles }
+  rule
+}
+
 fn reduce_family(family: Family, policy: Policy) -> Reduced fails Reason {
   from family
 
-  rule = combining_rule(family.kind(), policy.rule_for(family.name)) else fail :no_rule
-  if rule == :sum and has_quantiles(family.metrics) { fail :summed_quantiles }
-
+  rule = usable_rule(family, policy)
   candidates = removable_labels(family, policy)
   allowance = policy.allowance_for(family.name)
   choice = search.choose(family.metrics, candidates, allowance, policy.max_search_steps)
@@ -154,6 +158,27 @@ fn reduce_family(family: Family, policy: Policy) -> Reduced fails Reason {
 
   if not is_in_float_range(metrics) { fail :out_of_range }
   Reduced { removed, metrics, ran_out_of_steps }
+}
+
+// Removes the labels that a family lost on earlier pages, even if it would fit with them, and then
+// any more that have to go. Returns none if the policy doesn't permit that, or it would be
+// withheld.
+pub fn reduce_again(family: Family, policy: Policy, lost: [Str]) -> Reduced? {
+  from family, lost
+
+  if family.flaw is not none { return none }
+  if lost.any(label => policy.removal_rank(family.name, label) is none) { return none }
+
+  rule = usable_rule(family, policy) catch _ { return none }
+  metrics = try merge(family.metrics, Set.of(lost), rule)
+  if series_count(metrics) <= policy.allowance_for(family.name) {
+    if not is_in_float_range(metrics) { return none }
+    return Reduced { removed: copy lost, metrics, ran_out_of_steps: false }
+  }
+
+  rest = Family { name: family.name, declared_kind: family.declared_kind, metrics }
+  further = reduce_family(rest, policy) catch _ { return none }
+  Reduced { ..further, removed: lost + further.removed }
 }
 
 fn has_quantiles(metrics: Metrics) -> Bool {

@@ -16,6 +16,8 @@ pub data FamilyReport {
   outcome: Outcome,
   // It was reduced after a search ran out of steps, so more steps might have saved a label.
   ran_out_of_steps: Bool = false,
+  // Its history couldn't be used, so it was treated as if it had none.
+  started_afresh: Bool = false,
 }
 
 pub fn describe(family: Family, allowance: Int, decision: Decision) -> FamilyReport {
@@ -64,7 +66,7 @@ pub spec fn FamilyReport.is_true_of(
     }
 }
 
-// Returns a line of totals, and then a line for each family that was changed.
+// Returns a line of totals, and then a line for each family that was changed or started afresh.
 pub fn explain(reports: [FamilyReport]) -> Text {
   unchanged = reports.count(report => report.outcome is :unchanged)
   reduced = reports.count(report => report.outcome is :reduced(_))
@@ -79,17 +81,24 @@ pub fn explain(reports: [FamilyReport]) -> Text {
   var text = "{before} series in, {after} out. Families: {unchanged} unchanged, {reduced} reduced, {withheld} withheld.\n"
   for report in reports {
     change = match report.outcome {
+      :unchanged if report.started_afresh => "unchanged"
       :unchanged => continue
       :reduced(removed) => "reduced to {report.series_after} by removing {name_labels(removed)}"
       :withheld(reason) => "withheld, because {explain_reason(reason)}"
     }
 
-    mark = if report.ran_out_of_steps { "; the search ran out of steps" } else { "" }
     text.add(
-      "{report.name} ({report.series_before} series, allowance {report.allowance}): {change}{mark}\n"
+      "{report.name} ({report.series_before} series, allowance {report.allowance}): {change}{marks(report)}\n"
     )
   }
 
+  text
+}
+
+fn marks(report: FamilyReport) -> Text {
+  var text = ""
+  if report.started_afresh { text.add("; started afresh") }
+  if report.ran_out_of_steps { text.add("; the search ran out of steps") }
   text
 }
 
