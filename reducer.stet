@@ -51,6 +51,7 @@ export fn reduce_with_history(page: [u8], policy: Policy, history: [u8]) -> Scra
     write.add_family(edit output, family, verdict.decision)
     reports.push(FamilyReport {
       ..report.describe(family, policy.allowance_for(family.name), verdict.decision),
+      carried: "{verdict.carried}",
       started_afresh: verdict.started_afresh,
     })
 

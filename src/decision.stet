@@ -185,6 +185,6 @@ fn has_quantiles(metrics: Metrics) -> Bool {
   metrics.any((_, readings) => readings.any(reading => reading.part.role == :quantile))
 }
 
-fn is_in_float_range(metrics: Metrics) -> Bool {
+pub fn is_in_float_range(metrics: Metrics) -> Bool {
   metrics.all((_, readings) => readings.all(reading => reading.value.is_in_float_range()))
 }

@@ -2,7 +2,7 @@
 
 import bytes { Bytes }
 import crc
-import ./family { Part }
+import ./family { Metrics, Part, Reading }
 import ./number { Number }
 import ./syntax { Kind, Label }
 
@@ -10,6 +10,19 @@ pub data Line { part: Part, value: Number }
 
 // A family's values, filed as its metrics are.
 pub type Lines = Map<List<Label>, List<Line>>
+
+pub fn lines_of(readings: [Reading]) -> List<Line> {
+  readings.map(reading => Line { part: reading.part, value: reading.value })
+}
+
+pub fn values_of(metrics: Metrics) -> Lines {
+  from metrics
+
+  var values: Lines = Map()
+  values.reserve(metrics.size)
+  for labels, readings in metrics { values.put(labels, lines_of(readings)) }
+  values
+}
 
 // One family, as of the last page that it was written on.
 pub data Past {
@@ -21,6 +34,10 @@ pub data Past {
   series: Lines = Map(),
   // What was written in their place, if it has lost any labels.
   combined: Lines = Map(),
+}
+
+pub fn Past.written(self) -> read Lines {
+  if @lost.is_empty() { @series } else { @combined }
 }
 
 pub data History is Bytes { families: Map<Str, Past> = Map() }

@@ -31,6 +31,12 @@ pub spec fn Number.is_less(self, other: Number) -> Bool {
   }
 }
 
+pub fn zero() -> Number {
+  claim result is :finite(_) and result.amount() == 0
+
+  :finite(Finite { units: big.Integer.from_int(0), places: 0 })
+}
+
 // Reads a value such as `12`, `1.5e+06`, `+Inf` or `NaN`. Returns none for anything else, and for a
 // number that's too large for a 64-bit float or has more places than one.
 pub fn parse(text: Str) -> Number? {
@@ -120,7 +126,19 @@ pub fn Number.plus(self, other: Number) -> Number {
   }
 }
 
-fn Number.is_below(self, other: Number) -> Bool {
+pub fn Number.minus(self, other: Number) -> Number {
+  claim (result is :finite(_)) == (self is :finite(_) and other is :finite(_))
+  claim if result is :finite(_) { result.amount() == @amount() - other.amount() }
+
+  @plus(match other {
+    :finite(finite) => :finite(Finite { units: finite.units.neg(), places: finite.places })
+    :infinity => :negative_infinity
+    :negative_infinity => :infinity
+    :nan => :nan
+  })
+}
+
+pub fn Number.is_below(self, other: Number) -> Bool {
   claim result == @is_less(other)
 
   match (self, other) {

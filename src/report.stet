@@ -16,6 +16,9 @@ pub data FamilyReport {
   outcome: Outcome,
   // It was reduced after a search ran out of steps, so more steps might have saved a label.
   ran_out_of_steps: Bool = false,
+  // How far its lines are beyond this page's sums, in exact digits. For a histogram or a summary,
+  // that's just its counts.
+  carried: Text = "0",
   // Its history couldn't be used, so it was treated as if it had none.
   started_afresh: Bool = false,
 }
@@ -97,6 +100,7 @@ pub fn explain(reports: [FamilyReport]) -> Text {
 
 fn marks(report: FamilyReport) -> Text {
   var text = ""
+  if report.carried != "0" { text.add("; carried {report.carried}") }
   if report.started_afresh { text.add("; started afresh") }
   if report.ran_out_of_steps { text.add("; the search ran out of steps") }
   text

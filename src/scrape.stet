@@ -1,11 +1,17 @@
 // Decides what becomes of a family in the light of its history, and what to remember of it.
 
-import ./decision { Decision, Reduced, decide, reduce_again }
+import ./carry { carry, has_running_totals }
+import ./decision { Decision, Reduced, decide, is_in_float_range, reduce_again }
 import ./family { Family }
-import ./history { Past }
+import ./history { Past, values_of }
+import ./number { Number }
 import ./policy { Policy }
 
-pub data Verdict { decision: Decision, started_afresh: Bool = false }
+pub data Verdict {
+  decision: Decision,
+  carried: Number = number.zero(),
+  started_afresh: Bool = false,
+}
 
 pub fn judge(family: Family, policy: Policy, past: read Past?) -> Verdict {
   from family, past
@@ -22,11 +28,21 @@ fn follow(family: Family, policy: Policy, past: Past) -> Verdict? {
   from family, past
 
   if family.kind() != past.kind { return none }
-  if past.lost.is_empty() { return Verdict { decision: decide(family, policy) } }
 
-  var reduced = try reduce_again(family, policy, past.lost)
+  var reduced = if past.lost.is_empty() {
+    decision = decide(family, policy)
+    :reduced(first) = decision else return Verdict { decision }
+    first
+  } else {
+    try reduce_again(family, policy, past.lost)
+  }
+
   if past.ran_out_of_steps { reduced.ran_out_of_steps = true }
-  Verdict { decision: :reduced(reduced) }
+  if not has_running_totals(family.kind()) { return Verdict { decision: :reduced(reduced) } }
+
+  carried = carry(edit reduced.metrics, family, Set.of(reduced.removed), past)
+  if not is_in_float_range(reduced.metrics) { return none }
+  Verdict { decision: :reduced(reduced), carried }
 }
 
 fn start_afresh(family: Family, policy: Policy) -> Verdict {
@@ -42,13 +58,15 @@ pub fn remember(family: Family, decision: Decision, past: read Past?) -> Past? {
   from family, decision, past
 
   if family.sample_lines.is_empty() { return none }
-  match decision {
-    :unchanged => Past { kind: family.kind() }
-    :reduced(reduced) => Past {
-      kind: family.kind(),
-      lost: reduced.removed,
-      ran_out_of_steps: reduced.ran_out_of_steps,
-    }
-    :withheld(_) => try past
+  if decision is :withheld(_) { return try past }
+
+  var next = Past { kind: family.kind() }
+  if has_running_totals(next.kind) { next.series = values_of(family.metrics) }
+  if decision is :reduced(reduced) {
+    next.lost = reduced.removed
+    next.ran_out_of_steps = reduced.ran_out_of_steps
+    if has_running_totals(next.kind) { next.combined = values_of(reduced.metrics) }
   }
+
+  next
 }

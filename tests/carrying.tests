@@ -1,0 +1,159 @@
+// The ticket's cases for values that go on from one page to the next, and some odd ones.
+
+import /src/policy { Policy }
+import ./collector { Collector, counter, histogram, plain }
+
+fn Collector.carried(self) -> Text { @reports[0].carried }
+
+// Returns just the reduced page's values.
+fn Collector.values(edit self, page: Str) -> Text {
+  @scrape(page).split(';').map(line => line.cut_last(' ').1 else "").join(" ")
+}
+
+fn after_a_user_left() -> Collector {
+  var collector = Collector {}
+  expect collector.scrape(counter("a 5, b 7")) == "c 12"
+  expect collector.scrape(counter("a 6, d 1")) == "c 14"
+  collector
+}
+
+test "a counter rises while its users come, go and restart" {
+  var collector = after_a_user_left()
+  expect collector.explained
+    == "c (2 series, allowance 1): reduced to 1 by removing user; carried 7"
+  expect collector.scrape(counter("a 6, d 1")) == "c 14"
+  expect collector.scrape(counter("a 2, d 1")) == "c 16" and collector.carried() == "13"
+  expect collector.scrape(counter("b 9")) == "c 25" and collector.carried() == "16"
+
+  _ = collector.scrape("up 1")
+  expect collector.scrape("# TYPE c counter\nc\{user=\"b\"} 9") == "c\{user='b'} 9"
+  expect collector.explained == "" and collector.carried() == "0"
+}
+
+test "lines go on from those that were written with more labels" {
+  var collector = Collector { policy: Policy { allowance: 2, removable: ["user", "code"] } }
+  _ = collector.scrape(counter("a/200 1, b/500 2"))
+  expect collector.reports[0].outcome == :unchanged
+  expect collector.scrape(counter("a/200 3, d/200 4, e/500 5"))
+    == "c\{code='200'} 7; c\{code='500'} 7"
+  expect collector.carried() == "2"
+
+  if each(true, false) {
+    expect collector.scrape(counter("a/200 3, f/404 1, g/503 1")) == "c 16"
+    expect collector.explained
+      == "c (3 series, allowance 2): reduced to 1 by removing user, code; carried 11"
+  } else {
+    expect collector.scrape(counter("a/200 3")) == "c\{code='200'} 7" and collector.carried() == "4"
+
+    // The line for code 500 was forgotten.
+    expect collector.values(counter("a/200 3, e/500 6")) == "7 6"
+  }
+}
+
+fn restarted_page() -> Text { histogram("a", "3 3 1.5 3") + histogram("b", "3 3 -1 3") }
+
+fn after_a_histogram_restarted() -> Collector {
+  var collector = Collector { policy: Policy { allowance: 4, removable: ["user"] } }
+  expect collector.values(histogram("a", "1 10 30.5 10") + histogram("b", "2 2 0.25 2"))
+    == "3 12 30.75 12"
+  expect collector.values(restarted_page()) == "7 16 31 16" and collector.carried() == "10"
+  collector
+}
+
+test "a histogram's lines restart together, and new boundaries start from nothing" {
+  var collector = after_a_histogram_restarted()
+  expect collector.scrape(histogram("a", "4 4 2 4", bound: "2"))
+    == "h_bucket\{le='2'} 4; h_bucket\{le='+Inf'} 4; h_sum 2; h_count 4"
+  expect collector.explained == "h (4 series, allowance 4): reduced to 4 by removing user"
+}
+
+test "mixed boundaries are withheld with the history kept, or start afresh if they fit" {
+  var collector = after_a_histogram_restarted()
+  mixed = histogram("a", "4 4 2 4", bound: "2") + histogram("b", "3 3 -1 3")
+  if each(true, false) {
+    expect collector.scrape(mixed) == ""
+      and collector.reports[0].outcome == :withheld(:bounds_differ)
+    expect collector.values(restarted_page()) == "7 16 31 16"
+  } else {
+    collector.policy.allowance = 8
+    expect collector.values(mixed) == "4 4 2 4 3 3 -1 3"
+    expect collector.explained == "h (8 series, allowance 8): unchanged; started afresh"
+  }
+}
+
+test "a gauge or an untyped family carries nothing" {
+  kind = each("gauge", "untyped")
+  var collector = Collector {}
+  collector.set_rule("g", :sum)
+  expect collector.scrape(plain(kind, "g", "a 5, b 7")) == "g 12"
+  expect collector.scrape(plain(kind, "g", "a 6")) == "g 6" and collector.carried() == "0"
+}
+
+fn summary(user: Str, quantile: Int, sum: Int, count: Int) -> Text {
+  "# TYPE s summary\ns\{user=\"{user}\",quantile=\"0.9\"} {quantile}\n"
+    + "s_sum\{user=\"{user}\"} {sum}\ns_count\{user=\"{user}\"} {count}\n"
+}
+
+test "a summary's sum and count are carried, and its quantiles aren't" {
+  var collector = Collector { policy: Policy { allowance: 3, removable: ["user"] } }
+  collector.set_rule("s", :max)
+  expect collector.values(summary("a", 8, 20, 4) + summary("b", 9, 30, 5)) == "9 50 9"
+  expect collector.values(summary("a", 2, 22, 5)) == "2 52 10" and collector.carried() == "5"
+}
+
+test "protecting a lost label withholds the family, or starts it afresh" {
+  var collector = after_a_user_left()
+  collector.policy.protected = ["user"]
+  expect collector.scrape(counter("a 6, d 1")) == ""
+  expect collector.reports[0].outcome == :withheld(:too_many_series(2))
+  expect not collector.reports[0].started_afresh
+
+  collector = after_a_user_left()
+  collector.policy = Policy { allowance: 2, removable: ["user"], protected: ["user"] }
+  expect collector.values(counter("a 6, d 1")) == "6 1"
+  expect collector.explained == "c (2 series, allowance 2): unchanged; started afresh"
+}
+
+test "a counter that becomes a gauge carries nothing over" {
+  var collector = after_a_user_left()
+  expect collector.values(plain("gauge", "c", "a 6")) == "6"
+  expect collector.explained == "c (1 series, allowance 1): unchanged; started afresh"
+}
+
+test "what's carried is exact, and is dropped by NaN or an infinity" {
+  var collector = Collector {}
+  _ = collector.scrape(counter("a 9007199254740993, b 0.1"))
+  expect collector.scrape(counter("b 0.3")) == "c 9007199254740993.3"
+  expect collector.carried() == "9007199254740993"
+
+  odd = each("NaN", "+Inf", "-Inf")
+  expect collector.scrape(counter("b {odd}")) == "c {odd}" and collector.carried() == "0"
+  expect collector.scrape(counter("b 4")) == "c 4" and collector.carried() == "0"
+}
+
+test "a line that carries too much for a float starts afresh" {
+  var collector = Collector {}
+  _ = collector.scrape(counter("a 1e308, b 1"))
+  expect collector.scrape(counter("d 1e308, b 1")) == "c 1{"0".repeat(307)}1"
+  expect collector.explained
+    == "c (2 series, allowance 1): reduced to 1 by removing user; started afresh"
+}
+
+test "what's carried comes before the mark for steps, and may be negative" {
+  var collector = Collector {}
+  collector.policy.max_search_steps = 0
+  _ = collector.scrape(counter("a 5, b -0.50"))
+  expect collector.scrape(counter("a 5")) == "c 4.5"
+  expect collector.explained
+    == "c (1 series, allowance 1): reduced to 1 by removing user; carried -0.5; the search ran out of steps"
+}
+
+test "the history doesn't grow with series that have left" {
+  var collector = Collector {}, sizes = Set<Int>()
+  for user in 1000..1400 {
+    _ = collector.scrape(counter("{user} 1, kept 1000") + "# TYPE f{user} counter\nf{user} 1")
+    sizes.add(collector.history.size)
+  }
+
+  expect sizes.size == 1 and collector.carried() == "399"
+}
