@@ -48,7 +48,42 @@ var reasons = map[C.uint8_t]Reason{
 	C.reducer_Reason_malformed:        Malformed,
 }
 
-func callReduce(page []byte, policy Policy) (*Reduction, error) {
+func callReduce(page []byte, policy Policy) (reduction *Reduction, err error) {
+	err = withHeap(policy, func(heap *C.reducer_Heap, loan *loan, limits *C.reducer_Policy) error {
+		var result C.reducer_ReductionOrProblem
+		if err := stopped(C.reducer_try_reduce(heap, loan.bytes(page), limits, &result)); err != nil {
+			return err
+		}
+		if result.kind == C.reducer_ReductionOrProblem_failed {
+			return goError((*C.reducer_Problem)(unsafe.Pointer(&result.anon0)))
+		}
+		reduction = goReduction((*C.reducer_Reduction)(unsafe.Pointer(&result.anon0)))
+		return nil
+	})
+	return reduction, err
+}
+
+func callReduceWithHistory(page []byte, policy Policy, history []byte) (reduction *Reduction, next []byte, err error) {
+	next = history
+	err = withHeap(policy, func(heap *C.reducer_Heap, loan *loan, limits *C.reducer_Policy) error {
+		var result C.reducer_ScrapeOrProblem
+		status := C.reducer_try_reduce_with_history(heap, loan.bytes(page), limits, loan.bytes(history), &result)
+		if err := stopped(status); err != nil {
+			return err
+		}
+		if result.kind == C.reducer_ScrapeOrProblem_failed {
+			return goError((*C.reducer_Problem)(unsafe.Pointer(&result.anon0)))
+		}
+		scrape := (*C.reducer_Scrape)(unsafe.Pointer(&result.anon0))
+		reduction = goReduction(&scrape.reduction)
+		next = slices.Clone(unsafe.Slice((*byte)(scrape.history.data), scrape.history.size))
+		return nil
+	})
+	return reduction, next, err
+}
+
+// withHeap sets up one call of the library. What it gives to call is valid only until that returns.
+func withHeap(policy Policy, call func(*C.reducer_Heap, *loan, *C.reducer_Policy) error) error {
 	// The reason that a call stopped is kept by its thread.
 	runtime.LockOSThread()
 	defer runtime.UnlockOSThread()
@@ -56,7 +91,7 @@ func callReduce(page []byte, policy Policy) (*Reduction, error) {
 	// Freeing the heap frees all that the library made during this call.
 	heap := (*C.reducer_Heap)(C.calloc(1, C.sizeof_reducer_Heap))
 	if heap == nil {
-		return nil, ErrOutOfMemory
+		return ErrOutOfMemory
 	}
 	defer C.free(unsafe.Pointer(heap))
 	defer C.reducer_free_heap(heap)
@@ -72,18 +107,9 @@ func callReduce(page []byte, policy Policy) (*Reduction, error) {
 	}
 	families := loan.families(policy.Families)
 	if err := stopped(C.reducer_try_MapTextFamilyPolicy_of(heap, families, &limits.families)); err != nil {
-		return nil, err
+		return err
 	}
-
-	input := C.reducer_Bytes{data: (*C.uint8_t)(pinned(&loan, page)), size: C.size_t(len(page))}
-	var result C.reducer_ReductionOrProblem
-	if err := stopped(C.reducer_try_reduce(heap, input, &limits, &result)); err != nil {
-		return nil, err
-	}
-	if result.kind == C.reducer_ReductionOrProblem_failed {
-		return nil, goError((*C.reducer_Problem)(unsafe.Pointer(&result.anon0)))
-	}
-	return goReduction((*C.reducer_Reduction)(unsafe.Pointer(&result.anon0))), nil
+	return call(heap, &loan, &limits)
 }
 
 // stopped says why a call didn't return, and is nil if it did.
@@ -106,6 +132,10 @@ func pinned[T any](l *loan, items []T) *T {
 	}
 	l.Pin(&items[0])
 	return &items[0]
+}
+
+func (l *loan) bytes(b []byte) C.reducer_Bytes {
+	return C.reducer_Bytes{data: (*C.uint8_t)(pinned(l, b)), size: C.size_t(len(b))}
 }
 
 func (l *loan) text(s string) C.reducer_Text {
@@ -148,8 +178,11 @@ func borrowed(text C.reducer_Text) string {
 func goString(text C.reducer_Text) string { return strings.Clone(borrowed(text)) }
 
 func goError(problem *C.reducer_Problem) error {
-	if problem.kind == C.reducer_Problem_bad_policy {
+	switch problem.kind {
+	case C.reducer_Problem_bad_policy:
 		return &PolicyError{goString(*(*C.reducer_Text)(unsafe.Pointer(&problem.anon0)))}
+	case C.reducer_Problem_bad_history:
+		return ErrBadHistory
 	}
 	bad := (*C.reducer_PageProblem)(unsafe.Pointer(&problem.anon0))
 	return &PageError{Line: int(bad.line_number), Message: goString(bad.message)}
@@ -176,6 +209,10 @@ func goReport(report *C.reducer_FamilyReport) FamilyReport {
 		SeriesBefore:  int(report.series_before),
 		SeriesAfter:   int(report.series_after),
 		RanOutOfSteps: bool(report.ran_out_of_steps),
+		StartedAfresh: bool(report.started_afresh),
+	}
+	if borrowed(report.carried) != "0" {
+		family.Carried = goString(report.carried)
 	}
 	details := unsafe.Pointer(&report.outcome.anon0)
 	switch report.outcome.kind {

@@ -69,6 +69,11 @@ type FamilyReport struct {
 	// RanOutOfSteps says that the family was reduced after a search reached MaxSearchSteps, so more
 	// steps might have saved a label.
 	RanOutOfSteps bool
+	// Carried is how far the family's lines are beyond this page's sums, in exact decimal digits. For a
+	// histogram or a summary, that's just its counts. It's empty if that's 0, as it is with no history.
+	Carried string
+	// StartedAfresh says that the family's history couldn't be used, and has begun again.
+	StartedAfresh bool
 	// Withheld says why the family was left off the page. It's empty if it wasn't.
 	Withheld Reason
 }
@@ -109,6 +114,9 @@ func (e *PolicyError) Error() string { return "bad policy: " + e.Message }
 // ErrOutOfMemory means that a call needed more than the MemoryLimit, or than the system would give.
 var ErrOutOfMemory = errors.New("the reducer ran out of memory")
 
+// ErrBadHistory means that a history is cut short or damaged. To start again, pass an empty one.
+var ErrBadHistory = errors.New("the history is cut short or damaged")
+
 // Reduce rewrites a whole page under the policy. A family that can't be made to fit isn't an error:
 // it's left out, and reported in the result. The error is a *PageError, a *PolicyError or
 // ErrOutOfMemory. Any other is a bug in the library, which ends only that call.
@@ -119,6 +127,19 @@ func Reduce(page []byte, policy Policy) (*Reduction, error) {
 		return nil, err
 	}
 	return callReduce(page, policy)
+}
+
+// ReduceWithHistory is Reduce for one of a service's pages, which have to come in order. Its combined
+// counters keep rising as series come and go, and a label that's been removed stays removed.
+//
+// Pass an empty history with the first page, and after that the one that the last call returned.
+// The history that's passed in is never changed, and it's returned with any error. The error is
+// ErrBadHistory or one of Reduce's.
+func ReduceWithHistory(page []byte, policy Policy, history []byte) (reduction *Reduction, next []byte, err error) {
+	if err := policy.check(); err != nil {
+		return nil, history, err
+	}
+	return callReduceWithHistory(page, policy, history)
 }
 
 // check refuses what can't be passed to the library, which checks the rest.
