@@ -1,9 +1,10 @@
 // Command reduce is a small caller of the reducer package. It reads a metrics page from standard
 // input, and writes the reduced page to standard output and the explanation to standard error.
 //
-//	reduce policy.json < page.txt
+//	reduce [--history FILE] policy.json < page.txt
 //
-// It exits with 0 if it wrote a page, even one with families withheld, and with 1 if it didn't.
+// It exits with 0 if it wrote a page, even one with families withheld, and with 1 if it failed.
+// FILE holds one service's history, and is replaced only by a run that succeeds.
 package main
 
 import (
@@ -26,8 +27,12 @@ func main() {
 }
 
 func run(args []string, input io.Reader, output, explanation io.Writer) error {
+	var historyPath string
+	if len(args) == 3 && args[0] == "--history" && args[1] != "" {
+		historyPath, args = args[1], args[2:]
+	}
 	if len(args) != 1 {
-		return errors.New("usage: reduce POLICY.json < PAGE")
+		return errors.New("usage: reduce [--history FILE] POLICY.json < PAGE")
 	}
 	text, err := os.ReadFile(args[0])
 	if err != nil {
@@ -42,15 +47,21 @@ func run(args []string, input io.Reader, output, explanation io.Writer) error {
 		return err
 	}
 
+	write := func(reduction *reducer.Reduction) error {
+		if _, err := output.Write(reduction.Page); err != nil {
+			return err
+		}
+		_, err := io.WriteString(explanation, reduction.Explanation)
+		return err
+	}
+	if historyPath != "" {
+		return reduceWithHistory(page, policy, historyPath, write)
+	}
 	reduction, err := reducer.Reduce(page, policy)
 	if err != nil {
 		return err
 	}
-	if _, err := output.Write(reduction.Page); err != nil {
-		return err
-	}
-	_, err = io.WriteString(explanation, reduction.Explanation)
-	return err
+	return write(reduction)
 }
 
 func parsePolicy(text []byte) (reducer.Policy, error) {
