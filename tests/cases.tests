@@ -66,6 +66,53 @@ pub fn draw_case(edit rng: Rng) -> Case {
   Case { families, page, policy }
 }
 
+// Draws a run of one service's pages. Its metrics and families come and go, and mostly grow. Now
+// and then a family's parts or type change, or the policy does.
+pub fn draw_scrapes(edit rng: Rng, count: Int) -> List<Case> {
+  Case { families: first, policy: first_policy, .. } = draw_case(edit rng)
+  var service = first, policy = first_policy, scrapes = List<Case>()
+  is_tame = rng.chance(0.5)
+  for _ in 0..count {
+    var families = List<Family>()
+    for edit family in service {
+      if rng.chance(0.05) { family = draw_family(edit rng, family.name) }
+      for edit series in family.series { series.value = draw_next(edit rng, series.value, is_tame) }
+
+      shown = draw_shown(edit rng, family)
+      if not (shown.headers + shown.lines).is_empty() and rng.chance(0.95) { families.push(shown) }
+    }
+
+    if rng.chance(0.15) { policy = draw_policy(edit rng, service) }
+    scrapes.push(Case { families, page: draw_page(edit rng, families), policy })
+  }
+
+  scrapes
+}
+
+// A tame value is finite and isn't negative, though it may still fall.
+fn draw_next(edit rng: Rng, last: Value, is_tame: Bool) -> Value {
+  next: Value = if last is :hundredths(n) and rng.chance(0.85) {
+    :hundredths(n + rng.below(3) * 25)
+  } else {
+    draw_value(edit rng)
+  }
+
+  if not is_tame or (next is :hundredths(n) and n >= 0) { next } else { :hundredths(0) }
+}
+
+// What one page has of a family.
+fn draw_shown(edit rng: Rng, family: Family) -> Family {
+  presence = pick(edit rng, [0.3, 0.8, 1.0])
+  present =
+    Set.of(family.series.map(series => series.labels)).keys().filter(_ => rng.chance(presence))
+  missing: Part? = if rng.chance(0.15) { pick(edit rng, family.series).part } else { none }
+
+  var series = family.series.filter(each => present.has(each.labels) and each.part != missing)
+  rng.shuffle(edit series)
+  lines = series.map(each => draw_line(edit rng, family.name, family.kind, each))
+  Family { ..family, series, lines }
+}
+
 fn draw_family(edit rng: Rng, name: Str) -> Family {
   kind = pick<Kind>(edit rng, Kind.all + [:histogram, :histogram, :summary])
   var headers = List<Text>()

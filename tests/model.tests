@@ -6,15 +6,15 @@ import /src/policy { FamilyPolicy, Policy, Rule }
 import /src/report { FamilyReport, Outcome }
 import ./cases { Family, Label, Part, Series, Value, draw_case }
 
-fn own_policy(family: Family, policy: Policy) -> FamilyPolicy {
+pub fn own_policy(family: Family, policy: Policy) -> FamilyPolicy {
   policy.families.get(family.name) else FamilyPolicy {}
 }
 
-fn allowance_of(family: Family, policy: Policy) -> Int {
+pub fn allowance_of(family: Family, policy: Policy) -> Int {
   own_policy(family, policy).allowance else policy.allowance
 }
 
-fn rule_of(family: Family, policy: Policy) -> Rule? {
+pub fn rule_of(family: Family, policy: Policy) -> Rule? {
   if family.kind is :counter | :histogram { :sum } else { own_policy(family, policy).rule }
 }
 
@@ -33,7 +33,7 @@ fn with_policy_labels(entry: Text, own: FamilyPolicy, policy: Policy) -> List<Te
 }
 
 // The family's labels that may go, with the first to go first.
-fn permitted_labels(family: Family, policy: Policy) -> List<Text> {
+pub fn permitted_labels(family: Family, policy: Policy) -> List<Text> {
   own = own_policy(family, policy)
   listed =
     own.removable.flat_map(entry => with_policy_labels(entry, own, policy)) + policy.removable
@@ -57,7 +57,7 @@ fn permitted_labels(family: Family, policy: Policy) -> List<Text> {
   order
 }
 
-fn combine(rule: Rule, a: Value, b: Value) -> Value {
+pub fn combine(rule: Rule, a: Value, b: Value) -> Value {
   if rule == :sum {
     if a is :hundredths(x) and b is :hundredths(y) { return :hundredths(x + y) }
     if a is :hundredths(_) or a == b { return b }
@@ -72,7 +72,7 @@ fn combine(rule: Rule, a: Value, b: Value) -> Value {
   (if rule == :min { rising.first() } else { rising.last() }) else :nan
 }
 
-fn position(part: Part) -> Int {
+pub fn position(part: Part) -> Int {
   match part {
     :plain => -1
     :bucket(at) => at
@@ -83,7 +83,7 @@ fn position(part: Part) -> Int {
 }
 
 // The series without these labels, or none if that would combine metrics with different parts.
-fn series_without(family: Family, rule: Rule, removed: [Text]) -> List<Series>? {
+pub fn series_without(family: Family, rule: Rule, removed: [Text]) -> List<Series>? {
   var merged = Map<List<Label>, List<Series>>()
   for labels, unsorted in family.series.group_by(series => series.labels) {
     kept = labels.filter(label => not removed.has(label.name))
@@ -119,14 +119,15 @@ fn reduced_line(family: Family, series: Series) -> Text {
 }
 
 // What should become of a family, or a few words on why it should be withheld.
-type Fate = unchanged | reduced(List<Text>, List<Series>) | withheld(Text)
+pub type Fate = unchanged | reduced(List<Text>, List<Series>) | withheld(Text)
 
-fn best_fate(family: Family, policy: Policy) -> Fate {
+// `lost` has the labels that went on earlier pages.
+pub fn best_fate(family: Family, policy: Policy, lost: [Text] = []) -> Fate {
   distinct = Set.of(family.series.map(series => (series.labels, series.part)))
   if distinct.size < family.series.size { return :withheld("malformed") }
 
   allowance = allowance_of(family, policy)
-  if family.series.size <= allowance { return :unchanged }
+  if lost.is_empty() and family.series.size <= allowance { return :unchanged }
 
   rule = rule_of(family, policy) else return :withheld("no rule")
   has_quantiles = family.series.any(series => series.part is :quantile(_))
@@ -134,9 +135,9 @@ fn best_fate(family: Family, policy: Policy) -> Fate {
 
   // Counting in binary, with the first label as the lowest bit, tries the choices in order of
   // preference.
-  permitted = permitted_labels(family, policy)
+  permitted = permitted_labels(family, policy).filter(label => not lost.has(label))
   for choice in 0..1 << permitted.size {
-    var removed = List<Text>()
+    var removed = copy lost
     for bit, label in permitted {
       if ((choice >> bit) & 1) == 1 { removed.push(label) }
     }
@@ -146,7 +147,7 @@ fn best_fate(family: Family, policy: Policy) -> Fate {
     }
   }
 
-  fewest = series_without(family, rule, permitted) else return :withheld("mixed bounds")
+  fewest = series_without(family, rule, lost + permitted) else return :withheld("mixed bounds")
   :withheld("at least {fewest.size}")
 }
 
@@ -169,7 +170,7 @@ fn is_reported(fate: Fate, outcome: Outcome) -> Bool {
 }
 
 // Checks a family's report, and returns what the page should have for it.
-fn expect_fate(fate: Fate, family: Family, policy: Policy, report: FamilyReport) -> Text {
+pub fn expect_fate(fate: Fate, family: Family, policy: Policy, report: FamilyReport) -> Text {
   lines: List<Text> = match fate {
     :unchanged => family.lines
     :reduced(_, series) => series.map(each => reduced_line(family, each))
