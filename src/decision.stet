@@ -165,6 +165,19 @@ fn reduce_family(family: Family, policy: Policy) -> Reduced fails Reason {
 // withheld.
 pub fn reduce_again(family: Family, policy: Policy, lost: [Str]) -> Reduced? {
   from family, lost
+  claim if result is some(reduced) {
+    keeps_limits(reduced, family, policy) and has_page_values(reduced, family, policy)
+  }
+
+  // The lost labels come first, and no others go if the family fits without those.
+  claim if result is some(reduced) {
+    reduced.removed.size >= lost.size and reduced.removed[..lost.size] == lost
+  }
+
+  claim if result is some(reduced)
+      and search.fits(family.metrics, lost, policy.allowance_for(family.name)) {
+    reduced.removed == lost and not reduced.ran_out_of_steps
+  }
 
   if family.flaw is not none { return none }
   if lost.any(label => policy.removal_rank(family.name, label) is none) { return none }
@@ -176,9 +189,55 @@ pub fn reduce_again(family: Family, policy: Policy, lost: [Str]) -> Reduced? {
     return Reduced { removed: copy lost, metrics, ran_out_of_steps: false }
   }
 
+  spec halfway = metrics
+
+  // The rest are chosen as if the page had come without the lost labels.
   rest = Family { name: family.name, declared_kind: family.declared_kind, metrics }
   further = reduce_family(rest, policy) catch _ { return none }
-  Reduced { ..further, removed: lost + further.removed }
+
+  spec more = Set.of(further.removed)
+  spec stepwise = further.metrics
+  removed = lost + further.removed
+  merged = merge(family.metrics, Set.of(removed), rule) else {
+    panic("metrics that can be merged in two steps can be merged in one")
+  }
+
+  proof merge.merging_in_two_steps(
+    family.metrics.entry_list(),
+    Set.of(lost),
+    halfway,
+    more,
+    stepwise,
+    Set.of(removed),
+    merged,
+  )
+
+  Reduced { removed, metrics: merged, ran_out_of_steps: further.ran_out_of_steps }
+}
+
+// What holds of a reduced family whatever its history is. It fits, and has lost only labels that
+// the policy permits. Each metric goes into one with the same boundaries and its other labels.
+pub spec fn keeps_limits(reduced: Reduced, family: Family, policy: Policy) -> Bool {
+  entries = family.metrics.entry_list()
+  family.flaw is none
+    and series_in(reduced.metrics) <= policy.allowance_for(family.name)
+    and (every label in reduced.removed { policy.permits_removing(family.name, label) })
+    and are_placed(entries, reduced.metrics, Set.of(reduced.removed))
+    and have_sources(reduced.metrics, entries, Set.of(reduced.removed))
+}
+
+// Its values are this page's, combined by the family's rule, and no quantiles were added.
+pub spec fn has_page_values(reduced: Reduced, family: Family, policy: Policy) -> Bool {
+  entries = family.metrics.entry_list()
+  is_added = family.declared_kind is some(:counter | :histogram)
+  declared: Rule? = if is_added { :sum } else { policy.rule_for(family.name) }
+  rule = declared else return false
+  are_combined(reduced.metrics, entries, Set.of(reduced.removed), rule)
+    and if rule == :sum {
+      every entry in entries {
+        every reading in entry.value { reading.part.role != :quantile }
+      }
+    }
 }
 
 fn has_quantiles(metrics: Metrics) -> Bool {

@@ -222,3 +222,64 @@ proof fn total_grows(
 
   claim is_combined(after, entries[..done + 1], removed, kept, at, rule)
 }
+
+// Removing two sets of labels at once leaves no more series than removing one and then the other.
+pub proof fn merging_in_two_steps(
+  entries: [Entry],
+  first: Set<Str>,
+  halfway: Metrics,
+  second: Set<Str>,
+  stepwise: Metrics,
+  both: Set<Str>,
+  direct: Metrics,
+) {
+  require is_union(both, first, second)
+  require are_placed(entries, halfway, first) and are_placed(halfway.entry_list(), stepwise, second)
+  require are_placed(entries, direct, both) and have_sources(direct, entries, both)
+  claim series_in(direct) <= series_in(stepwise)
+
+  prove every entry in entries {
+    kept_labels(entry.key, both) == kept_labels(kept_labels(entry.key, first), second)
+  } by {
+    removing_both(entry.key, first, second, both)
+  }
+
+  prove every entry in entries {
+    stepwise.get(kept_labels(entry.key, both)) is some(totals) and totals.size == entry.value.size
+  }
+
+  no_more_series(direct.entry_list(), stepwise.entry_list())
+}
+
+pub spec fn is_union(both: Set<Str>, first: Set<Str>, second: Set<Str>) -> Bool {
+  every name: Str { both.has(name) == (first.has(name) or second.has(name)) }
+}
+
+proof fn removing_both(labels: [Label], first: Set<Str>, second: Set<Str>, both: Set<Str>) {
+  require is_union(both, first, second)
+  claim kept_labels(labels, both) == kept_labels(kept_labels(labels, first), second)
+
+  if labels.size > 0 {
+    removing_both(labels[..labels.size - 1], first, second, both)
+  }
+}
+
+proof fn no_more_series(entries: [Entry], others: [Entry]) {
+  require every i in 0..entries.size {
+    every j in 0..i { entries[j].key != entries[i].key }
+  }
+
+  require every entry in entries {
+    any other in others {
+      other.key == entry.key and other.value.size == entry.value.size
+    }
+  }
+
+  claim entries.sum(entry => entry.value.size) <= others.sum(entry => entry.value.size)
+
+  if entries.last() is some(last)
+      and others.find_where(other => other.key == last.key and other.value.size == last.value.size)
+        is some(at) {
+    no_more_series(entries[..entries.size - 1], others.without(at))
+  }
+}
