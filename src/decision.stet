@@ -68,6 +68,8 @@ pub fn decide(family: Family, policy: Policy) -> Decision {
     }
   }
 
+  claim if result is :reduced(reduced) { keeps_total(reduced, family) }
+
   // Quantiles are never added up, whatever type their family has.
   claim if result is :reduced(_)
       and (family.declared_kind is some(:counter | :histogram)
@@ -166,7 +168,9 @@ fn reduce_family(family: Family, policy: Policy) -> Reduced fails Reason {
 pub fn reduce_again(family: Family, policy: Policy, lost: [Str]) -> Reduced? {
   from family, lost
   claim if result is some(reduced) {
-    keeps_limits(reduced, family, policy) and has_page_values(reduced, family, policy)
+    keeps_limits(reduced, family, policy)
+      and has_page_values(reduced, family, policy)
+      and keeps_total(reduced, family)
   }
 
   // The lost labels come first, and no others go if the family fits without those.
@@ -238,6 +242,13 @@ pub spec fn has_page_values(reduced: Reduced, family: Family, policy: Policy) ->
         every reading in entry.value { reading.part.role != :quantile }
       }
     }
+}
+
+pub spec fn keeps_total(reduced: Reduced, family: Family) -> Bool {
+  entries = family.metrics.entry_list()
+  if family.kind() == :counter and merge.are_finite(entries) {
+    merge.total_of(reduced.metrics.entry_list()) == merge.total_of(entries)
+  }
 }
 
 fn has_quantiles(metrics: Metrics) -> Bool {

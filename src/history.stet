@@ -17,11 +17,39 @@ pub fn lines_of(readings: [Reading]) -> List<Line> {
 
 pub fn values_of(metrics: Metrics) -> Lines {
   from metrics
+  claim are_values_of(result, metrics)
 
   var values: Lines = Map()
   values.reserve(metrics.size)
-  for labels, readings in metrics { values.put(labels, lines_of(readings)) }
+  for done in 0..metrics.size {
+    invariant values.size == done and every at in 0..done { is_copied(values, metrics, at) }
+
+    proof keys_differ(metrics, done)
+    values.put(metrics.key_at(done), lines_of(metrics.value_at(done)))
+  }
+
   values
+}
+
+pub spec fn are_values_of(values: Lines, metrics: Metrics) -> Bool {
+  values.size == metrics.size and every at in 0..values.size { is_copied(values, metrics, at) }
+}
+
+spec fn is_copied(values: Lines, metrics: Metrics, at: Int) -> Bool {
+  (lines, readings) = (values.value_at(at), metrics.value_at(at))
+  values.key_at(at) == metrics.key_at(at)
+    and lines.size == readings.size
+    and every i, line in lines {
+      line.part == readings[i].part and line.value == readings[i].value
+    }
+}
+
+pub proof fn keys_differ(metrics: Metrics, at: Int) {
+  require 0 <= at < metrics.size
+  claim every other in 0..at { metrics.key_at(other) != metrics.key_at(at) } by {
+    map_row(metrics, other)
+    map_row(metrics, at)
+  }
 }
 
 // One family, as of the last page that it was written on.
@@ -61,3 +89,5 @@ pub fn decode(stored: [u8]) -> History? {
   if stored.le32(body.size) != crc.crc32c(0, body) { return none }
   bytes.try_decode<History>(body)
 }
+
+pub proof fn reads_back(history: History) { claim decode(encode(history)) == history }

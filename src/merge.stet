@@ -36,6 +36,9 @@ pub fn merge(metrics: Metrics, removed: Set<Str>, rule: Rule) -> Metrics? {
   claim if result is some(merged) { have_sources(merged, entries, removed) }
   claim if result is some(merged) { series_in(merged) == series_left(entries, removed) }
   claim if result is some(merged) { are_combined(merged, entries, removed, rule) }
+  claim if result is some(merged) and rule == :sum and are_finite(entries) {
+    total_of(merged.entry_list()) == total_of(entries)
+  }
 
   var merged: Metrics = Map()
   for done in 0..metrics.size {
@@ -48,6 +51,10 @@ pub fn merge(metrics: Metrics, removed: Set<Str>, rule: Rule) -> Metrics? {
 
     // The values are right so far.
     invariant are_combined(merged, entries[..done], removed, rule)
+
+    invariant if rule == :sum and are_finite(entries) {
+      are_finite(merged.entry_list()) and total_of(merged.entry_list()) == total_of(entries[..done])
+    }
 
     spec before = merged
     kept = without(metrics.key_at(done), removed)
@@ -69,6 +76,9 @@ fn absorb_all(edit totals: List<Reading>, readings: [Reading], rule: Rule) {
   require totals.size == readings.size
   claim parts_match(totals, old totals)
   claim are_steps(totals, old totals, readings, rule)
+  claim if rule == :sum and is_finite(old totals) and is_finite(readings) {
+    is_finite(totals) and total_in(totals) == total_in(old totals) + total_in(readings)
+  }
 
   for i in 0..readings.size { absorb(edit totals[i], readings[i], rule) }
 }

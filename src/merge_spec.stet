@@ -75,6 +75,19 @@ pub spec fn are_combined(merged: Metrics, entries: [Entry], removed: Set<Str>, r
   }
 }
 
+// The total of all of a family's lines, which only means something if they're finite.
+pub spec fn total_of(entries: [Entry]) -> Int { entries.sum(entry => total_in(entry.value)) }
+
+pub spec fn total_in(readings: [Reading]) -> Int { readings.sum(reading => reading.value.amount()) }
+
+pub spec fn are_finite(entries: [Entry]) -> Bool {
+  every entry in entries { is_finite(entry.value) }
+}
+
+spec fn is_finite(readings: [Reading]) -> Bool {
+  every reading in readings { reading.value is :finite(_) }
+}
+
 // A histogram's buckets, and any sum or count, are added, whatever the family's rule is.
 spec fn rule_of(role: Role, rule: Rule) -> Rule {
   if role is :bucket | :sum | :count { :sum } else { rule }
