@@ -6,11 +6,11 @@ must only panic explicitly
 
 import ./src/decision { decide }
 import ./src/family { Family }
-import ./src/history as histories { History }
+import ./src/history as histories { History, Past }
 import ./src/page as pages
 import ./src/policy { Policy }
 import ./src/report { FamilyReport }
-import ./src/scrape
+import ./src/scrape { Verdict, judge, remember }
 import ./src/write
 
 pub data Reduction {
@@ -41,29 +41,21 @@ export fn reduce(page: [u8], policy: Policy) -> Reduction fails Problem {
 
 // Reduces one of a service's pages, which have to come in order. The first has an empty history.
 export fn reduce_with_history(page: [u8], policy: Policy, history: [u8]) -> Scrape fails Problem {
+  claim succeeds
+    == (policy.check() succeeds
+      and pages.parse(page) succeeds
+      and histories.decode(history) is not none)
+  claim if succeeds {
+    pages.parse(page) returns families
+      and histories.decode(history) is some(earlier)
+      and is_reduction_after(result.reduction, families, policy, earlier)
+      and result.history == histories.encode(reduce_after(families, policy, earlier).1)
+  }
+
   families = read_input(page, policy)
   earlier = histories.decode(history) else fail :bad_history
-
-  var output = "", reports = List<FamilyReport>(), next = History {}
-  for family in families {
-    past = earlier.families.get(family.name)
-    verdict = scrape.judge(family, policy, past)
-    write.add_family(edit output, family, verdict.decision)
-    reports.push(FamilyReport {
-      ..report.describe(family, policy.allowance_for(family.name), verdict.decision),
-      carried: "{verdict.carried}",
-      started_afresh: verdict.started_afresh,
-    })
-
-    if scrape.remember(family, verdict.decision, past) is some(kept) {
-      next.families.put(family.name, kept)
-    }
-  }
-
-  Scrape {
-    reduction: Reduction { page: output, explanation: report.explain(reports), families: reports },
-    history: histories.encode(next),
-  }
+  (reduction, next) = reduce_after(families, policy, earlier)
+  Scrape { reduction, history: histories.encode(next) }
 }
 
 fn read_input(page: [u8], policy: Policy) -> List<Family> fails Problem {
@@ -97,6 +89,35 @@ fn reduce_families(families: [Family], policy: Policy) -> Reduction {
   Reduction { page: output, explanation: report.explain(reports), families: reports }
 }
 
+// Also returns the next history.
+fn reduce_after(families: [Family], policy: Policy, earlier: History) -> (Reduction, History) {
+  from families, earlier
+  claim is_reduction_after(result.0, families, policy, earlier)
+  claim is_history_of(result.1, families, policy, earlier)
+
+  var output = "", reports = List<FamilyReport>(), next = History {}
+  for done, family in families {
+    invariant output.bytes == page_text_after(families[..done], policy, earlier)
+    invariant are_reports_after(reports, families[..done], policy, earlier)
+    invariant is_history_of(next, families[..done], policy, earlier)
+
+    past = earlier.families.get(family.name)
+    verdict = judge(family, policy, past)
+    write.add_family(edit output, family, verdict.decision)
+    reports.push(FamilyReport {
+      ..report.describe(family, policy.allowance_for(family.name), verdict.decision),
+      carried: "{verdict.carried}",
+      started_afresh: verdict.started_afresh,
+    })
+
+    if remember(family, verdict.decision, past) is some(kept) {
+      next.families.put(family.name, kept)
+    }
+  }
+
+  (Reduction { page: output, explanation: report.explain(reports), families: reports }, next)
+}
+
 spec fn is_accounted_for(family: Family, account: FamilyReport, policy: Policy) -> Bool {
   account.name == family.name
     and (account.outcome is :withheld(_)
@@ -117,5 +138,64 @@ spec fn page_text(families: [Family], policy: Policy) -> [u8] {
 spec fn are_reports(reports: [FamilyReport], families: [Family], policy: Policy) -> Bool {
   reports.size == families.size and every i, family in families {
     reports[i].is_true_of(family, policy.allowance_for(family.name), decide(family, policy))
+      and reports[i].carried == "0"
+      and not reports[i].started_afresh
   }
+}
+
+spec fn verdict_on(family: Family, policy: Policy, earlier: History) -> Verdict {
+  judge(family, policy, earlier.families.get(family.name))
+}
+
+// As `is_reduction`, for a page that has a history.
+spec fn is_reduction_after(
+  reduction: Reduction,
+  families: [Family],
+  policy: Policy,
+  earlier: History,
+) -> Bool {
+  reduction.page.bytes == page_text_after(families, policy, earlier)
+    and are_reports_after(reduction.families, families, policy, earlier)
+    and reduction.explanation == report.explain(reduction.families)
+}
+
+spec fn page_text_after(families: [Family], policy: Policy, earlier: History) -> [u8] {
+  families.flat_map(
+    family => write.family_text(family, verdict_on(family, policy, earlier).decision)
+  )
+}
+
+spec fn are_reports_after(
+  reports: [FamilyReport],
+  families: [Family],
+  policy: Policy,
+  earlier: History,
+) -> Bool {
+  reports.size == families.size and every i, family in families {
+    tells_of(reports[i], family, policy, verdict_on(family, policy, earlier))
+  }
+}
+
+spec fn tells_of(account: FamilyReport, family: Family, policy: Policy, verdict: Verdict) -> Bool {
+  account.is_true_of(family, policy.allowance_for(family.name), verdict.decision)
+    and account.carried.bytes == verdict.carried.spelling()
+    and account.started_afresh == verdict.started_afresh
+}
+
+// The history has what's remembered of each of the page's families, and nothing else.
+spec fn is_history_of(next: History, families: [Family], policy: Policy, earlier: History) -> Bool {
+  (every family in families {
+    memory_of(family, policy, earlier) is none or next.families.has(family.name)
+  })
+    and every name, past in next.families {
+      any family in families {
+        family.name == name
+          and memory_of(family, policy, earlier) is some(kept)
+          and identical(kept, past)
+      }
+    }
+}
+
+spec fn memory_of(family: Family, policy: Policy, earlier: History) -> Past? {
+  remember(family, verdict_on(family, policy, earlier).decision, earlier.families.get(family.name))
 }

@@ -25,6 +25,7 @@ pub data FamilyReport {
 
 pub fn describe(family: Family, allowance: Int, decision: Decision) -> FamilyReport {
   claim result.is_true_of(family, allowance, decision)
+  claim result.carried == "0" and not result.started_afresh
 
   series_before = family.sample_lines.size
   (series_after, outcome) = match decision {

@@ -38,7 +38,7 @@ pub fn judge(family: Family, policy: Policy, past: read Past?) -> Verdict {
     goes_on_from(known, result.decision, family)
   }
 
-  claim is_accounted_for(result, family, policy)
+  claim differs_only_by_carrying(result, family, policy)
 
   if past is some(known) and not family.sample_lines.is_empty() {
     follow(family, policy, known) else start_afresh(family, policy)
@@ -70,7 +70,7 @@ spec fn goes_on_from(past: Past, decision: Decision, family: Family) -> Bool {
 }
 
 // Carrying is the only way that what's written may differ from the page.
-spec fn is_accounted_for(verdict: Verdict, family: Family, policy: Policy) -> Bool {
+spec fn differs_only_by_carrying(verdict: Verdict, family: Family, policy: Policy) -> Bool {
   entries = family.metrics.entry_list()
   carried = verdict.carried.amount()
   :reduced(reduced) = verdict.decision else return carried == 0
@@ -88,7 +88,7 @@ fn follow(family: Family, policy: Policy, past: Past) -> Verdict? {
   from family, past
   claim if result is some(verdict) {
     is_safe(verdict.decision, family, policy)
-      and is_accounted_for(verdict, family, policy)
+      and differs_only_by_carrying(verdict, family, policy)
       and not verdict.started_afresh
       and if verdict.decision is :withheld(_) {
         identical(verdict.decision, decide(family, policy))
