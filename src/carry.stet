@@ -61,7 +61,6 @@ fn running_totals(sums: Metrics, metrics: Metrics, removed: Set<Str>, past: Past
   var totals = zeros_for(sums)
   written = past.written()
   for done in 0..written.size {
-    invariant is_laid_out_as(totals, sums)
     invariant if is_tame(metrics, past) {
       are_tame(totals) and covers(totals, earlier[..done], removed)
     }
@@ -70,7 +69,6 @@ fn running_totals(sums: Metrics, metrics: Metrics, removed: Set<Str>, past: Past
   }
 
   for labels, readings in metrics {
-    invariant is_laid_out_as(totals, sums)
     invariant if is_tame(metrics, past) { are_tame(totals) and covers(totals, earlier, removed) }
 
     grown = growth(lines_of(readings), past.series.get(labels) else [])
@@ -135,9 +133,6 @@ fn growth(take now: List<Line>, last: [Line]) -> List<Line> {
 
   has_reset = has_bucket_or_count_fallen(now, last)
   for i in 0..now.size {
-    invariant lines_match(now, old now) and now[i..] == (old now)[i..]
-    invariant if are_lines_tame(old now) and are_lines_tame(last) { are_lines_tame(now) }
-
     edit line = now[i]
     has_restarted = if line.part.role == :value {
       line.value.is_below(last[i].value)

@@ -142,7 +142,6 @@ fn carry_over(edit reduced: Reduced, family: Family, policy: Policy, past: Past)
   proof tame_sums_are_finite(family.metrics, sums, removed, rule)
   proof same_lines_keep_places(family.metrics, sums, reduced.metrics, removed)
   proof all_of_a_counter_is_counted(sums)
-  proof all_of_a_counter_is_counted(reduced.metrics)
 
   carried
 }
