@@ -117,3 +117,16 @@ test "a family that's withheld isn't marked, and keeps its history" {
   expect collector.reports == reduce(page, collector.policy).families
   expect collector.history == before
 }
+
+test "a label comes back once it's been protected for a page that fits, and not just for more room" {
+  var collector = Collector {}
+  _ = collector.scrape(counter("a 5, b 7"))
+  collector.policy.allowance = 2
+  expect collector.scrape(counter("a 5, b 7")) == "c 12"
+
+  collector.policy.protected = ["user"]
+  _ = collector.scrape(counter("a 5, b 7"))
+  collector.policy.protected = []
+  _ = collector.scrape(counter("a 5, b 7"))
+  expect collector.reports[0].outcome == :unchanged
+}

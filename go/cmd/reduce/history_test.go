@@ -71,6 +71,22 @@ func (s service) expectStored(want []byte) {
 	}
 }
 
+func TestTheDemosTwoScrapes(t *testing.T) {
+	s := service{t, demoPolicy, filepath.Join(t.TempDir(), "billing.history")}
+	for _, scrape := range []struct{ file, sample, line string }{
+		{"scrape1.txt", "invoices_total 14", "invoices_total (3 series, allowance 2): reduced to 1 by removing user"},
+		{"scrape2.txt", "invoices_total 16", "invoices_total (2 series, allowance 2): reduced to 1 by removing user; carried 9"},
+	} {
+		page, err := os.ReadFile("../../../demo/" + scrape.file)
+		check(t, err)
+		var output, explanation strings.Builder
+		check(t, s.run(string(page), &output, &explanation))
+		if !strings.HasSuffix(output.String(), "\n"+scrape.sample+"\n") || !strings.HasSuffix(explanation.String(), "\n"+scrape.line+"\n") {
+			t.Errorf("got\n%s\n%s", &output, &explanation)
+		}
+	}
+}
+
 type brokenWriter struct{}
 
 func (brokenWriter) Write([]byte) (int, error) { return 0, errors.New("broken") }
