@@ -114,5 +114,5 @@
 - A family that's withheld even afresh isn't marked, and its history is kept as it was.
 - A history of no bytes is an empty one, so a file that's cut down to nothing isn't refused.
 - The command writes the next history beside the file before it writes the page, and renames it last. So
-  it writes no page if the folder can't take the history. It follows a link, keeps the file's
-  permissions, and refuses anything but a regular file. Only its owner can read a new one.
+  it writes no page if the folder can't take the history. It follows a link to a file that exists, keeps
+  the file's permissions, and refuses anything but a regular file. Only its owner can read a new one.
