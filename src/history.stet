@@ -60,6 +60,9 @@ pub data Past {
 }
 
 pub fn Past.written(self) -> read Lines {
+  // A family that has lost no label was written as it came.
+  claim if @lost.size == 0 { identical(result, @series) } else { identical(result, @combined) }
+
   if @lost.is_empty() { @series } else { @combined }
 }
 
