@@ -1,9 +1,9 @@
 # Notes
 
 ## Open questions about the spec
-- Should a lost label ever be forgotten? The history mustn't grow with series that have left, but a
-  lost label stays removed. If a service keeps making up label *names* under `*`, those two clash. For
-  now the names are kept and reported, even when no series has them, so that history grows by each name.
+- What should happen when a label is both unwanted and protected, as `le` and `quantile` always are? It
+  can be neither removed (rule 3) nor written (rule 14). For now a family that has it is withheld, so
+  protecting a label for one family doesn't exempt that family from the policy's `unwanted`.
 
 ## Rules that must always hold
 1. A counter's written total, less what's reported as carried, is the page's total to the last digit.
@@ -21,6 +21,10 @@
     afresh, its boundaries changed, or a value was negative or not finite.
 12. No history gets a protected label removed, an allowance exceeded or different boundaries added.
 13. A history that's cut short or damaged is refused, and a failed call or run leaves the old one usable.
+14. No written line has a value for a label that's unwanted in its family.
+15. A lost label is never forgotten just because no series has it, though the history grows by its name.
+16. A policy with no unwanted labels gets the answers that it did before there were any, and histories
+    that were stored then can still be used.
 
 ## Other rules that a user would notice
 **Reading**
@@ -54,7 +58,8 @@
 **Choosing labels**
 - An allowance counts sample lines, since storage keeps a series for each. A histogram with ten
   buckets, a sum and a count uses twelve.
-- A label may be removed only if it's listed. `*` stands for every other label.
+- A label may be removed only if it's listed as removable or unwanted. Among the removable ones, `*`
+  stands for every other label.
 - The label that's listed first goes first, and only if that's needed.
 - A label is removed from the whole family or not at all. A family's own removable labels go before
   the policy's, and ties under `*` go by name.
@@ -67,6 +72,17 @@
   combine different boundaries, a second search looks for the fewest labels that keep them apart, and
   others then stay if there's room. By default it finds any one among 255 labels, or any two among
   15. The family is withheld if it finds none.
+
+**Unwanted labels**
+- They go before any search, and take none of its steps. Others are then chosen as if the page had come
+  without them.
+- A report names the labels lost on earlier pages, then the other unwanted ones that the family has on
+  this page, sorted by name, and then those that were chosen.
+- A family is withheld, even if it fits, when it has an unwanted label that's protected, or when losing
+  its unwanted labels would combine different boundaries, readings that have no rule, or quantiles by
+  adding them.
+- A family needs no rule to lose unwanted labels if no two of its series then meet, and it fits. Each
+  line keeps its value, quantiles included.
 
 **Combining**
 - Boundaries are compared as floats, so `1` and `1.0` match, and the first spelling is written.
@@ -92,7 +108,9 @@
 
 **With a history**
 - A lost label stays removed, with any mark for steps. More are searched for only if the family doesn't
-  fit without the lost ones, and they're reported after those.
+  fit without the lost and the unwanted ones.
+- An unwanted label is lost like any other, and listing one is no reason to start afresh. One that's
+  taken off the list stays lost if it's removable, and otherwise the family starts afresh.
 - A line of a reduced counter or histogram, or a summary's sum or count, is what was last written for
   the lines that now go into it, plus its series' growth. Other readings, timestamps and the spelling of
   boundaries come from this page alone.
@@ -109,8 +127,10 @@
 - What's carried is reported over all of a counter's lines, buckets included, and over the counts of a
   histogram or a summary. So one with no count reports 0. It can be negative if a value was.
 - A family starts afresh if its type changed, a lost label may no longer be removed, or it would otherwise
-  be withheld. That includes losing its rule, and a line that's too large for a float with or without
-  what it carries. No TYPE line is the same type as `untyped`.
+  be withheld. That includes having no rule that it can use, unless all its lost labels are unwanted, and
+  a line that's too large for a float with or without what it carries. No TYPE line is the same type as
+  `untyped`.
+- A summary with no rule starts afresh if a series that has left would be carried into another's line.
 - A family that's withheld even afresh isn't marked, and its history is kept as it was.
 - A history of no bytes is an empty one, so a file that's cut down to nothing isn't refused.
 - The command writes the next history beside the file before it writes the page, and renames it last. So
