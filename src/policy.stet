@@ -14,6 +14,7 @@ pub data FamilyPolicy {
   allowance: Int? = none,
   removable: List<Text> = [],
   protected: List<Text> = [],
+  unwanted: List<Text> = [],
   rule: Rule? = none,
 }
 
@@ -27,6 +28,8 @@ pub data Policy {
   removable: List<Text> = [],
   // The labels that are never removed, even if they're also listed as removable.
   protected: List<Text> = [],
+  // The labels that are never written, even by a family that would fit with them.
+  unwanted: List<Text> = [],
   // The key is the name on the family's TYPE line.
   families: Map<Text, FamilyPolicy> = Map(),
   // Limits a search for labels to remove. Each step reads the family once or twice. A family with
@@ -50,28 +53,40 @@ pub BadPolicy is Shown {
 pub fn Policy.check(self) fails BadPolicy {
   claim succeeds == @is_sound()
 
-  check_limits(@allowance, @removable, @protected)
+  check_limits(@allowance, @removable, @protected, @unwanted)
   for name, family in @families {
     if not syntax.is_metric_name(name) { fail :bad_family(name) }
-    check_limits(family.allowance else @allowance, family.removable, family.protected)
+    check_limits(
+      family.allowance else @allowance,
+      family.removable,
+      family.protected,
+      family.unwanted,
+    )
   }
 }
 
 spec fn Policy.is_sound(self) -> Bool {
-  are_sound(@allowance, @removable, @protected) and every name, family in @families {
+  are_sound(@allowance, @removable, @protected, @unwanted) and every name, family in @families {
     syntax.is_metric_name(name)
-      and are_sound(family.allowance else @allowance, family.removable, family.protected)
+      and are_sound(
+        family.allowance else @allowance,
+        family.removable,
+        family.protected,
+        family.unwanted,
+      )
   }
 }
 
-spec fn are_sound(allowance: Int, removable: [Text], protected: [Text]) -> Bool {
+spec fn are_sound(allowance: Int, removable: [Text], protected: [Text], unwanted: [Text]) -> Bool {
   allowance >= 0
     and (every label in removable { label == "*" or syntax.is_label_name(label) })
-    and every label in protected { syntax.is_label_name(label) }
+    and (every label in protected { syntax.is_label_name(label) })
+    and every label in unwanted { syntax.is_label_name(label) }
 }
 
-fn check_limits(allowance: Int, removable: [Text], protected: [Text]) fails BadPolicy {
-  claim succeeds == are_sound(allowance, removable, protected)
+fn check_limits(allowance: Int, removable: [Text], protected: [Text], unwanted: [Text])
+    fails BadPolicy {
+  claim succeeds == are_sound(allowance, removable, protected, unwanted)
 
   if allowance < 0 { fail :negative_allowance(allowance) }
   for label in removable {
@@ -79,6 +94,10 @@ fn check_limits(allowance: Int, removable: [Text], protected: [Text]) fails BadP
   }
 
   for label in protected {
+    if not syntax.is_label_name(label) { fail :bad_label(label) }
+  }
+
+  for label in unwanted {
     if not syntax.is_label_name(label) { fail :bad_label(label) }
   }
 }

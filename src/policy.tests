@@ -24,8 +24,10 @@ test "a name that could never match is refused in any list, wherever it stands" 
   policy = each(
     Policy { allowance: 1, removable: names },
     Policy { allowance: 1, protected: names },
+    Policy { allowance: 1, unwanted: names },
     with_family("c", FamilyPolicy { removable: names }),
     with_family("c", FamilyPolicy { protected: names }),
+    with_family("c", FamilyPolicy { unwanted: names }),
   )
   expect policy.check() fails :bad_label(bad)
 }
