@@ -1,6 +1,6 @@
 // Decides what becomes of one family.
 
-import ./candidates { removable_labels }
+import ./candidates { removable_labels, unwanted_labels }
 import ./family { Family, Flaw, Metrics, series_count, series_in }
 import ./merge { are_combined, are_placed, have_sources, kept_labels, merge, series_left }
 import ./policy { Policy, Rule }
@@ -15,13 +15,16 @@ pub type Reason =
   | no_rule
   // It has quantiles, and it's a counter or its rule is to add them.
   | summed_quantiles
-  // It only fits if metrics with different buckets or quantiles are combined.
+  // It only fits, or loses its unwanted labels, if metrics with different buckets or quantiles are
+  // combined.
   | bounds_differ
   // The search for labels to remove reached the policy's `max_search_steps`.
   | search_limit
   // A total is too large for a 64-bit float, and would make a reader refuse the whole page.
   | out_of_range
   | malformed(Flaw)
+  // It has a label that can be neither written nor removed.
+  | unwanted_but_protected
 
 pub data Reduced { removed: List<Str>, metrics: Metrics, ran_out_of_steps: Bool }
 
@@ -100,6 +103,14 @@ pub fn decide(family: Family, policy: Policy) -> Decision {
   }
 
   if family.flaw is some(flaw) { return :withheld(:malformed(flaw)) }
+
+  unwanted = unwanted_labels(family, policy)
+  if not unwanted.is_empty() {
+    return :reduced(reduce_without(family, policy, unwanted) catch reason {
+      return :withheld(reason)
+    })
+  }
+
   if family.sample_lines.size <= policy.allowance_for(family.name) { return :unchanged }
 
   reduced = reduce_family(family, policy) catch reason { return :withheld(reason) }
@@ -124,6 +135,9 @@ spec fn is_cause(reason: Reason, family: Family, policy: Policy) -> Bool {
     :bounds_differ | :search_limit => not search.are_alike(family.metrics)
     :out_of_range => true  // This one is only tested.
     :malformed(flaw) => family.flaw == flaw
+    :unwanted_but_protected => any label in unwanted_labels(family, policy) {
+      policy.is_protected(family.name, label)
+    }
   }
 }
 
@@ -186,29 +200,38 @@ pub fn reduce_again(family: Family, policy: Policy, lost: [Str]) -> Reduced? {
   if family.flaw is not none { return none }
   if lost.any(label => policy.removal_rank(family.name, label) is none) { return none }
 
-  rule = usable_rule(family, policy) catch _ { return none }
-  metrics = try merge(family.metrics, Set.of(lost), rule)
+  reduce_without(family, policy, lost) catch _ { return none }
+}
+
+// Removes these labels, even if the family would fit with them, and then any more that have to go.
+fn reduce_without(family: Family, policy: Policy, gone: [Str]) -> Reduced fails Reason {
+  from family, gone
+
+  if gone.any(label => policy.protects(family.name, label)) { fail :unwanted_but_protected }
+
+  rule = usable_rule(family, policy)
+  metrics = merge(family.metrics, Set.of(gone), rule) else fail :bounds_differ
   if series_count(metrics) <= policy.allowance_for(family.name) {
-    if not is_in_float_range(metrics) { return none }
-    return Reduced { removed: copy lost, metrics, ran_out_of_steps: false }
+    if not is_in_float_range(metrics) { fail :out_of_range }
+    return Reduced { removed: copy gone, metrics, ran_out_of_steps: false }
   }
 
   spec halfway = metrics
 
-  // The rest are chosen as if the page had come without the lost labels.
+  // The rest are chosen as if the page had come without those labels.
   rest = Family { name: family.name, declared_kind: family.declared_kind, metrics }
-  further = reduce_family(rest, policy) catch _ { return none }
+  further = reduce_family(rest, policy)
 
   spec more = Set.of(further.removed)
   spec stepwise = further.metrics
-  removed = lost + further.removed
+  removed = gone + further.removed
   merged = merge(family.metrics, Set.of(removed), rule) else {
     panic("metrics that can be merged in two steps can be merged in one")
   }
 
   proof merge.merging_in_two_steps(
     family.metrics.entry_list(),
-    Set.of(lost),
+    Set.of(gone),
     halfway,
     more,
     stepwise,

@@ -119,12 +119,22 @@ pub fn Policy.rule_for(self, family: Str) -> Rule? {
   (try @families.get(family)).rule
 }
 
+pub fn Policy.lists_any_unwanted(self, family: Str) -> Bool {
+  not @unwanted.is_empty() or (@families.get(family) is some(own) and not own.unwanted.is_empty())
+}
+
+pub fn Policy.lists_as_unwanted(self, family: Str, label: Str) -> Bool {
+  claim result == @is_unwanted(family, label)
+
+  @unwanted.has(label) or (@families.get(family) is some(own) and own.unwanted.has(label))
+}
+
 // A position in a family's own list, and then one in the policy's. The lowest goes first.
 pub type Rank = (Size, Size)
 
-// Where a label comes in the order of removal, or none if this family may not lose it.
+// Where a label comes in the order of removal, or none if it may not be chosen for this family.
 pub fn Policy.removal_rank(self, family: Str, label: Str) -> Rank? {
-  claim (result is not none) == @permits_removing(family, label)
+  claim (result is not none) == @is_removable(family, label)
 
   if @protects(family, label) { return none }
   own: [Text] = if @families.get(family) is some(entry) { entry.removable } else { [] }
@@ -142,14 +152,14 @@ pub fn Policy.removal_rank(self, family: Str, label: Str) -> Rank? {
 
 // `le` and `quantile` are always protected. A histogram without its TYPE line has `le` as an
 // ordinary label, and adding its buckets to each other would count observations many times over.
-fn Policy.protects(self, family: Str, label: Str) -> Bool {
+pub fn Policy.protects(self, family: Str, label: Str) -> Bool {
   label == "le"
     or label == "quantile"
     or @protected.has(label)
     or (@families.get(family) is some(own) and own.protected.has(label))
 }
 
-// The next three say what a policy means, for claims about the code that applies it.
+// The next five say what a policy means, for claims about the code that applies it.
 
 pub spec fn Policy.is_protected(self, family: Str, label: Str) -> Bool {
   label is "le" | "quantile"
@@ -157,7 +167,15 @@ pub spec fn Policy.is_protected(self, family: Str, label: Str) -> Bool {
     or (@families.has(family) and @families[family].protected.has(label))
 }
 
+pub spec fn Policy.is_unwanted(self, family: Str, label: Str) -> Bool {
+  @unwanted.has(label) or (@families.has(family) and @families[family].unwanted.has(label))
+}
+
 pub spec fn Policy.permits_removing(self, family: Str, label: Str) -> Bool {
+  @is_removable(family, label) or (@is_unwanted(family, label) and not @is_protected(family, label))
+}
+
+pub spec fn Policy.is_removable(self, family: Str, label: Str) -> Bool {
   not @is_protected(family, label)
     and (is_listed(label, @removable)
       or (@families.has(family) and is_listed(label, @families[family].removable)))

@@ -125,5 +125,6 @@ fn explain_reason(reason: Reason) -> Text {
     :search_limit => "no labels to remove were found within max_search_steps"
     :out_of_range => "a total would be too large for a 64-bit float"
     :malformed(flaw) => "line {flaw.line_number} {flaw.fault.message}"
+    :unwanted_but_protected => "it has a label that's both unwanted and protected"
   }
 }

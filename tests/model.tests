@@ -163,6 +163,7 @@ fn is_reported(fate: Fate, outcome: Outcome) -> Bool {
       :too_many_series(fewest) => why == "at least {fewest}" or why == "mixed bounds"
       :bounds_differ => why == "mixed bounds"
       :search_limit => why == "out of steps"
+      :unwanted_but_protected => why == "protected"
       :out_of_range => false
     }
     else => false
