@@ -176,9 +176,9 @@ fn reduce_family(family: Family, policy: Policy) -> Reduced fails Reason {
   Reduced { removed, metrics, ran_out_of_steps }
 }
 
-// Removes the labels that a family lost on earlier pages, even if it would fit with them, and then
-// any more that have to go. Returns none if the policy doesn't permit that, or it would be
-// withheld.
+// Removes the labels that a family lost on earlier pages, even if it would fit with them, then its
+// other unwanted ones, and then any more that have to go. Returns none if the policy doesn't permit
+// that, or it would be withheld.
 pub fn reduce_again(family: Family, policy: Policy, lost: [Str]) -> Reduced? {
   from family, lost
   claim if result is some(reduced) {
@@ -198,9 +198,10 @@ pub fn reduce_again(family: Family, policy: Policy, lost: [Str]) -> Reduced? {
   }
 
   if family.flaw is not none { return none }
-  if lost.any(label => policy.removal_rank(family.name, label) is none) { return none }
+  if not lost.all(label => policy.may_remove(family.name, label)) { return none }
 
-  reduce_without(family, policy, lost) catch _ { return none }
+  unwanted = unwanted_labels(family, policy).filter(label => not lost.has(label))
+  reduce_without(family, policy, lost + unwanted) catch _ { return none }
 }
 
 // Removes these labels, even if the family would fit with them, and then any more that have to go.

@@ -129,6 +129,13 @@ pub fn Policy.lists_as_unwanted(self, family: Str, label: Str) -> Bool {
   @unwanted.has(label) or (@families.get(family) is some(own) and own.unwanted.has(label))
 }
 
+pub fn Policy.may_remove(self, family: Str, label: Str) -> Bool {
+  claim result == @permits_removing(family, label)
+
+  @removal_rank(family, label) is not none
+    or (@lists_as_unwanted(family, label) and not @protects(family, label))
+}
+
 // A position in a family's own list, and then one in the policy's. The lowest goes first.
 pub type Rank = (Size, Size)
 

@@ -123,3 +123,59 @@ test "le and quantile are protected from the list too, whether or not they hold 
   expect first(edit collector, page_of(lines) + "up 1") == "up 1"
   expect collector.reports[0].outcome == :withheld(:unwanted_but_protected)
 }
+
+test "a label that becomes unwanted is lost, and once it isn't, stays lost only if it's removable" {
+  var collector = Collector { policy: Policy { allowance: 10 } }
+  _ = collector.scrape(counter("a 5, b 7"))
+  expect collector.reports[0].outcome == :unchanged
+
+  collector.policy.unwanted = ["user"]
+  expect collector.scrape(counter("a 6, d 1")) == "c 14"
+  expect collector.explained
+    == "c (2 series, allowance 10): reduced to 1 by removing user; carried 7"
+
+  collector.policy = each(
+    Policy { allowance: 10, removable: ["user"] },
+    Policy { allowance: 10, unwanted: ["user"] },
+    Policy { allowance: 10 },
+  )
+  third = collector.scrape(counter("a 8"))
+  if collector.policy == (Policy { allowance: 10 }) {
+    expect third == `c{user='a',code=''} 8`
+    expect collector.explained == "c (1 series, allowance 10): unchanged; started afresh"
+  } else {
+    expect third == "c 16"
+    expect collector.explained
+      == "c (1 series, allowance 10): reduced to 1 by removing user; carried 8"
+  }
+}
+
+test "a label that becomes unwanted is reported after those that were lost" {
+  var collector = Collector { policy: Policy { allowance: 2, removable: ["user"] } }
+  page =
+    page_of(`# TYPE c counter; c{user='a',pod='p'} 1; c{user='b',pod='p'} 2; c{user='d',pod='q'} 4`)
+  expect collector.scrape(page) == `c{pod='p'} 3; c{pod='q'} 4`
+
+  collector.policy.unwanted = each(["pod"], ["pod", "user", "pod", "zone"])
+  expect collector.scrape(page_of(`# TYPE c counter; c{user='a',pod='p'} 3`)) == "c 9"
+  expect collector.explained
+    == "c (1 series, allowance 2): reduced to 1 by removing user, pod; carried 6"
+}
+
+test "an unwanted label that was lost isn't forgotten on a page that doesn't have it" {
+  var collector = without_user()
+  _ = collector.scrape(counter("a 5"))
+  expect collector.scrape(counter("/ 1")) == "c 6"
+  expect collector.reports[0].outcome == :reduced(["user"])
+}
+
+test "protecting a lost label that's still unwanted withholds its family, and keeps its history" {
+  var collector = without_user()
+  _ = collector.scrape(counter("a 5, b 7"))
+  collector.policy.protected = ["user"]
+  expect collector.scrape(counter("a 6")) == ""
+  expect collector.reports[0].outcome == :withheld(:unwanted_but_protected)
+
+  collector.policy.protected = []
+  expect collector.scrape(counter("a 6")) == "c 13"
+}
