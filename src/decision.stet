@@ -210,7 +210,13 @@ fn reduce_without(family: Family, policy: Policy, gone: [Str]) -> Reduced fails 
 
   if gone.any(label => policy.protects(family.name, label)) { fail :unwanted_but_protected }
 
-  rule = usable_rule(family, policy)
+  rule = usable_rule(family, policy) catch reason {
+    // Unwanted labels need no rule if nothing is combined, and then any rule gives the same lines.
+    are_unwanted = gone.all(label => policy.lists_as_unwanted(family.name, label))
+    if not (are_unwanted and merge.stay_apart(family.metrics, Set.of(gone))) { fail reason }
+    Rule.sum
+  }
+
   metrics = merge(family.metrics, Set.of(gone), rule) else fail :bounds_differ
   if series_count(metrics) <= policy.allowance_for(family.name) {
     if not is_in_float_range(metrics) { fail :out_of_range }

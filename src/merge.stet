@@ -27,6 +27,16 @@ pub fn have_same_parts(a: [Reading], b: [Reading]) -> Bool {
   true
 }
 
+// Whether these labels can go without any two metrics meeting.
+pub fn stay_apart(metrics: Metrics, removed: Set<Str>) -> Bool {
+  var seen = Set<List<Label>>()
+  for done in 0..metrics.size {
+    if not seen.add(without(metrics.key_at(done), removed)) { return false }
+  }
+
+  true
+}
+
 // Returns none if two metrics with different parts would meet. A histogram's buckets, and any sum
 // or count, are always added. `rule` applies to the other lines.
 pub fn merge(metrics: Metrics, removed: Set<Str>, rule: Rule) -> Metrics? {

@@ -110,9 +110,22 @@ fn follow(family: Family, policy: Policy, past: Past) -> Verdict? {
   if past.ran_out_of_steps { reduced.ran_out_of_steps = true }
   if not has_running_totals(family.kind()) { return Verdict { decision: :reduced(reduced) } }
 
+  if carrying_lacks_a_rule(reduced, family, policy, past) { return none }
+
   carried = carry_over(edit reduced, family, policy, past)
   if not is_in_float_range(reduced.metrics) { return none }
   Verdict { decision: :reduced(reduced), carried }
+}
+
+// A summary can lose unwanted labels with no rule, but then one series mustn't be added to another,
+// as it would be if a series that has left were carried into a line.
+fn carrying_lacks_a_rule(reduced: Reduced, family: Family, policy: Policy, past: Past) -> Bool {
+  if family.kind() != :summary or policy.rule_for(family.name) is not none { return false }
+
+  removed = Set.of(reduced.removed)
+  past.series.any((labels, _) => {
+    not family.metrics.has(labels) and reduced.metrics.has(merge.without(labels, removed))
+  })
 }
 
 fn carry_over(edit reduced: Reduced, family: Family, policy: Policy, past: Past) -> Number {

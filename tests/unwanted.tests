@@ -179,3 +179,53 @@ test "protecting a lost label that's still unwanted withholds its family, and ke
   collector.policy.protected = []
   expect collector.scrape(counter("a 6")) == "c 13"
 }
+
+test "a family needs no rule to lose an unwanted label if nothing meets, and it fits" {
+  var collector = without_user()
+  collector.policy.removable = ["code"]
+  page = plain(each("gauge", "untyped"), "g", "a/200 5.0, b/500 NaN")
+  expect first(edit collector, page) == `g{code='200'} 5; g{code='500'} NaN`
+  expect collector.explained == "g (2 series, allowance 10): reduced to 2 by removing user"
+
+  // It goes on from its history, whoever has its lines now.
+  expect collector.scrape(page.replace(`"a"`, `"d"`)) == `g{code='200'} 5; g{code='500'} NaN`
+  expect collector.explained == "g (2 series, allowance 10): reduced to 2 by removing user"
+
+  collector.policy.allowance = 1
+  expect first(edit collector, page) == ""
+  expect collector.reports[0].outcome == :withheld(:no_rule)
+}
+
+test "with no rule, a lost label that's only removable comes back" {
+  var collector = without_user()
+  _ = collector.scrape(plain("gauge", "g", "a 5"))
+  collector.policy = Policy { allowance: 10, removable: ["user"] }
+  _ = collector.scrape(plain("gauge", "g", "a 5"))
+  expect collector.explained == "g (1 series, allowance 10): unchanged; started afresh"
+}
+
+test "quantiles can lose an unwanted label under sum, so long as none are added" {
+  var collector = without_user()
+  collector.set_rule("m", :sum)
+  page = page_of("# TYPE m {each("summary", "counter", "gauge")}; m\{user='a',quantile='0.5'} 3")
+  expect first(edit collector, page) == `m{quantile='0.5'} 3`
+  expect collector.scrape(page.replace(`"a"`, `"b"`)) == `m{quantile='0.5'} 3`
+
+  expect first(edit collector, page + page_of(`m{user='b',quantile='0.5'} 4`)) == ""
+  expect collector.reports[0].outcome == :withheld(:summed_quantiles)
+}
+
+fn summary(user: Str, count: Int) -> Text {
+  page_of("# TYPE s summary; s_count\{user='{user}'} {count}")
+}
+
+test "a summary with no rule is carried over a restart, but not from one series into another" {
+  var collector = without_user()
+  expect collector.scrape(summary("a", 5)) == "s_count 5"
+  expect collector.scrape(summary("a", 2)) == "s_count 7"
+  expect collector.scrape(summary("b", 1)) == "s_count 1"
+  expect collector.reports[0].started_afresh
+
+  collector.set_rule("s", :max)
+  expect collector.scrape(summary("d", 2)) == "s_count 3"
+}
