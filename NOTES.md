@@ -113,7 +113,7 @@
   taken off the list stays lost if it's removable, and otherwise the family starts afresh.
 - A line of a reduced counter or histogram, or a summary's sum or count, is what was last written for
   the lines that now go into it, plus its series' growth. Other readings, timestamps and the spelling of
-  boundaries come from this page alone.
+  boundaries come from this page alone. So does a quantile in a counter, which is never combined and may fall.
 - A series' growth is its value less its last one, or its whole value if it's new or has restarted.
 - A counter has restarted if it fell. Buckets, sum and count restart together when a bucket or the count
   falls, and a sum that falls alone is negative growth. In a counter that has buckets, those restart

@@ -294,10 +294,12 @@ fn draw_page(edit rng: Rng, families: [Family]) -> Text {
 }
 
 fn draw_policy(edit rng: Rng, families: [Family]) -> Policy {
+  unwanted_chance = pick(edit rng, [0.0, 0.0, 0.0, 0.05, 0.2])
   var policy = Policy {
     allowance: draw_allowance(edit rng, pick(edit rng, families)),
     removable: draw_labels(edit rng, "*", 0.7),
     protected: draw_labels(edit rng, "other", 0.08),
+    unwanted: draw_labels(edit rng, "other", unwanted_chance),
   }
 
   for family in families {
@@ -306,6 +308,7 @@ fn draw_policy(edit rng: Rng, families: [Family]) -> Policy {
       allowance: if rng.chance(0.7) { draw_allowance(edit rng, family) } else { none },
       removable: draw_labels(edit rng, "*", pick(edit rng, [0.2, 0.5])),
       protected: draw_labels(edit rng, "other", 0.05),
+      unwanted: draw_labels(edit rng, "other", unwanted_chance),
       rule: if rng.chance(0.9) { pick(edit rng, Rule.all) } else { none },
     }
   }

@@ -32,12 +32,29 @@ fn with_policy_labels(entry: Text, own: FamilyPolicy, policy: Policy) -> List<Te
   ahead + [entry]
 }
 
-// The family's labels that may go, with the first to go first.
+pub fn listed_unwanted(family: Family, policy: Policy) -> List<Text> {
+  own_policy(family, policy).unwanted + policy.unwanted
+}
+
+pub fn listed_protected(family: Family, policy: Policy) -> List<Text> {
+  own_policy(family, policy).protected + policy.protected + ["le", "quantile"]
+}
+
+// The unwanted labels that some line has a value for, sorted by name.
+fn unwanted_labels(family: Family, policy: Policy) -> List<Text> {
+  pairs = family.series.flat_map(series => cases.label_pairs(series))
+  Set.of(listed_unwanted(family, policy))
+    .keys()
+    .filter(name => pairs.any(pair => pair.starts_with("{name}=")))
+    .sorted()
+}
+
+// The family's labels that may be chosen, with the first to go first.
 pub fn permitted_labels(family: Family, policy: Policy) -> List<Text> {
   own = own_policy(family, policy)
   listed =
     own.removable.flat_map(entry => with_policy_labels(entry, own, policy)) + policy.removable
-  protected = own.protected + policy.protected + ["le", "quantile"]
+  excluded = listed_protected(family, policy) + listed_unwanted(family, policy)
 
   labels = Set.of(family.series.flat_map(series => series.labels)).keys()
   names = Set.of(labels.map(label => label.name)).keys()
@@ -50,7 +67,7 @@ pub fn permitted_labels(family: Family, policy: Policy) -> List<Text> {
   for entry in listed {
     meant: List<Text> = if entry == "*" { others } else { [entry] }
     for name in meant {
-      if names.has(name) and not protected.has(name) { _ = order.push_unique(name) }
+      if names.has(name) and not excluded.has(name) { _ = order.push_unique(name) }
     }
   }
 
@@ -126,8 +143,22 @@ pub fn best_fate(family: Family, policy: Policy, lost: [Text] = []) -> Fate {
   distinct = Set.of(family.series.map(series => (series.labels, series.part)))
   if distinct.size < family.series.size { return :withheld("malformed") }
 
+  unwanted = unwanted_labels(family, policy)
+  if unwanted.any(label => listed_protected(family, policy).has(label)) {
+    return :withheld("protected")
+  }
+
+  gone = lost + unwanted.filter(label => not lost.has(label))
   allowance = allowance_of(family, policy)
-  if lost.is_empty() and family.series.size <= allowance { return :unchanged }
+  if gone.is_empty() and family.series.size <= allowance { return :unchanged }
+
+  // With as many series as before, nothing was combined.
+  if gone.all(label => listed_unwanted(family, policy).has(label))
+      and series_without(family, :min, gone) is some(series)
+      and series.size == family.series.size
+      and series.size <= allowance {
+    return :reduced(gone, series)
+  }
 
   rule = rule_of(family, policy) else return :withheld("no rule")
   has_quantiles = family.series.any(series => series.part is :quantile(_))
@@ -137,7 +168,7 @@ pub fn best_fate(family: Family, policy: Policy, lost: [Text] = []) -> Fate {
   // preference.
   permitted = permitted_labels(family, policy).filter(label => not lost.has(label))
   for choice in 0..1 << permitted.size {
-    var removed = copy lost
+    var removed = copy gone
     for bit, label in permitted {
       if ((choice >> bit) & 1) == 1 { removed.push(label) }
     }
@@ -147,7 +178,7 @@ pub fn best_fate(family: Family, policy: Policy, lost: [Text] = []) -> Fate {
     }
   }
 
-  fewest = series_without(family, rule, lost + permitted) else return :withheld("mixed bounds")
+  fewest = series_without(family, rule, gone + permitted) else return :withheld("mixed bounds")
   :withheld("at least {fewest.size}")
 }
 
@@ -222,15 +253,17 @@ test "a search that's cut short may remove more, but breaks no rule" (seed: u64)
     for i, family in case.families {
       report = reduction.families[i]
       var fate = best_fate(family, policy)
-      if report.outcome is :reduced(removed) {
-        rule = rule_of(family, policy) else panic("a family was reduced with no rule")
+      unwanted = unwanted_labels(family, policy)
+      if report.outcome is :reduced(removed) and removed != unwanted {
+        rule = rule_of(family, policy) else panic("a label was chosen with no rule")
         series = series_without(family, rule, removed) else panic("different parts were combined")
         expect fate is :reduced(_, _) and series.size <= allowance_of(family, policy)
-        expect removed == permitted_labels(family, policy).filter(label => removed.has(label))
+        expect removed
+          == unwanted + permitted_labels(family, policy).filter(label => removed.has(label))
         fate = :reduced(removed, series)
       } else if report.outcome == :withheld(:search_limit) {
         // The search only gives up if some choice of labels would combine different parts.
-        expect series_without(family, :sum, permitted_labels(family, policy)) is none
+        expect series_without(family, :sum, unwanted + permitted_labels(family, policy)) is none
         fate = :withheld("out of steps")
       }
 
@@ -269,13 +302,27 @@ test "a reduced family is marked if more steps would have removed other labels" 
   }
 }
 
+test "more labels are chosen as if the page had come without its unwanted ones" (seed: u64) {
+  var rng = random.new(seed)
+  for _ in 0..10 {
+    case = draw_case(edit rng)
+    policy = Policy { ..case.policy, max_search_steps: u32(rng.below(6)) }
+    var roomy = Policy { ..policy, allowance: 1000 }, choosy = Policy { ..policy, unwanted: [] }
+    for _, edit own in roomy.families { own.allowance = none }
+    for _, edit own in choosy.families { own.unwanted = [] }
+
+    expect reduce(case.page, policy).page == reduce(reduce(case.page, roomy).page, choosy).page
+  }
+}
+
 test "the drawn cases reach every fate, for every kind and rule" {
   var rng = random.new(1), reached = Set<Text>()
-  for _ in 0..400 {
+  for _ in 0..600 {
     case = draw_case(edit rng)
     for family in case.families {
       reached.add(match best_fate(family, case.policy) {
         :unchanged => "unchanged"
+        :reduced(_, _) if rule_of(family, case.policy) is none => "no rule needed"
         :reduced(_, _) => "{family.kind.name} {rule_of(family, case.policy)?.name else ""}"
         :withheld(why) => why.trim_end_chars(ascii_set("0123456789 "))
       })
@@ -284,6 +331,6 @@ test "the drawn cases reach every fate, for every kind and rule" {
 
   expect reached.keys().sorted().join(", ")
     == "at least, counter sum, gauge max, gauge min, gauge sum, histogram sum, malformed, "
-      + "mixed bounds, no rule, summary max, summary min, summary sum, summed quantiles, "
-      + "unchanged, untyped max, untyped min, untyped sum"
+      + "mixed bounds, no rule, no rule needed, protected, summary max, summary min, summary sum, "
+      + "summed quantiles, unchanged, untyped max, untyped min, untyped sum"
 }

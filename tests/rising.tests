@@ -7,6 +7,7 @@ import /src/family { Family }
 import /src/merge { have_same_parts }
 import /src/number { Number }
 import /src/page as pages
+import /src/syntax
 import ./cases { Case, draw_scrapes }
 
 fn total(family: Family) -> Number {
@@ -34,9 +35,22 @@ fn expect_no_harm(case: Case, reduction: Reduction) {
     for labels, readings in family.metrics {
       kept = labels.filter(label => not removed.has(label.name))
       expect out.metrics.get(kept) is some(lines) and have_same_parts(lines, readings)
+
+      // A counter's quantile is never combined or carried, so it only falls if the service's does.
+      for at, reading in readings {
+        if family.kind() == :counter and reading.part.role == :quantile {
+          expect "{out.metrics[kept][at].value}" == "{reading.value}"
+        }
+      }
     }
 
-    expect removed.all(label => case.policy.removal_rank(family.name, label) is not none)
+    expect removed.all(label => case.policy.may_remove(family.name, label))
+
+    unwanted = case.policy.unwanted + (case.policy.families.get(family.name)?.unwanted else [])
+    for line in out.sample_lines {
+      :sample(sample) = syntax.parse_line(line) else panic("a sample line isn't one")
+      expect sample.labels.all(label => label.value == "" or not unwanted.has(label.name))
+    }
 
     if family.kind() == :counter {
       carried = number.parse(report.carried) else panic("what's carried isn't a number")
@@ -69,7 +83,9 @@ test "a counter's combined line never falls, and no other rule is broken" (seed:
         for labels, now in after.metrics {
           last = before.metrics.get(labels) else continue
           if not have_same_parts(now, last) { continue }
-          for i, reading in now { expect not reading.value.is_below(last[i].value) }
+          for i, reading in now {
+            if reading.part.role != :quantile { expect not reading.value.is_below(last[i].value) }
+          }
         }
       }
     }

@@ -15,7 +15,8 @@ data Answer { fate: Fate, carried: i128 = 0, started_afresh: Bool = false }
 fn may_lose(label: Text, family: Family, policy: Policy) -> Bool {
   own = model.own_policy(family, policy)
   listed = own.removable + policy.removable
-  (listed.has(label) or listed.has("*")) and not (own.protected + policy.protected).has(label)
+  (listed.has(label) or listed.has("*") or model.listed_unwanted(family, policy).has(label))
+    and not model.listed_protected(family, policy).has(label)
 }
 
 fn parts_of(all: [Series], labels: [Label]) -> List<Int> {
@@ -83,6 +84,18 @@ fn running_total(
   total
 }
 
+// Whether a line would be made of two different series, one from each page, with no rule for that.
+fn mixes_without_a_rule(fate: Fate, family: Family, policy: Policy, memory: Memory) -> Bool {
+  :reduced(removed, _) = fate else return false
+  family.kind == :summary and model.rule_of(family, policy) is none and family.series.any(now => {
+    memory.series.any(last => {
+      last.labels != now.labels
+        and last.labels.filter(label => not removed.has(label.name))
+          == now.labels.filter(label => not removed.has(label.name))
+    })
+  })
+}
+
 fn answer_for(family: Family, policy: Policy, remembered: Memory?) -> Answer {
   today = best_fate(family, policy)
   memory = remembered else return Answer { fate: today }
@@ -91,6 +104,7 @@ fn answer_for(family: Family, policy: Policy, remembered: Memory?) -> Answer {
   fate = best_fate(family, policy, memory.lost)
   if family.kind != memory.kind
       or not memory.lost.all(label => may_lose(label, family, policy))
+      or mixes_without_a_rule(fate, family, policy, memory)
       or fate is :withheld(_) {
     started_afresh = today is not :withheld(_)
     return Answer { fate: today, started_afresh }

@@ -1,5 +1,6 @@
 // Labels that go from the first page on, whether or not their family fits.
 
+import codec
 import /reducer { reduce, reduce_with_history }
 import /src/policy { FamilyPolicy, Policy }
 import ./collector { Collector, counter, histogram, plain }
@@ -150,11 +151,21 @@ test "a label that becomes unwanted is lost, and once it isn't, stays lost only 
   }
 }
 
+// This was stored for the first page of the next test, before policies had unwanted labels.
+const stored_earlier =
+  "gUYhYkFjhVA7D5FznXjK8eTAj0JhRHVzZXJmogLfMJSRQ3BvZEFwRHVzZXJBYaECbEqUkYLmPSh/wJSRAMEbUYIs"
+    + "L4RtAEExogLfMJSRQ3BvZEFwRHVzZXJBYqECbEqUkYLmPSh/wJSRAMEbUYIsL4RtAEEyogLfMJSRQ3BvZEFxRHVz"
+    + "ZXJBZKECbEqUkYLmPSh/wJSRAMEbUYIsL4RtAEE0ZKEC3zCUkUNwb2RBcKECbEqUkYLmPSh/wJSRAMEbUYIsL4Rt"
+    + "AEEzoQLfMJSRQ3BvZEFxoQJsSpSRguY9KH/AlJEAwRtRgiwvhG0AQTQAqTdndw=="
+
 test "a label that becomes unwanted is reported after those that were lost" {
   var collector = Collector { policy: Policy { allowance: 2, removable: ["user"] } }
   page =
     page_of(`# TYPE c counter; c{user='a',pod='p'} 1; c{user='b',pod='p'} 2; c{user='d',pod='q'} 4`)
   expect collector.scrape(page) == `c{pod='p'} 3; c{pod='q'} 4`
+  if each(false, true) {
+    collector.history = codec.from_base64(stored_earlier) else panic("it's base64")
+  }
 
   collector.policy.unwanted = each(["pod"], ["pod", "user", "pod", "zone"])
   expect collector.scrape(page_of(`# TYPE c counter; c{user='a',pod='p'} 3`)) == "c 9"
@@ -228,4 +239,11 @@ test "a summary with no rule is carried over a restart, but not from one series 
 
   collector.set_rule("s", :max)
   expect collector.scrape(summary("d", 2)) == "s_count 3"
+}
+
+test "a counter's quantile is the page's own, while its other lines keep rising" {
+  var collector = without_user()
+  _ = collector.scrape(counter("a 5") + page_of(`c{user='a',quantile='0.5'} 9`))
+  expect collector.scrape(counter("a 1") + page_of(`c{user='a',quantile='0.5'} 2`))
+    == `c 6; c{quantile='0.5'} 2`
 }
