@@ -39,13 +39,14 @@ var typeNames = map[C.reducer_Kind]string{
 }
 
 var reasons = map[C.uint8_t]Reason{
-	C.reducer_Reason_too_many_series:  TooManySeries,
-	C.reducer_Reason_no_rule:          NoRule,
-	C.reducer_Reason_summed_quantiles: SummedQuantiles,
-	C.reducer_Reason_bounds_differ:    BoundsDiffer,
-	C.reducer_Reason_search_limit:     SearchLimit,
-	C.reducer_Reason_out_of_range:     OutOfRange,
-	C.reducer_Reason_malformed:        Malformed,
+	C.reducer_Reason_too_many_series:        TooManySeries,
+	C.reducer_Reason_no_rule:                NoRule,
+	C.reducer_Reason_summed_quantiles:       SummedQuantiles,
+	C.reducer_Reason_bounds_differ:          BoundsDiffer,
+	C.reducer_Reason_search_limit:           SearchLimit,
+	C.reducer_Reason_out_of_range:           OutOfRange,
+	C.reducer_Reason_malformed:              Malformed,
+	C.reducer_Reason_unwanted_but_protected: UnwantedButProtected,
 }
 
 func callReduce(page []byte, policy Policy) (reduction *Reduction, err error) {
@@ -103,6 +104,7 @@ func withHeap(policy Policy, call func(*C.reducer_Heap, *loan, *C.reducer_Policy
 		allowance:        C.int64_t(policy.Allowance),
 		removable:        loan.texts(policy.Removable),
 		protected_:       loan.texts(policy.Protected),
+		unwanted:         loan.texts(policy.Unwanted),
 		max_search_steps: C.uint32_t(cmp.Or(policy.MaxSearchSteps, C.reducer_default_max_search_steps)),
 	}
 	families := loan.families(policy.Families)
@@ -158,6 +160,7 @@ func (l *loan) families(families map[string]FamilyPolicy) C.reducer_TextFamilyPo
 		item := C.reducer_FamilyPolicy{
 			removable:  l.texts(family.Removable),
 			protected_: l.texts(family.Protected),
+			unwanted:   l.texts(family.Unwanted),
 		}
 		if family.Allowance != nil {
 			item.allowance = C.reducer_IntOrNone{is_some: true, value: C.int64_t(*family.Allowance)}

@@ -133,3 +133,22 @@ func TestAMillionSeriesWithAHistory(t *testing.T) {
 		t.Errorf("the history of one series has %d bytes", len(history))
 	}
 }
+
+// Users keep coming, so the family would outgrow its allowance partway through.
+func TestStorageCountsEachRequestOnceIfTheLabelIsUnwanted(t *testing.T) {
+	policy := Policy{Allowance: 10, Unwanted: []string{"user"}}
+	var history []byte
+	requests, counts := 0, make([]int, 24)
+	for scrape := range 240 {
+		page := "# TYPE hits counter\n"
+		for user := range 1 + scrape/10 {
+			requests += user + 1
+			counts[user] += user + 1
+			page += fmt.Sprintf("hits{user=\"%d\"} %d\n", user, counts[user])
+		}
+
+		var reduction *Reduction
+		reduction, history = mustScrape(t, page, policy, history)
+		expectEqual(t, string(reduction.Page), fmt.Sprintf("# TYPE hits counter\nhits %d\n", requests))
+	}
+}

@@ -19,6 +19,9 @@ type Policy struct {
 	Removable []string `json:"removable"`
 	// Protected lists the labels that are never removed, even if they're also listed as removable.
 	Protected []string `json:"protected"`
+	// Unwanted lists the labels that are removed even from a family that would fit with them. They
+	// needn't be listed as removable. A family that can't lose them is withheld.
+	Unwanted []string `json:"unwanted"`
 	// Families is keyed by the name on a family's TYPE line.
 	Families map[string]FamilyPolicy `json:"families"`
 	// MaxSearchSteps limits a search for labels to remove. Each step reads the family once or twice.
@@ -36,6 +39,7 @@ type FamilyPolicy struct {
 	Allowance *int     `json:"allowance"`
 	Removable []string `json:"removable"`
 	Protected []string `json:"protected"`
+	Unwanted  []string `json:"unwanted"`
 	Rule      Rule     `json:"rule"`
 }
 
@@ -88,7 +92,8 @@ const (
 	NoRule Reason = "no_rule"
 	// SummedQuantiles means that it has quantiles, and it's a counter or its Rule is Sum.
 	SummedQuantiles Reason = "summed_quantiles"
-	// BoundsDiffer means that it only fits if series with different buckets or quantiles are combined.
+	// BoundsDiffer means that it only fits, or loses its unwanted labels, if series with different
+	// buckets or quantiles are combined.
 	BoundsDiffer Reason = "bounds_differ"
 	// SearchLimit means that no labels to remove were found within MaxSearchSteps.
 	SearchLimit Reason = "search_limit"
@@ -96,6 +101,8 @@ const (
 	OutOfRange Reason = "out_of_range"
 	// Malformed means that its lines don't make sense together, as when a series is repeated.
 	Malformed Reason = "malformed"
+	// UnwantedButProtected means that it has a label that can be neither written nor removed.
+	UnwantedButProtected Reason = "unwanted_but_protected"
 )
 
 // PageError is a line that can't be read. Lines are counted from 1.
@@ -144,9 +151,9 @@ func ReduceWithHistory(page []byte, policy Policy, history []byte) (reduction *R
 
 // check refuses what can't be passed to the library, which checks the rest.
 func (p Policy) check() error {
-	names := slices.Concat(p.Removable, p.Protected)
+	names := slices.Concat(p.Removable, p.Protected, p.Unwanted)
 	for name, family := range p.Families {
-		names = append(append(append(names, name), family.Removable...), family.Protected...)
+		names = append(append(names, name), slices.Concat(family.Removable, family.Protected, family.Unwanted)...)
 		if _, known := rules[family.Rule]; !known && family.Rule != "" {
 			return &PolicyError{fmt.Sprintf("the rule %q for %s isn't sum, min or max", family.Rule, name)}
 		}

@@ -120,6 +120,7 @@ func TestReasonsForWithholding(t *testing.T) {
 		{counter, Policy{Protected: []string{"u"}}, TooManySeries},
 		{counter, Policy{Families: map[string]FamilyPolicy{"m": {Protected: []string{"u"}}}}, TooManySeries},
 		{counter, Policy{}, OutOfRange},
+		{counter, Policy{Protected: []string{"u"}, Unwanted: []string{"u"}}, UnwantedButProtected},
 		{summary, Policy{}, NoRule},
 		{summary, Policy{Families: map[string]FamilyPolicy{"m": {Rule: Sum}}}, SummedQuantiles},
 		{histogram, Policy{}, BoundsDiffer},
@@ -148,6 +149,9 @@ func TestErrors(t *testing.T) {
 		{"", Policy{Allowance: -1}, &PolicyError{"the allowance -1 is negative"}},
 		{"", Policy{Protected: []string{""}}, &PolicyError{`"" isn't a label name`}},
 		{"", Policy{Protected: []string{"\xff"}}, &PolicyError{`"\xff" isn't UTF-8`}},
+		{"", Policy{Unwanted: []string{"\xff"}}, &PolicyError{`"\xff" isn't UTF-8`}},
+		{"", Policy{Families: map[string]FamilyPolicy{"up": {Unwanted: []string{"\xff"}}}},
+			&PolicyError{`"\xff" isn't UTF-8`}},
 		{"", Policy{Families: map[string]FamilyPolicy{"up": {Rule: "mean"}}},
 			&PolicyError{`the rule "mean" for up isn't sum, min or max`}},
 	} {
@@ -233,6 +237,11 @@ func TestAMillionSeries(t *testing.T) {
 hits{tenant="0"} 576460752303673487500000
 hits{tenant="1"} 576460752303673488000000
 `)
+}
+
+func TestAMillionSeriesThatFitLoseAnUnwantedLabel(t *testing.T) {
+	policy := Policy{Allowance: 1_000_000, Unwanted: []string{"user"}, MemoryLimit: 512 << 20}
+	expectEqual(t, string(mustReduce(t, usersPage(1_000_000), policy).Page), "# TYPE hits counter\nhits 1000000\n")
 }
 
 func TestManyLabelNames(t *testing.T) {

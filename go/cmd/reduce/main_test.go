@@ -146,6 +146,28 @@ func TestALabelThatCouldNeverMatchIsRefused(t *testing.T) {
 	}
 }
 
+func TestUnwantedLabelsComeFromThePolicyAndTheFamily(t *testing.T) {
+	page, explanation, err := runWith(t, `{"allowance":10,"unwanted":["user"],"families":{"c":{"unwanted":["code"]}}}`)
+	if err != nil || page != "# TYPE c counter\nc 15\n" ||
+		!strings.HasSuffix(explanation, "c (4 series, allowance 10): reduced to 1 by removing code, user\n") {
+		t.Errorf("got %v, %q and %q", err, page, explanation)
+	}
+}
+
+func TestAStarOrABadNameCannotBeUnwanted(t *testing.T) {
+	for _, layout := range []string{
+		`{"allowance":10,"unwanted":[%q]}`,
+		`{"allowance":10,"families":{"c":{"unwanted":[%q]}}}`,
+	} {
+		for _, name := range []string{"*", "user id"} {
+			page, _, err := runWith(t, fmt.Sprintf(layout, name))
+			if err == nil || err.Error() != fmt.Sprintf("bad policy: %q isn't a label name", name) || page != "" {
+				t.Errorf("got %v and %q", err, page)
+			}
+		}
+	}
+}
+
 func TestAMistypedPolicyIsRefused(t *testing.T) {
 	for _, text := range []string{
 		`{"allowance": 1, "protect": ["tenant"]}`,
