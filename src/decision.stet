@@ -1,8 +1,12 @@
 // Decides what becomes of one family.
 
-import ./candidates { removable_labels, unwanted_labels }
+part decision_spec
+
+import ./candidates { has_label, is_in_keys, removable_labels, unwanted_labels }
 import ./family { Family, Flaw, Metrics, series_count, series_in }
-import ./merge { are_combined, are_placed, have_sources, kept_labels, merge, series_left }
+import ./merge {
+  are_apart, are_combined, are_placed, have_sources, kept_labels, merge, series_left,
+}
 import ./policy { Policy, Rule }
 import ./search
 import ./syntax { Kind }
@@ -34,26 +38,30 @@ pub fn decide(family: Family, policy: Policy) -> Decision {
   from family
   spec allowance = policy.allowance_for(family.name)
   spec entries = family.metrics.entry_list()
+  spec required = unwanted_labels(family, policy)
 
-  // A sound family that fits is left alone, and any other is reduced until it fits or else
-  // withheld.
-  claim (result is :unchanged) == (family.flaw is none and family.sample_lines.size <= allowance)
+  // A sound family that fits and has no unwanted label is left alone, and any other is reduced
+  // until it fits or else withheld.
+  claim (result is :unchanged)
+    == (family.flaw is none
+      and family.sample_lines.size <= allowance
+      and has_nothing_unwanted(family.metrics, family.name, policy))
   claim if result is :reduced(reduced) { series_in(reduced.metrics) <= allowance }
 
-  // A family isn't withheld without cause.
-  claim if result is :withheld(reason) { is_cause(reason, family, policy) }
-
-  // Unless it's marked, a family whose boundaries all match couldn't have kept any label that it
-  // lost. And it's only marked if it has more removable labels than steps.
-  claim if result is :reduced(reduced) and search.are_alike(family.metrics) {
-    if reduced.ran_out_of_steps {
-      removable_labels(family, policy).size > policy.max_search_steps
-    } else {
-      every label in reduced.removed {
-        search.has_to_go(label, reduced.removed, family.metrics, allowance)
-      }
-    }
+  // No unwanted label is left, and those that it had are reported first.
+  claim if result is :reduced(reduced) {
+    has_nothing_unwanted(reduced.metrics, family.name, policy)
   }
+
+  claim if result is :reduced(reduced) and required.size > 0 {
+    starts_from(required, reduced, family, policy)
+  }
+
+  // A family isn't withheld without cause.
+  claim if result is :withheld(reason) { is_cause(reason, family, policy, required) }
+
+  // Nor does it lose any other label needlessly.
+  claim if result is :reduced(reduced) { loses_no_more(reduced, family, policy, required) }
 
   // Every metric goes into one with the same boundaries, and with all its labels but those removed.
   claim if result is :reduced(reduced) {
@@ -61,23 +69,25 @@ pub fn decide(family: Family, policy: Policy) -> Decision {
       and have_sources(reduced.metrics, entries, Set.of(reduced.removed))
   }
 
-  // Counters and histograms keep their totals, and anything else follows its declared rule.
+  // Counters and histograms keep their totals, and anything else follows its declared rule or isn't
+  // combined at all.
   claim if result is :reduced(reduced) {
     if family.declared_kind is some(:counter | :histogram) {
       are_combined(reduced.metrics, entries, Set.of(reduced.removed), :sum)
     } else {
-      policy.rule_for(family.name) is some(rule)
-        and are_combined(reduced.metrics, entries, Set.of(reduced.removed), rule)
+      (policy.rule_for(family.name) is some(rule)
+          and are_combined(reduced.metrics, entries, Set.of(reduced.removed), rule))
+        or is_only_relabeled(reduced, family, policy)
     }
   }
 
   claim if result is :reduced(reduced) { keeps_total(reduced, family) }
 
   // Quantiles are never added up, whatever type their family has.
-  claim if result is :reduced(_)
+  claim if result is :reduced(reduced)
       and (family.declared_kind is some(:counter | :histogram)
         or policy.rule_for(family.name) == :sum) {
-    every entry in entries {
+    is_only_relabeled(reduced, family, policy) or every entry in entries {
       every reading in entry.value { reading.part.role != :quantile }
     }
   }
@@ -93,10 +103,11 @@ pub fn decide(family: Family, policy: Policy) -> Decision {
 
   // One tenant's numbers never end up under another's name, or under none.
   claim if result is :reduced(reduced) {
+    removed = Set.of(reduced.removed)
     every entry in entries {
       every label in entry.key {
         if policy.is_protected(family.name, label.name) {
-          kept_labels(entry.key, Set.of(reduced.removed)).has(label)
+          kept_labels(entry.key, removed).has(label)
         }
       }
     }
@@ -114,31 +125,8 @@ pub fn decide(family: Family, policy: Policy) -> Decision {
   if family.sample_lines.size <= policy.allowance_for(family.name) { return :unchanged }
 
   reduced = reduce_family(family, policy) catch reason { return :withheld(reason) }
+  proof merging_adds_no_label(family.metrics, reduced.metrics, Set.of(reduced.removed))
   :reduced(reduced)
-}
-
-spec fn is_cause(reason: Reason, family: Family, policy: Policy) -> Bool {
-  match reason {
-    :too_many_series(fewest) => {
-      fewest > policy.allowance_for(family.name)
-        and fewest
-          == series_left(family.metrics.entry_list(), Set.of(removable_labels(family, policy)))
-    }
-    :no_rule => family.declared_kind is not some(:counter | :histogram)
-      and policy.rule_for(family.name) is none
-    :summed_quantiles => {
-      (family.declared_kind is some(:counter | :histogram) or policy.rule_for(family.name) == :sum)
-        and any _, readings in family.metrics {
-          any reading in readings { reading.part.role == :quantile }
-        }
-    }
-    :bounds_differ | :search_limit => not search.are_alike(family.metrics)
-    :out_of_range => true  // This one is only tested.
-    :malformed(flaw) => family.flaw == flaw
-    :unwanted_but_protected => any label in unwanted_labels(family, policy) {
-      policy.is_protected(family.name, label)
-    }
-  }
 }
 
 // Counters and histograms are always added, whatever the policy declares.
@@ -155,10 +143,21 @@ fn usable_rule(family: Family, policy: Policy) -> Rule fails Reason {
 
 fn reduce_family(family: Family, policy: Policy) -> Reduced fails Reason {
   from family
+  proved require family.flaw is none
+  claim if succeeds {
+    keeps_limits(result, family, policy)
+      and follows_its_rule(result, family, policy)
+      and keeps_total(result, family)
+  }
+
+  claim if succeeds { loses_no_more(result, family, policy, []) }
+  claim if fails reason { is_cause(reason, family, policy, []) }
 
   rule = usable_rule(family, policy)
   candidates = removable_labels(family, policy)
   allowance = policy.allowance_for(family.name)
+  proof merge.same_labels_leave_as_many(family.metrics.entry_list(), Set.of(candidates))
+  prove are_candidates(candidates, family, policy, [])
   choice = search.choose(family.metrics, candidates, allowance, policy.max_search_steps)
   (removed, ran_out_of_steps) = match choice {
     :remove(labels) => (labels, false)
@@ -185,16 +184,15 @@ pub fn reduce_again(family: Family, policy: Policy, lost: [Str]) -> Reduced? {
     keeps_limits(reduced, family, policy)
       and has_page_values(reduced, family, policy)
       and keeps_total(reduced, family)
+      and has_nothing_unwanted(reduced.metrics, family.name, policy)
   }
 
-  // The lost labels come first, and no others go if the family fits without those.
+  // The lost labels come first, then the other unwanted ones, and no others go if the family fits
+  // without those.
+  spec required = lost + unwanted_labels(family, policy).filter(label => not lost.has(label))
+  claim if result is some(reduced) { starts_from(required, reduced, family, policy) }
   claim if result is some(reduced) {
     reduced.removed.size >= lost.size and reduced.removed[..lost.size] == lost
-  }
-
-  claim if result is some(reduced)
-      and search.fits(family.metrics, lost, policy.allowance_for(family.name)) {
-    reduced.removed == lost and not reduced.ran_out_of_steps
   }
 
   if family.flaw is not none { return none }
@@ -207,6 +205,25 @@ pub fn reduce_again(family: Family, policy: Policy, lost: [Str]) -> Reduced? {
 // Removes these labels, even if the family would fit with them, and then any more that have to go.
 fn reduce_without(family: Family, policy: Policy, gone: [Str]) -> Reduced fails Reason {
   from family, gone
+  proved require family.flaw is none
+  proved require every label in gone {
+    policy.permits_removing(family.name, label) or policy.is_unwanted(family.name, label)
+  }
+
+  proved require every name: Str {
+    if policy.is_unwanted(family.name, name) and has_label(family.metrics, name) { gone.has(name) }
+  }
+
+  claim if succeeds {
+    keeps_limits(result, family, policy)
+      and has_page_values(result, family, policy)
+      and keeps_total(result, family)
+  }
+
+  claim if succeeds { has_nothing_unwanted(result.metrics, family.name, policy) }
+  claim if succeeds { starts_from(gone, result, family, policy) }
+  claim if succeeds { loses_no_more(result, family, policy, gone) }
+  claim if fails reason { is_cause(reason, family, policy, gone) }
 
   if gone.any(label => policy.protects(family.name, label)) { fail :unwanted_but_protected }
 
@@ -218,6 +235,9 @@ fn reduce_without(family: Family, policy: Policy, gone: [Str]) -> Reduced fails 
   }
 
   metrics = merge(family.metrics, Set.of(gone), rule) else fail :bounds_differ
+  proof merging_adds_no_label(family.metrics, metrics, Set.of(gone))
+  proof merging_keeps_parts(family.metrics, metrics, Set.of(gone))
+
   if series_count(metrics) <= policy.allowance_for(family.name) {
     if not is_in_float_range(metrics) { fail :out_of_range }
     return Reduced { removed: copy gone, metrics, ran_out_of_steps: false }
@@ -227,8 +247,10 @@ fn reduce_without(family: Family, policy: Policy, gone: [Str]) -> Reduced fails 
 
   // The rest are chosen as if the page had come without those labels.
   rest = Family { name: family.name, declared_kind: family.declared_kind, metrics }
+  proof candidates_of_the_rest(rest, family, policy, gone, Set.of(gone))
   further = reduce_family(rest, policy)
 
+  spec chosen = further.removed
   spec more = Set.of(further.removed)
   spec stepwise = further.metrics
   removed = gone + further.removed
@@ -246,6 +268,18 @@ fn reduce_without(family: Family, policy: Policy, gone: [Str]) -> Reduced fails 
     merged,
   )
 
+  proof merging_adds_no_label(family.metrics, merged, Set.of(removed))
+  proof needed_for_the_rest(
+    rest,
+    family,
+    Set.of(gone),
+    chosen,
+    more,
+    removed,
+    Set.of(removed),
+    policy.allowance_for(family.name),
+  )
+
   Reduced { removed, metrics: merged, ran_out_of_steps: further.ran_out_of_steps }
 }
 
@@ -260,8 +294,20 @@ pub spec fn keeps_limits(reduced: Reduced, family: Family, policy: Policy) -> Bo
     and have_sources(reduced.metrics, entries, Set.of(reduced.removed))
 }
 
-// Its values are this page's, combined by the family's rule, and no quantiles were added.
 pub spec fn has_page_values(reduced: Reduced, family: Family, policy: Policy) -> Bool {
+  follows_its_rule(reduced, family, policy) or is_only_relabeled(reduced, family, policy)
+}
+
+// It lost only unwanted labels, and each of its lines is the total of just one of the page's.
+spec fn is_only_relabeled(reduced: Reduced, family: Family, policy: Policy) -> Bool {
+  entries = family.metrics.entry_list()
+  (every label in reduced.removed { policy.is_unwanted(family.name, label) })
+    and are_apart(entries, Set.of(reduced.removed))
+    and are_combined(reduced.metrics, entries, Set.of(reduced.removed), :sum)
+}
+
+// Its values are this page's, combined by the family's rule, and no quantiles were added.
+spec fn follows_its_rule(reduced: Reduced, family: Family, policy: Policy) -> Bool {
   entries = family.metrics.entry_list()
   is_added = family.declared_kind is some(:counter | :histogram)
   declared: Rule? = if is_added { :sum } else { policy.rule_for(family.name) }

@@ -29,8 +29,17 @@ pub fn have_same_parts(a: [Reading], b: [Reading]) -> Bool {
 
 // Whether these labels can go without any two metrics meeting.
 pub fn stay_apart(metrics: Metrics, removed: Set<Str>) -> Bool {
+  spec entries = metrics.entry_list()
+  claim result == are_apart(entries, removed)
+
   var seen = Set<List<Label>>()
   for done in 0..metrics.size {
+    invariant every kept: List<Label> {
+      seen.has(kept) == has_source(kept, entries[..done], removed)
+    }
+
+    invariant are_apart(entries[..done], removed)
+
     if not seen.add(without(metrics.key_at(done), removed)) { return false }
   }
 
@@ -45,9 +54,20 @@ pub fn merge(metrics: Metrics, removed: Set<Str>, rule: Rule) -> Metrics? {
   claim if result is some(merged) { are_placed(entries, merged, removed) }
   claim if result is some(merged) { have_sources(merged, entries, removed) }
   claim if result is some(merged) { series_in(merged) == series_left(entries, removed) }
+  claim if result is some(merged) { is_in_order(merged, entries, removed) }
   claim if result is some(merged) { are_combined(merged, entries, removed, rule) }
   claim if result is some(merged) and rule == :sum and are_finite(entries) {
     total_of(merged.entry_list()) == total_of(entries)
+  }
+
+  // It only fails for boundaries that differ.
+  claim if result is none {
+    any a in entries {
+      any b in entries {
+        kept_labels(a.key, removed) == kept_labels(b.key, removed)
+          and not parts_match(a.value, b.value)
+      }
+    }
   }
 
   var merged: Metrics = Map()
@@ -58,6 +78,7 @@ pub fn merge(metrics: Metrics, removed: Set<Str>, rule: Rule) -> Metrics? {
     // Nothing else has been added.
     invariant have_sources(merged, entries[..done], removed)
     invariant series_in(merged) == series_left(entries[..done], removed)
+    invariant is_in_order(merged, entries[..done], removed)
 
     // The values are right so far.
     invariant are_combined(merged, entries[..done], removed, rule)

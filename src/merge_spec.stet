@@ -28,6 +28,34 @@ pub spec fn has_source(kept: [Label], entries: [Entry], removed: Set<Str>) -> Bo
   any entry in entries { kept_labels(entry.key, removed) == kept }
 }
 
+// No two metrics meet.
+pub spec fn are_apart(entries: [Entry], removed: Set<Str>) -> Bool {
+  every i in 0..entries.size {
+    every j in 0..i {
+      kept_labels(entries[j].key, removed) != kept_labels(entries[i].key, removed)
+    }
+  }
+}
+
+// Each merged metric comes where the first of its sources did.
+pub spec fn is_in_order(merged: Metrics, entries: [Entry], removed: Set<Str>) -> Bool {
+  keys = keys_left(entries, removed)
+  merged.size == keys.size and every at in 0..keys.size { merged.key_at(at) == keys[at] }
+}
+
+spec fn keys_left(entries: [Entry], removed: Set<Str>) -> [[Label]] {
+  claim every kept: [Label] { result.has(kept) == has_source(kept, entries, removed) }
+
+  last = entries.last() else return []
+  earlier = entries[..entries.size - 1]
+  kept = kept_labels(last.key, removed)
+  if has_source(kept, earlier, removed) {
+    keys_left(earlier, removed)
+  } else {
+    keys_left(earlier, removed) + [kept]
+  }
+}
+
 // How many series there are without these labels, going by the first of any metrics that meet.
 pub spec fn series_left(entries: [Entry], removed: Set<Str>) -> Int {
   last = entries.last() else return 0
@@ -42,6 +70,33 @@ pub proof fn removing_fewer_leaves_more(entries: [Entry], removed: Set<Str>) {
   } by {
     if removed.has_all(fewer) { more_metrics_meet(entries, fewer, removed) }
   }
+}
+
+// Only the names that the metrics have make any difference.
+pub proof fn same_labels_leave_as_many(entries: [Entry], removed: Set<Str>) {
+  claim every same: Set<Str> {
+    if (every entry in entries { acts_as_union(entry.key, same, removed, removed) }) {
+      series_left(entries, same) == series_left(entries, removed)
+    }
+  } by {
+    if (every entry in entries { acts_as_union(entry.key, same, removed, removed) }) {
+      prove every entry in entries {
+        kept_labels(entry.key, same) == kept_labels(entry.key, removed)
+      } by {
+        removing_both(entry.key, removed, removed, same)
+        removing_twice(entry.key, removed, removed)
+      }
+
+      same_metrics_meet(entries, same, removed)
+    }
+  }
+}
+
+proof fn same_metrics_meet(entries: [Entry], a: Set<Str>, b: Set<Str>) {
+  require every entry in entries { kept_labels(entry.key, a) == kept_labels(entry.key, b) }
+  claim series_left(entries, a) == series_left(entries, b)
+
+  if entries.size > 0 { same_metrics_meet(entries[..entries.size - 1], a, b) }
 }
 
 proof fn more_metrics_meet(entries: [Entry], fewer: Set<Str>, removed: Set<Str>) {
@@ -268,12 +323,69 @@ pub spec fn is_union(both: Set<Str>, first: Set<Str>, second: Set<Str>) -> Bool 
   every name: Str { both.has(name) == (first.has(name) or second.has(name)) }
 }
 
+pub spec fn acts_as_union(
+  labels: [Label],
+  both: Set<Str>,
+  first: Set<Str>,
+  second: Set<Str>,
+) -> Bool {
+  every label in labels {
+    both.has(label.name) == (first.has(label.name) or second.has(label.name))
+  }
+}
+
 proof fn removing_both(labels: [Label], first: Set<Str>, second: Set<Str>, both: Set<Str>) {
-  require is_union(both, first, second)
+  require acts_as_union(labels, both, first, second)
   claim kept_labels(labels, both) == kept_labels(kept_labels(labels, first), second)
 
   if labels.size > 0 {
     removing_both(labels[..labels.size - 1], first, second, both)
+  }
+}
+
+// Counting what's left after a merge gives the same as removing both sets of labels at once.
+pub proof fn counting_in_two_steps(
+  entries: [Entry],
+  first: Set<Str>,
+  halfway: Metrics,
+  second: Set<Str>,
+  both: Set<Str>,
+) {
+  require are_placed(entries, halfway, first) and is_in_order(halfway, entries, first)
+  require every entry in entries { acts_as_union(entry.key, both, first, second) }
+  claim series_left(halfway.entry_list(), second) == series_left(entries, both)
+
+  prove every entry in entries {
+    kept_labels(entry.key, both) == kept_labels(kept_labels(entry.key, first), second)
+  } by {
+    removing_both(entry.key, first, second, both)
+  }
+
+  counting_a_prefix(entries, first, halfway, second, both)
+}
+
+proof fn counting_a_prefix(
+  entries: [Entry],
+  first: Set<Str>,
+  halfway: Metrics,
+  second: Set<Str>,
+  both: Set<Str>,
+) {
+  spec keys = keys_left(entries, first)
+
+  require are_placed(entries, halfway, first)
+  require keys.size <= halfway.size and every at in 0..keys.size { halfway.key_at(at) == keys[at] }
+  require every entry in entries {
+    kept_labels(entry.key, both) == kept_labels(kept_labels(entry.key, first), second)
+  }
+
+  claim series_left(halfway.entry_list()[..keys.size], second) == series_left(entries, both)
+  claim every kept: [Label] {
+    has_source(kept, halfway.entry_list()[..keys.size], second) == has_source(kept, entries, both)
+  }
+
+  if entries.size > 0 {
+    counting_a_prefix(entries[..entries.size - 1], first, halfway, second, both)
   }
 }
 

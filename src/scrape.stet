@@ -1,15 +1,17 @@
 // Decides what becomes of a family in the light of its history, and what to remember of it.
 
+import ./candidates { has_label }
 import ./carry {
   all_of_a_counter_is_counted, same_lines_keep_places, tame_sums_are_finite, carry, has_not_fallen,
   has_running_totals, is_tame,
 }
 import ./decision {
-  Decision, Reduced, decide, has_page_values, is_in_float_range, keeps_limits, reduce_again,
+  Decision, Reduced, decide, has_nothing_unwanted, has_page_values, is_in_float_range, keeps_limits,
+  reduce_again,
 }
 import ./family { Family }
 import ./history { Past, are_values_of, values_of }
-import ./merge { are_finite, total_of }
+import ./merge { are_combined, are_finite, total_of }
 import ./number { Number }
 import ./policy { Policy, Rule }
 
@@ -22,6 +24,7 @@ pub data Verdict {
 pub fn judge(family: Family, policy: Policy, past: read Past?) -> Verdict {
   from family, past
   claim is_safe(result.decision, family, policy)
+  claim writes_nothing_unwanted(result.decision, family, policy)
 
   // With no history, afresh or withheld, a family gets the answer that it would without one.
   claim if past is none or result.started_afresh or result.decision is :withheld(_) {
@@ -57,6 +60,14 @@ spec fn is_safe(decision: Decision, family: Family, policy: Policy) -> Bool {
   }
 }
 
+spec fn writes_nothing_unwanted(decision: Decision, family: Family, policy: Policy) -> Bool {
+  match decision {
+    :unchanged => has_nothing_unwanted(family.metrics, family.name, policy)
+    :reduced(reduced) => has_nothing_unwanted(reduced.metrics, family.name, policy)
+    :withheld(_) => true
+  }
+}
+
 // The family has its old type, its lost labels and its mark, and its totals haven't fallen.
 spec fn goes_on_from(past: Past, decision: Decision, family: Family) -> Bool {
   :reduced(reduced) = decision else return family.kind() == past.kind and past.lost.is_empty()
@@ -88,6 +99,7 @@ fn follow(family: Family, policy: Policy, past: Past) -> Verdict? {
   from family, past
   claim if result is some(verdict) {
     is_safe(verdict.decision, family, policy)
+      and writes_nothing_unwanted(verdict.decision, family, policy)
       and differs_only_by_carrying(verdict, family, policy)
       and not verdict.started_afresh
       and if verdict.decision is :withheld(_) {
@@ -131,6 +143,10 @@ fn carrying_lacks_a_rule(reduced: Reduced, family: Family, policy: Policy, past:
 fn carry_over(edit reduced: Reduced, family: Family, policy: Policy, past: Past) -> Number {
   proved require keeps_limits(reduced, family, policy) and has_page_values(reduced, family, policy)
   claim keeps_limits(reduced, family, policy)
+  claim every name: Str {
+    has_label(reduced.metrics, name) == has_label(old reduced.metrics, name)
+  }
+
   claim reduced.removed == old reduced.removed
     and reduced.ran_out_of_steps == old reduced.ran_out_of_steps
   claim if family.kind() == :counter {
@@ -152,7 +168,14 @@ fn carry_over(edit reduced: Reduced, family: Family, policy: Policy, past: Past)
     policy.rule_for(family.name) else :sum
   }
 
-  proof tame_sums_are_finite(family.metrics, sums, removed, rule)
+  // A family that was only relabeled has totals, whatever its rule is.
+  spec used = if are_combined(sums, family.metrics.entry_list(), removed, rule) {
+    rule
+  } else {
+    Rule.sum
+  }
+
+  proof tame_sums_are_finite(family.metrics, sums, removed, used)
   proof same_lines_keep_places(family.metrics, sums, reduced.metrics, removed)
   proof all_of_a_counter_is_counted(sums)
 

@@ -52,6 +52,9 @@ pub fn choose(metrics: Metrics, candidates: [Str], allowance: Int, max_steps: In
     is_choice(labels, metrics, candidates, allowance)
   }
 
+  // They fit in a Set, which a caller's proof needs in order to use the next claim.
+  claim Set.of(candidates) returns _
+
   // If the metrics all have the same parts, the only obstacle is that there are too many.
   claim if result is :too_many_series(fewest) {
     fewest > allowance and fewest == series_left(metrics.entry_list(), Set.of(candidates))
@@ -183,6 +186,7 @@ fn keep_apart(metrics: Metrics, candidates: [Str], allowance: Int, max_steps: In
 // Counts the series that would be left, but stops as soon as there are more than `enough`.
 fn count_series(metrics: Metrics, removed: [Str], enough: Int) -> Size {
   spec entries = metrics.entry_list()
+  claim Set.of(removed) returns _
   claim result <= series_left(entries, Set.of(removed))
   claim if result <= enough { result == series_left(entries, Set.of(removed)) }
 
