@@ -150,6 +150,7 @@ fn reduce_family(family: Family, policy: Policy) -> Reduced fails Reason {
       and keeps_total(result, family)
   }
 
+  claim if succeeds { Set.of(result.removed) returns _ }
   claim if succeeds { loses_no_more(result, family, policy, []) }
   claim if fails reason { is_cause(reason, family, policy, []) }
 
@@ -250,7 +251,7 @@ fn reduce_without(family: Family, policy: Policy, gone: [Str]) -> Reduced fails 
   proof candidates_of_the_rest(rest, family, policy, gone, Set.of(gone))
   further = reduce_family(rest, policy)
 
-  spec chosen = further.removed
+  spec chosen = further
   spec more = Set.of(further.removed)
   spec stepwise = further.metrics
   removed = gone + further.removed
@@ -269,18 +270,21 @@ fn reduce_without(family: Family, policy: Policy, gone: [Str]) -> Reduced fails 
   )
 
   proof merging_adds_no_label(family.metrics, merged, Set.of(removed))
-  proof needed_for_the_rest(
+  spec both = Set.of(removed)
+
+  reduced = Reduced { removed, metrics: merged, ran_out_of_steps: further.ran_out_of_steps }
+  proof choosing_from_the_rest(
+    chosen,
+    reduced,
     rest,
     family,
+    policy,
+    gone,
     Set.of(gone),
-    chosen,
     more,
-    removed,
-    Set.of(removed),
-    policy.allowance_for(family.name),
+    both,
   )
-
-  Reduced { removed, metrics: merged, ran_out_of_steps: further.ran_out_of_steps }
+  reduced
 }
 
 // What holds of a reduced family whatever its history is. It fits, and has lost only labels that

@@ -164,6 +164,46 @@ proof fn candidates_of_the_rest(
   }
 }
 
+// If the rest of a family loses no more than it has to, nor does the whole.
+proof fn choosing_from_the_rest(
+  further: Reduced,
+  reduced: Reduced,
+  rest: Family,
+  family: Family,
+  policy: Policy,
+  gone: [Str],
+  first: Set<Str>,
+  second: Set<Str>,
+  both: Set<Str>,
+) {
+  require is_rest_of(rest, family, first) and loses_no_more(further, rest, policy, [])
+  require reduced.removed == gone + further.removed
+    and reduced.ran_out_of_steps == further.ran_out_of_steps
+  require every name: Str {
+    first.has(name) == gone.has(name)
+      and second.has(name) == further.removed.has(name)
+      and both.has(name) == reduced.removed.has(name)
+  }
+
+  claim loses_no_more(reduced, family, policy, gone)
+
+  merging_keeps_parts(family.metrics, rest.metrics, first)
+  if further.ran_out_of_steps {
+    candidates_of_the_rest(rest, family, policy, gone, first)
+  } else {
+    needed_for_the_rest(
+      rest,
+      family,
+      first,
+      further.removed,
+      second,
+      reduced.removed,
+      both,
+      policy.allowance_for(family.name),
+    )
+  }
+}
+
 // A label that has to go from the rest of a family has to go from the whole of it.
 proof fn needed_for_the_rest(
   rest: Family,
