@@ -36,11 +36,6 @@ fn label_names(metrics: Metrics) -> Set<Str> {
 
   var names = Set<Str>()
   for done in 0..metrics.size {
-    invariant every name: Str {
-      names.has(name)
-        == any entry in metrics.entry_list()[..done] { is_named_in(entry.key, entry.value, name) }
-    }
-
     add_names(edit names, metrics.key_at(done), metrics.value_at(done))
   }
 

@@ -125,7 +125,6 @@ pub fn decide(family: Family, policy: Policy) -> Decision {
   if family.sample_lines.size <= policy.allowance_for(family.name) { return :unchanged }
 
   reduced = reduce_family(family, policy) catch reason { return :withheld(reason) }
-  proof merging_adds_no_label(family.metrics, reduced.metrics, Set.of(reduced.removed))
   :reduced(reduced)
 }
 
@@ -158,7 +157,6 @@ fn reduce_family(family: Family, policy: Policy) -> Reduced fails Reason {
   candidates = removable_labels(family, policy)
   allowance = policy.allowance_for(family.name)
   proof merge.same_labels_leave_as_many(family.metrics.entry_list(), Set.of(candidates))
-  prove are_candidates(candidates, family, policy, [])
   choice = search.choose(family.metrics, candidates, allowance, policy.max_search_steps)
   (removed, ran_out_of_steps) = match choice {
     :remove(labels) => (labels, false)

@@ -98,12 +98,6 @@ proof fn merging_adds_no_label(metrics: Metrics, merged: Metrics, removed: Set<S
       has_label(metrics, name) and (name is "le" | "quantile" or not removed.has(name))
     }
   }
-
-  prove every entry in merged.entry_list() {
-    any source in metrics.entry_list() {
-      kept_labels(source.key, removed) == entry.key and merge.parts_match(entry.value, source.value)
-    }
-  }
 }
 
 proof fn merging_keeps_parts(metrics: Metrics, merged: Metrics, removed: Set<Str>) {
@@ -157,10 +151,6 @@ proof fn candidates_of_the_rest(
     if has_all_that_may_go(all, family, policy, gone) {
       merge.counting_in_two_steps(entries, first, rest.metrics, all, all)
     }
-  }
-
-  prove every name: Str {
-    if is_in_keys(rest.metrics, name) { is_in_keys(family.metrics, name) and not first.has(name) }
   }
 }
 

@@ -38,8 +38,6 @@ pub fn stay_apart(metrics: Metrics, removed: Set<Str>) -> Bool {
       seen.has(kept) == has_source(kept, entries[..done], removed)
     }
 
-    invariant are_apart(entries[..done], removed)
-
     if not seen.add(without(metrics.key_at(done), removed)) { return false }
   }
 

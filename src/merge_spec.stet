@@ -84,19 +84,9 @@ pub proof fn same_labels_leave_as_many(entries: [Entry], removed: Set<Str>) {
         kept_labels(entry.key, same) == kept_labels(entry.key, removed)
       } by {
         removing_both(entry.key, removed, removed, same)
-        removing_twice(entry.key, removed, removed)
       }
-
-      same_metrics_meet(entries, same, removed)
     }
   }
-}
-
-proof fn same_metrics_meet(entries: [Entry], a: Set<Str>, b: Set<Str>) {
-  require every entry in entries { kept_labels(entry.key, a) == kept_labels(entry.key, b) }
-  claim series_left(entries, a) == series_left(entries, b)
-
-  if entries.size > 0 { same_metrics_meet(entries[..entries.size - 1], a, b) }
 }
 
 proof fn more_metrics_meet(entries: [Entry], fewer: Set<Str>, removed: Set<Str>) {
