@@ -104,6 +104,22 @@ func TestARunThatFailsLeavesTheHistoryAsItWas(t *testing.T) {
 	s.expectTotal(secondPage, "14")
 }
 
+func TestABrokenDownloadLeavesTheHistoryAsItWas(t *testing.T) {
+	s := scrapedOnce(t)
+	before := s.stored()
+
+	s.expectRefused(strings.TrimSuffix(secondPage, "\n"), "line 3: the page doesn't end with a newline")
+	s.expectRefused("", "line 1: the page doesn't end with a newline")
+	s.expectStored(before)
+	s.expectTotal(firstPage, "12")
+
+	check(t, os.Remove(s.history))
+	s.expectRefused("", "line 1")
+	if files, err := os.ReadDir(filepath.Dir(s.history)); err != nil || len(files) > 0 {
+		t.Errorf("a first run that failed left %v, %v", files, err)
+	}
+}
+
 func TestADamagedHistoryIsRefusedAndNamed(t *testing.T) {
 	s := scrapedOnce(t)
 	sound := s.stored()
