@@ -41,6 +41,9 @@ export fn reduce(page: [u8], policy: Policy) -> Reduction fails Problem {
 
 // Reduces one of a service's pages, which have to come in order. The first has an empty history.
 export fn reduce_with_history(page: [u8], policy: Policy, history: [u8]) -> Scrape fails Problem {
+  // A download that broke off inside a line, or before the first, never gets into a history.
+  claim if succeeds { page.last() == '\n' }
+
   claim succeeds
     == (policy.check() succeeds
       and pages.parse(page) succeeds

@@ -2,7 +2,7 @@
 // with every rule kept.
 
 import random { Rng }
-import /reducer { Problem, reduce }
+import /reducer { Problem, reduce, reduce_with_history }
 import /src/number { Number }
 import /src/policy { FamilyPolicy, Policy }
 import /src/report { FamilyReport }
@@ -174,6 +174,22 @@ test "the sound page has families of every outcome" {
 
 test "a page that's cut short anywhere does no harm" {
   for size in 0..sound_page.size { _ = expect_no_harm(sound_page[..size]) }
+}
+
+test "with a history, a page is refused at its last line unless it's cut between two" {
+  policy = service_policy()
+  history: List<u8> = each([], reduce_with_history(sound_page, policy, []).history)
+  var line_number = 1
+  for at, byte in sound_page {
+    cut = sound_page[..at + 1]
+    if byte == '\n' {
+      expect reduce_with_history(cut, policy, history) succeeds
+      line_number += 1
+    } else {
+      expect reduce_with_history(cut, policy, history) fails :bad_page(bad)
+        and bad.line_number == line_number
+    }
+  }
 }
 
 test "a page that's damaged at random does no harm" (seed: u64) {
