@@ -23,8 +23,9 @@
 13. A history that's cut short or damaged is refused, and a failed call or run leaves the old one usable.
 14. No written line has a value for a label that's unwanted in its family.
 15. A lost label is never forgotten just because no series has it, though the history grows by its name.
-16. A policy with no unwanted labels gets the answers that it did before there were any, and histories
-    that were stored then can still be used.
+16. A policy with no unwanted labels gets the answers that it did before there were any, except where a
+    fault has been fixed since. Every history that was ever stored can still be used.
+17. With a history, a page that doesn't end with a newline changes nothing that's stored.
 
 ## Other rules that a user would notice
 **Reading**
@@ -41,9 +42,11 @@
 - A family is withheld as malformed, even if it fits, when it repeats a series, a boundary or a
   quantile, has a histogram's bucket or a summary's quantile without a number in `le` or `quantile`,
   or is a histogram with a line that isn't a bucket, a sum or a count.
-- CR LF, a missing last newline, a repeated TYPE line and scattered lines of a family are accepted.
-  So a download that's cut inside its last value gives a smaller number, and noticing that is the
-  collector's job.
+- CR LF, a repeated TYPE line and scattered lines of a family are accepted.
+- Without a history, so are a missing last newline and a page of no bytes. A download that's cut inside
+  its last value then gives a smaller number, and noticing that is the collector's job.
+- With a history, the error for such a page says that it doesn't end with a newline, unless its last line
+  is UTF-8 and has a mistake of its own. A page of just a newline is accepted, and has no families.
 - A value has to be within the range of a 64-bit float, with at most 1,074 decimal places.
 - A label with an empty value is the same as no label, as it is in Prometheus. Other values are
   compared byte for byte, so blanks, case and Unicode spelling all tell them apart.

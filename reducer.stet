@@ -36,16 +36,15 @@ export fn reduce(page: [u8], policy: Policy) -> Reduction fails Problem {
     pages.parse(page) returns families and is_reduction(result, families, policy)
   }
 
-  reduce_families(read_input(page, policy), policy)
+  reduce_families(read_input(page, policy, needs_last_newline: false), policy)
 }
 
 // Reduces one of a service's pages, which have to come in order. The first has an empty history.
 export fn reduce_with_history(page: [u8], policy: Policy, history: [u8]) -> Scrape fails Problem {
   // A download that broke off inside a line, or before the first, never gets into a history.
-  claim if succeeds { page.last() == '\n' }
-
   claim succeeds
     == (policy.check() succeeds
+      and page.last() == '\n'
       and pages.parse(page) succeeds
       and histories.decode(history) is not none)
   claim if succeeds {
@@ -55,17 +54,20 @@ export fn reduce_with_history(page: [u8], policy: Policy, history: [u8]) -> Scra
       and result.history == histories.encode(reduce_after(families, policy, earlier).1)
   }
 
-  families = read_input(page, policy)
+  families = read_input(page, policy, needs_last_newline: true)
   earlier = histories.decode(history) else fail :bad_history
   (reduction, next) = reduce_after(families, policy, earlier)
   Scrape { reduction, history: histories.encode(next) }
 }
 
-fn read_input(page: [u8], policy: Policy) -> List<Family> fails Problem {
+fn read_input(page: [u8], policy: Policy, needs_last_newline: Bool) -> List<Family> fails Problem {
   from page
 
   policy.check() catch bad { fail :bad_policy("{bad}") }
-  pages.parse(page) catch bad {
+  {
+    if needs_last_newline { pages.check_ending(page) }
+    pages.parse(page)
+  } catch bad {
     fail :bad_page(PageProblem { line_number: bad.line_number, message: bad.mistake.message })
   }
 }

@@ -141,7 +141,8 @@ func Reduce(page []byte, policy Policy) (*Reduction, error) {
 //
 // Pass an empty history with the first page, and after that the one that the last call returned.
 // The history that's passed in is never changed, and it's returned with any error. The error is
-// ErrBadHistory or one of Reduce's.
+// ErrBadHistory or one of Reduce's. A page that's empty or doesn't end with a newline may be a broken
+// download, which would spoil the history's totals, so it's a *PageError.
 func ReduceWithHistory(page []byte, policy Policy, history []byte) (reduction *Reduction, next []byte, err error) {
 	if err := policy.check(); err != nil {
 		return nil, history, err

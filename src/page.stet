@@ -41,6 +41,18 @@ pub fn parse(page: [u8]) -> List<Family> fails BadPage {
   finished
 }
 
+// Refuses a page that doesn't end with a newline, at its last line unless an earlier one is bad.
+pub fn check_ending(page: [u8]) fails BadPage {
+  claim succeeds == (page.last() == '\n')
+
+  if page.last() == '\n' { return }
+
+  // Bad UTF-8 is looked for first, so a character that's cut in two would hide an earlier mistake.
+  last_line_at = if page.find_last('\n') is some(at) { at + 1 } else { 0 }
+  _ = parse(if page.utf8() is none { page[..last_line_at] } else { page })
+  fail BadPage { line_number: page.split('\n').count(), mistake: :cut_short }
+}
+
 fn first_invalid_line(page: [u8]) -> Size {
   index = page.split('\n').list().find_where(line => line.utf8() is none)
   (index else panic("invalid UTF-8 lies within some line")) + 1

@@ -27,6 +27,7 @@ pub table Mistake  | message: Str {
   bad_timestamp    | "expected a timestamp in whole milliseconds, or the end of the line"
   bad_type         | "expected counter, gauge, histogram, summary or untyped"
   conflicting_type | "the type contradicts an earlier line"
+  cut_short        | "the page doesn't end with a newline, so it may be cut short"
 }
 
 const blanks = ascii_set(" \t")

@@ -25,8 +25,8 @@ test "a counter rises while its users come, go and restart" {
   expect collector.scrape(counter("a 2, d 1")) == "c 16" and collector.carried() == "13"
   expect collector.scrape(counter("b 9")) == "c 25" and collector.carried() == "16"
 
-  _ = collector.scrape("up 1")
-  expect collector.scrape("# TYPE c counter\nc\{user=\"b\"} 9") == "c\{user='b'} 9"
+  _ = collector.scrape("up 1\n")
+  expect collector.scrape("# TYPE c counter\nc\{user=\"b\"} 9\n") == "c\{user='b'} 9"
   expect collector.explained == "" and collector.carried() == "0"
 }
 
@@ -151,7 +151,7 @@ test "what's carried comes before the mark for steps, and may be negative" {
 test "the history doesn't grow with series that have left" {
   var collector = Collector {}, sizes = Set<Int>()
   for user in 1000..1400 {
-    _ = collector.scrape(counter("{user} 1, kept 1000") + "# TYPE f{user} counter\nf{user} 1")
+    _ = collector.scrape(counter("{user} 1, kept 1000") + "# TYPE f{user} counter\nf{user} 1\n")
     sizes.add(collector.history.size)
   }
 

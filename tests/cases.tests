@@ -281,6 +281,8 @@ fn draw_line(edit rng: Rng, family: Str, kind: Kind, series: Series) -> Text {
 
 // Each family starts after the one before it has, and from then on their lines are mixed.
 fn draw_page(edit rng: Rng, families: [Family]) -> Text {
+  if families.is_empty() { return "\n" }
+
   var waiting = families.map(family => (family.headers + family.lines).reversed())
   var page = "", started = 0
   while waiting.any(lines => not lines.is_empty()) {

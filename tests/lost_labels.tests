@@ -18,7 +18,7 @@ test "a damaged history has its own error, and a bad page or policy has the usua
   _ = collector.scrape(counter("a 5, b 7"))
   Collector { policy, history, .. } = collector
 
-  expect reduce_with_history("up 1", policy, history[..history.size - 1]) fails :bad_history
+  expect reduce_with_history("up 1\n", policy, history[..history.size - 1]) fails :bad_history
   expect reduce_with_history("<html>", policy, history) fails :bad_page(_)
   expect reduce_with_history("up 1", Policy { allowance: -1 }, history) fails :bad_policy(_)
 }
@@ -33,7 +33,8 @@ test "a lost label stays removed from a family that would fit" {
 
   // It isn't forgotten on a page that doesn't use it, or that has no TYPE line for an untyped
   // family.
-  expect collector.scrape(if kind == "gauge" { "# TYPE g gauge\ng 1.0" } else { "g 1.0" }) == "g 1"
+  expect collector.scrape(if kind == "gauge" { "# TYPE g gauge\ng 1.0\n" } else { "g 1.0\n" })
+    == "g 1"
   expect collector.scrape(plain(kind, "g", "a 6")) == "g 6"
 }
 
@@ -61,7 +62,8 @@ test "a mark for steps stays, and a family that fits without its lost labels isn
 test "a family with no series on a page is forgotten" {
   var collector = Collector {}
   _ = collector.scrape(counter("a 5, b 7"))
-  expect collector.scrape(each("", "# TYPE c counter", "# TYPE c gauge", "# HELP c Calls")) == ""
+  expect collector.scrape(each("", "# TYPE c counter", "# TYPE c gauge", "# HELP c Calls") + "\n")
+    == ""
   expect collector.explained == ""
   expect collector.scrape(counter("b 9")) == "c\{user='b',code=''} 9"
   expect collector.explained == ""

@@ -106,7 +106,7 @@ test "a family is withheld if it has a label that's both unwanted and protected"
     collector.policy.families["c"] = FamilyPolicy { protected: ["user"] }
   }
 
-  expect first(edit collector, counter("a 5") + "up 1") == "up 1"
+  expect first(edit collector, counter("a 5") + "up 1\n") == "up 1"
   expect collector.explained
     == "c (1 series, allowance 10): withheld, because it has a label that's both unwanted and protected"
   expect first(edit collector, counter("/200 5")) == `c{user='',code='200'} 5`
@@ -121,7 +121,7 @@ test "le and quantile are protected from the list too, whether or not they hold 
     ("quantile", `# TYPE m histogram; m_count{quantile='0.5'} 1`),
   )
   var collector = Collector { policy: Policy { allowance: 10, unwanted: [label] } }
-  expect first(edit collector, page_of(lines) + "up 1") == "up 1"
+  expect first(edit collector, page_of(lines) + "up 1\n") == "up 1"
   expect collector.reports[0].outcome == :withheld(:unwanted_but_protected)
 }
 
