@@ -2,7 +2,7 @@
 
 import codec
 import /reducer { reduce, reduce_with_history }
-import /src/policy { FamilyPolicy, Policy }
+import /src/policy { FamilyPolicy, Policy, Rule }
 import ./collector { Collector, counter, histogram, plain }
 
 // These pages have ' for ", and "; " between their lines.
@@ -235,10 +235,48 @@ test "a summary with no rule is carried over a restart, but not from one series 
   expect collector.scrape(summary("a", 5)) == "s_count 5"
   expect collector.scrape(summary("a", 2)) == "s_count 7"
   expect collector.scrape(summary("b", 1)) == "s_count 1"
-  expect collector.reports[0].started_afresh
+  expect not collector.reports[0].started_afresh
 
   collector.set_rule("s", :max)
   expect collector.scrape(summary("d", 2)) == "s_count 3"
+}
+
+test "a summary's other lines go on when a pod is replaced" {
+  var collector = Collector { policy: Policy { allowance: 10, unwanted: ["pod"] } }
+  rule: Rule? = each(none, :max)
+  collector.set_rule("s", rule)
+
+  // Each has job x's count, and job y's pod and count. Then come the values that are written for
+  // them and what's carried, with no rule and under max.
+  for (x, pod, y, with_no_rule, under_max) in [
+    (100, "b", 7, (100, 7, 0), (100, 7, 0)),
+    (50, "b", 7, (150, 7, 100), (150, 7, 100)),
+    (5000, "b", 7, (5100, 7, 100), (5100, 7, 100)),
+    (5001, "d", 1, (5101, 1, 100), (5101, 8, 107)),
+    (5002, "d", 3, (5102, 3, 100), (5102, 10, 107)),
+  ] {
+    (x_total, y_total, carried) = if rule is none { with_no_rule } else { under_max }
+    page = "# TYPE s summary; s_count\{job='x',pod='a'} {x}; s_count\{job='y',pod='{pod}'} {y}"
+    expect collector.scrape(page_of(page))
+      == "s_count\{job='x'} {x_total}; s_count\{job='y'} {y_total}"
+    expect collector.reports[0].carried == "{carried}" and not collector.reports[0].started_afresh
+  }
+}
+
+test "with no rule, a summary's earlier line is left out if any of its series has left" {
+  var collector = Collector { policy: Policy { allowance: 10 } }
+  page = summary("a", 5) + summary("b", 7)
+  if each(true, false) {
+    expect collector.scrape(page) == `s_count{user='a'} 5; s_count{user='b'} 7`
+  } else {
+    collector = without_user()
+    collector.set_rule("s", :max)
+    expect collector.scrape(page) == "s_count 12"
+  }
+
+  collector.policy = without_user().policy
+  expect collector.scrape(summary("a", 6)) == "s_count 6"
+  expect collector.explained == "s (1 series, allowance 10): reduced to 1 by removing user"
 }
 
 test "a counter's quantile is the page's own, while its other lines keep rising" {
