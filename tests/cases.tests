@@ -37,7 +37,7 @@ pub data Family {
 // The families are in the order that they first appear on the page.
 pub data Case { families: List<Family>, page: Text, policy: Policy }
 
-const label_names: List<Text> = ["a", "ab", "b", "z"]
+pub const label_names: List<Text> = ["a", "ab", "b", "z"]
 
 const label_values: List<Text> = [
   "1",

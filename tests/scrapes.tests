@@ -2,7 +2,7 @@
 
 import random
 import /reducer { reduce_with_history }
-import /src/policy { Policy }
+import /src/policy { FamilyPolicy, Policy }
 import /src/report { FamilyReport }
 import /src/syntax { Kind }
 import ./cases { Case, Family, Label, Part, Series, Value, draw_scrapes }
@@ -57,18 +57,31 @@ fn goes_into(series: Series, line: Series, removed: [Text]) -> Bool {
     and series.labels.filter(label => not removed.has(label.name)) == line.labels
 }
 
+fn held_one_that_left(earlier: Series, family: Family, memory: Memory) -> Bool {
+  memory.series.any(last => {
+    goes_into(last, earlier, memory.lost) and family.series.all(now => now.labels != last.labels)
+  })
+}
+
 // Returns none for a line that uses this page alone.
 fn running_total(
   line: Series,
   lines: [Series],
   removed: [Text],
   family: Family,
+  policy: Policy,
   memory: Memory,
 ) -> i128? {
   if family.kind is :gauge | :untyped or line.part is :quantile(_) { return none }
 
+  var earlier_lines = memory.written.filter(each => goes_into(each, line, removed))
+  if model.rule_of(family, policy) is none {
+    earlier_lines.retain(each => not held_one_that_left(each, family, memory))
+    if earlier_lines.is_empty() { return none }
+  }
+
   var total: i128 = 0
-  for earlier in memory.written.filter(each => goes_into(each, line, removed)) {
+  for earlier in earlier_lines {
     if parts_of(memory.written, earlier.labels) == parts_of(lines, line.labels) {
       total += try hundredths(earlier.value)
     }
@@ -84,18 +97,6 @@ fn running_total(
   total
 }
 
-// Whether a line would be made of two different series, one from each page, with no rule for that.
-fn mixes_without_a_rule(fate: Fate, family: Family, policy: Policy, memory: Memory) -> Bool {
-  :reduced(removed, _) = fate else return false
-  family.kind == :summary and model.rule_of(family, policy) is none and family.series.any(now => {
-    memory.series.any(last => {
-      last.labels != now.labels
-        and last.labels.filter(label => not removed.has(label.name))
-          == now.labels.filter(label => not removed.has(label.name))
-    })
-  })
-}
-
 fn answer_for(family: Family, policy: Policy, remembered: Memory?) -> Answer {
   today = best_fate(family, policy)
   memory = remembered else return Answer { fate: today }
@@ -104,7 +105,6 @@ fn answer_for(family: Family, policy: Policy, remembered: Memory?) -> Answer {
   fate = best_fate(family, policy, memory.lost)
   if family.kind != memory.kind
       or not memory.lost.all(label => may_lose(label, family, policy))
-      or mixes_without_a_rule(fate, family, policy, memory)
       or fate is :withheld(_) {
     started_afresh = today is not :withheld(_)
     return Answer { fate: today, started_afresh }
@@ -113,7 +113,7 @@ fn answer_for(family: Family, policy: Policy, remembered: Memory?) -> Answer {
   :reduced(removed, sums) = fate else return Answer { fate }
   var lines = copy sums, carried: i128 = 0
   for edit line in lines {
-    total = running_total(line, sums, removed, family, memory) else continue
+    total = running_total(line, sums, removed, family, policy, memory) else continue
     if family.kind == :counter or line.part == :count {
       carried += total - (hundredths(line.value) else panic("a finite total has a finite sum"))
     }
@@ -143,9 +143,9 @@ fn answers_for(case: Case, edit memories: Map<Text, Memory>) -> List<Answer> {
   answers
 }
 
-test "the library agrees with the model from page to page" (seed: u64) {
-  var rng = random.new(seed), memories = Map<Text, Memory>(), history = List<u8>()
-  for case in draw_scrapes(edit rng, 10) {
+fn expect_agreement(run: [Case]) {
+  var memories = Map<Text, Memory>(), history = List<u8>()
+  for case in run {
     scrape = reduce_with_history(case.page, case.policy, history)
     expect scrape.reduction.families.size == case.families.size
 
@@ -162,6 +162,28 @@ test "the library agrees with the model from page to page" (seed: u64) {
     expect scrape.reduction.page == page
     history = scrape.history
   }
+}
+
+test "the library agrees with the model from page to page" (seed: u64) {
+  var rng = random.new(seed)
+  expect_agreement(draw_scrapes(edit rng, 10))
+}
+
+// The drawn policies seldom let a family with no rule lose a label on one page after another.
+test "they agree while unwanted labels are listed, and rules come and go" (seed: u64) {
+  var rng = random.new(seed), unwanted = List<Text>()
+  var run = draw_scrapes(edit rng, 10)
+  for edit case in run {
+    if rng.chance(0.3) { unwanted += rng.sample(cases.label_names, 1) }
+    case.policy = Policy { allowance: 100, unwanted }
+    for family in case.families {
+      if rng.chance(0.3) {
+        case.policy.families[family.name] = FamilyPolicy { rule: :max }
+      }
+    }
+  }
+
+  expect_agreement(run)
 }
 
 test "the drawn runs carry values, lose more labels and start afresh, for every kind" {
