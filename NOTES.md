@@ -26,6 +26,8 @@
 16. A policy with no unwanted labels gets the answers that it did before there were any, except where a
     fault has been fixed since. Every history that was ever stored can still be used.
 17. With a history, a page that doesn't end with a newline changes nothing that's stored.
+18. A family starts afresh only if its type changed, a lost label may no longer go, or it would otherwise
+    be withheld.
 
 ## Other rules that a user would notice
 **Reading**
@@ -133,7 +135,8 @@
   be withheld. That includes having no rule that it can use, unless all its lost labels are unwanted, and
   a line that's too large for a float with or without what it carries. No TYPE line is the same type as
   `untyped`.
-- A summary with no rule starts afresh if a series that has left would be carried into another's line.
+- In a summary with no rule, an earlier line is left out if it held a series that was on the last page and
+  isn't on this one. What a line was already carrying, from when there was a rule, isn't looked into.
 - A family that's withheld even afresh isn't marked, and its history is kept as it was.
 - A history of no bytes is an empty one, so a file that's cut down to nothing isn't refused.
 - The command writes the next history beside the file before it writes the page, and renames it last. So

@@ -13,9 +13,33 @@ import ./syntax { Kind, Label }
 
 pub fn has_running_totals(kind: Kind) -> Bool { kind is :counter | :histogram | :summary }
 
+// The labels of some of the metrics that were last written.
+pub type Written = Set<List<Label>>
+
+// Returns those that held a series that isn't among `metrics`.
+pub fn holding_leavers(past: Past, metrics: Metrics) -> Written {
+  from past
+  claim every written in result { held_a_leaver(written, past, metrics) }
+
+  lost = Set.of(past.lost)
+  var holders: Written = Set()
+  for labels, _ in past.series {
+    if not metrics.has(labels) { holders.add(without(labels, lost)) }
+  }
+
+  holders
+}
+
 // `sums` comes in with this page's plain sums. Each becomes what was last written for the lines
-// that now go into it, plus its series' growth. Returns the amount to report as carried.
-pub fn carry(edit sums: Metrics, family: Family, removed: Set<Str>, past: Past) -> Number {
+// that now go into it, plus its series' growth. Those in `left_out` don't count, and their series
+// are taken as new. Returns the amount to report as carried.
+pub fn carry(
+  edit sums: Metrics,
+  family: Family,
+  removed: Set<Str>,
+  past: Past,
+  left_out: Written,
+) -> Number {
   // Only values change, and never a quantile's.
   claim have_same_lines(sums, old sums) and series_in(sums) == series_in(old sums)
 
@@ -24,10 +48,10 @@ pub fn carry(edit sums: Metrics, family: Family, removed: Set<Str>, past: Past) 
     and result.amount() == counted(sums, family.kind()) - counted(old sums, family.kind())
 
   claim if is_tame(family.metrics, past) and are_sums_finite(old sums) {
-    has_not_fallen(sums, past.written(), removed)
+    has_not_fallen(sums, past.written(), removed, left_out)
   }
 
-  totals = running_totals(sums, family.metrics, removed, past)
+  totals = running_totals(sums, family.metrics, removed, past, left_out)
   var carried = number.zero()
   for at in 0..sums.size {
     invariant have_same_lines(sums, old sums) and series_in(sums) == series_in(old sums)
@@ -52,26 +76,40 @@ pub fn carry(edit sums: Metrics, family: Family, removed: Set<Str>, past: Past) 
 }
 
 // Returns a total for each line of `sums`, in the same order.
-fn running_totals(sums: Metrics, metrics: Metrics, removed: Set<Str>, past: Past) -> Lines {
+fn running_totals(
+  sums: Metrics,
+  metrics: Metrics,
+  removed: Set<Str>,
+  past: Past,
+  left_out: Written,
+) -> Lines {
   from sums
   spec earlier = past.written().entry_list()
   claim is_laid_out_as(result, sums)
-  claim if is_tame(metrics, past) { are_tame(result) and covers(result, earlier, removed) }
+  claim if is_tame(metrics, past) {
+    are_tame(result) and covers(result, earlier, removed, left_out)
+  }
 
   var totals = zeros_for(sums)
   written = past.written()
   for done in 0..written.size {
     invariant if is_tame(metrics, past) {
-      are_tame(totals) and covers(totals, earlier[..done], removed)
+      are_tame(totals) and covers(totals, earlier[..done], removed, left_out)
     }
 
+    if left_out.has(written.key_at(done)) { continue }
     add_lines(edit totals, without(written.key_at(done), removed), written.value_at(done))
   }
 
+  lost = Set.of(past.lost)
   for labels, readings in metrics {
-    invariant if is_tame(metrics, past) { are_tame(totals) and covers(totals, earlier, removed) }
+    invariant if is_tame(metrics, past) {
+      are_tame(totals) and covers(totals, earlier, removed, left_out)
+    }
 
-    grown = growth(lines_of(readings), past.series.get(labels) else [])
+    is_left_out = not left_out.is_empty() and left_out.has(without(labels, lost))
+    last: [Line] = if is_left_out { [] } else { past.series.get(labels) else [] }
+    grown = growth(lines_of(readings), last)
     add_lines(edit totals, without(labels, removed), grown)
   }
 

@@ -3,7 +3,7 @@
 import ./candidates { has_label }
 import ./carry {
   all_of_a_counter_is_counted, same_lines_keep_places, tame_sums_are_finite, carry, has_not_fallen,
-  has_running_totals, is_tame,
+  has_running_totals, held_a_leaver, holding_leavers, is_tame, Written,
 }
 import ./decision {
   Decision, Reduced, decide, has_nothing_unwanted, has_page_values, is_in_float_range, keeps_limits,
@@ -38,7 +38,7 @@ pub fn judge(family: Family, policy: Policy, past: read Past?) -> Verdict {
       and not family.sample_lines.is_empty()
       and not result.started_afresh
       and result.decision is not :withheld(_) {
-    goes_on_from(known, result.decision, family)
+    goes_on_from(known, result.decision, family, policy)
   }
 
   claim differs_only_by_carrying(result, family, policy)
@@ -69,15 +69,28 @@ spec fn writes_nothing_unwanted(decision: Decision, family: Family, policy: Poli
 }
 
 // The family has its old type, its lost labels and its mark, and its totals haven't fallen.
-spec fn goes_on_from(past: Past, decision: Decision, family: Family) -> Bool {
+spec fn goes_on_from(past: Past, decision: Decision, family: Family, policy: Policy) -> Bool {
   :reduced(reduced) = decision else return family.kind() == past.kind and past.lost.is_empty()
   family.kind() == past.kind
     and reduced.removed.size >= past.lost.size
     and reduced.removed[..past.lost.size] == past.lost
     and (reduced.ran_out_of_steps or not past.ran_out_of_steps)
     and if family.kind() is :counter | :histogram | :summary and is_tame(family.metrics, past) {
-      has_not_fallen(reduced.metrics, past.written(), Set.of(reduced.removed))
+      keeps_rising(reduced, past, family, policy)
     }
+}
+
+// Only a summary with no rule may fall below an earlier line, and only one that held a series that
+// has left.
+spec fn keeps_rising(reduced: Reduced, past: Past, family: Family, policy: Policy) -> Bool {
+  any left_out: Written {
+    has_not_fallen(reduced.metrics, past.written(), Set.of(reduced.removed), left_out)
+      and every written in left_out {
+        family.kind() == :summary
+          and policy.rule_for(family.name) is none
+          and held_a_leaver(written, past, family.metrics)
+      }
+  }
 }
 
 // Carrying is the only way that what's written may differ from the page.
@@ -105,7 +118,7 @@ fn follow(family: Family, policy: Policy, past: Past) -> Verdict? {
       and if verdict.decision is :withheld(_) {
         identical(verdict.decision, decide(family, policy))
       } else {
-        goes_on_from(past, verdict.decision, family)
+        goes_on_from(past, verdict.decision, family, policy)
       }
   }
 
@@ -122,22 +135,9 @@ fn follow(family: Family, policy: Policy, past: Past) -> Verdict? {
   if past.ran_out_of_steps { reduced.ran_out_of_steps = true }
   if not has_running_totals(family.kind()) { return Verdict { decision: :reduced(reduced) } }
 
-  if carrying_lacks_a_rule(reduced, family, policy, past) { return none }
-
   carried = carry_over(edit reduced, family, policy, past)
   if not is_in_float_range(reduced.metrics) { return none }
   Verdict { decision: :reduced(reduced), carried }
-}
-
-// A summary can lose unwanted labels with no rule, but then one series mustn't be added to another,
-// as it would be if a series that has left were carried into a line.
-fn carrying_lacks_a_rule(reduced: Reduced, family: Family, policy: Policy, past: Past) -> Bool {
-  if family.kind() != :summary or policy.rule_for(family.name) is not none { return false }
-
-  removed = Set.of(reduced.removed)
-  past.series.any((labels, _) => {
-    not family.metrics.has(labels) and reduced.metrics.has(merge.without(labels, removed))
-  })
 }
 
 fn carry_over(edit reduced: Reduced, family: Family, policy: Policy, past: Past) -> Number {
@@ -154,13 +154,16 @@ fn carry_over(edit reduced: Reduced, family: Family, policy: Policy, past: Past)
       == total_of((old reduced.metrics).entry_list())
   }
 
-  claim if is_tame(family.metrics, past) {
-    has_not_fallen(reduced.metrics, past.written(), Set.of(reduced.removed))
-  }
+  claim if is_tame(family.metrics, past) { keeps_rising(reduced, past, family, policy) }
+
+  // A summary can lose unwanted labels with no rule, but then one series mustn't be added to
+  // another, as it would be if a series that has left were carried into a line.
+  lacks_a_rule = family.kind() == :summary and policy.rule_for(family.name) is none
+  left_out: Written = if lacks_a_rule { holding_leavers(past, family.metrics) } else { Set() }
 
   spec sums = reduced.metrics
   removed = Set.of(reduced.removed)
-  carried = carry(edit reduced.metrics, family, removed, past)
+  carried = carry(edit reduced.metrics, family, removed, past, left_out)
 
   spec rule = if family.kind() is :counter | :histogram {
     Rule.sum
