@@ -218,6 +218,28 @@ test "histograms with different boundaries are withheld" {
     == "no labels to remove were found within max_search_steps"
 }
 
+test "with mixed boundaries, each is counted once, whichever user comes first" {
+  a: List<Str> = [`h_bucket{user='a',le='1'} 1`, `h_bucket{user='a',le='+Inf'} 1`]
+  b: List<Str> = [
+    `h_bucket{user='b',le='2'} 1`,
+    `h_bucket{user='b',le='3'} 1`,
+    `h_bucket{user='b',le='+Inf'} 1`,
+  ]
+  page = "# TYPE h histogram\n" + page_of(each(a + b, b + a))
+  allowance = each(1..=5)
+  reduction = reduce(page, Policy { allowance, removable: ["user"] })
+  outcome = reduction.families[0].outcome
+  if allowance <= 3 {
+    expect outcome == :withheld(:too_many_series(4))
+    expect reduction.explanation.ends_with("may not be removed still make 4 series\n")
+  } else if allowance == 4 {
+    expect outcome == :withheld(:bounds_differ)
+    expect reduction.explanation.contains("because it only fits if series with different buckets")
+  } else {
+    expect outcome == :unchanged
+  }
+}
+
 test "buckets with different boundaries aren't added, even if no TYPE line says histogram" {
   header = each("", "# TYPE m_bucket untyped\n", "# TYPE m_bucket counter\n")
   page = header + page_of([
