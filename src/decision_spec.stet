@@ -71,7 +71,7 @@ spec fn is_cause(reason: Reason, family: Family, policy: Policy, gone: [Str]) ->
   match reason {
     :too_many_series(fewest) => fewest > policy.allowance_for(family.name) and every all: Set<Str> {
       if has_all_that_may_go(all, family, policy, gone) {
-        fewest == series_left(family.metrics.entry_list(), all)
+        fewest == different_series(family.metrics.entry_list(), all)
       }
     }
     :no_rule => family.declared_kind is not some(:counter | :histogram)

@@ -2,7 +2,7 @@
 
 part merge_spec
 
-import ./family { Metrics, Reading, Role, series_in }
+import ./family { Metrics, Part, Reading, Role, series_in }
 import ./number { Number }
 import ./policy { Rule }
 import ./syntax { Label }

@@ -56,6 +56,22 @@ spec fn keys_left(entries: [Entry], removed: Set<Str>) -> [[Label]] {
   }
 }
 
+// How many different series there are without these labels. A line counts unless an earlier metric
+// has the same part and keeps the same labels.
+pub spec fn different_series(entries: [Entry], removed: Set<Str>) -> Int {
+  last = entries.last() else return 0
+  earlier = entries[..entries.size - 1]
+  kept = kept_labels(last.key, removed)
+  different_series(earlier, removed)
+    + last.value.count(reading => not has_series(kept, reading.part, earlier, removed))
+}
+
+pub spec fn has_series(kept: [Label], part: Part, entries: [Entry], removed: Set<Str>) -> Bool {
+  any entry in entries {
+    kept_labels(entry.key, removed) == kept and any reading in entry.value { reading.part == part }
+  }
+}
+
 // How many series there are without these labels, going by the first of any metrics that meet.
 pub spec fn series_left(entries: [Entry], removed: Set<Str>) -> Int {
   last = entries.last() else return 0

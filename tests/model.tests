@@ -164,6 +164,8 @@ pub fn best_fate(family: Family, policy: Policy, lost: [Text] = []) -> Fate {
   has_quantiles = family.series.any(series => series.part is :quantile(_))
   if has_quantiles and rule == :sum { return :withheld("summed quantiles") }
 
+  if series_without(family, rule, gone) is none { return :withheld("mixed bounds") }
+
   // Counting in binary, with the first label as the lowest bit, tries the choices in order of
   // preference.
   permitted = permitted_labels(family, policy).filter(label => not lost.has(label))
@@ -178,8 +180,11 @@ pub fn best_fate(family: Family, policy: Policy, lost: [Text] = []) -> Fate {
     }
   }
 
-  fewest = series_without(family, rule, gone + permitted) else return :withheld("mixed bounds")
-  :withheld("at least {fewest.size}")
+  fewest = Set.of(family.series.map(series => {
+    (series.labels.filter(label => not (gone + permitted).has(label.name)), series.part)
+  })).size
+
+  :withheld(if fewest > allowance { "at least {fewest}" } else { "mixed bounds" })
 }
 
 fn is_reported(fate: Fate, outcome: Outcome) -> Bool {
@@ -190,8 +195,7 @@ fn is_reported(fate: Fate, outcome: Outcome) -> Bool {
       :malformed(flaw) => why == "malformed" and flaw.fault == :repeated_series
       :no_rule => why == "no rule"
       :summed_quantiles => why == "summed quantiles"
-      // A family with mixed bounds may also have too many series, and then either reason is true.
-      :too_many_series(fewest) => why == "at least {fewest}" or why == "mixed bounds"
+      :too_many_series(fewest) => why == "at least {fewest}"
       :bounds_differ => why == "mixed bounds"
       :search_limit => why == "out of steps"
       :unwanted_but_protected => why == "protected"
@@ -264,6 +268,7 @@ test "a search that's cut short may remove more, but breaks no rule" (seed: u64)
       } else if report.outcome == :withheld(:search_limit) {
         // The search only gives up if some choice of labels would combine different parts.
         expect series_without(family, :sum, unwanted + permitted_labels(family, policy)) is none
+        expect fate is :reduced(_, _) or fate == :withheld("mixed bounds")
         fate = :withheld("out of steps")
       }
 
@@ -312,6 +317,22 @@ test "more labels are chosen as if the page had come without its unwanted ones" 
     for _, edit own in choosy.families { own.unwanted = [] }
 
     expect reduce(case.page, policy).page == reduce(reduce(case.page, roomy).page, choosy).page
+  }
+}
+
+test "a family is withheld for the same reason in any order of its lines" (seed: u64) {
+  var rng = random.new(seed)
+  for _ in 0..10 {
+    case = draw_case(edit rng)
+    for i, report in reduce(case.page, case.policy).families {
+      // A malformed family's reason names a line.
+      if report.outcome is :withheld(:malformed(_)) { continue }
+
+      var lines = copy case.families[i].lines
+      rng.shuffle(edit lines)
+      page = (case.families[i].headers + lines).join("\n")
+      expect reduce(page, case.policy).families == [report]
+    }
   }
 }
 
