@@ -28,6 +28,7 @@
 17. With a history, a page that doesn't end with a newline changes nothing that's stored.
 18. A family starts afresh only if its type changed, a lost label may no longer go, or it would otherwise
     be withheld.
+19. The reason and any count given for withholding a family are true, in any order of its lines.
 
 ## Other rules that a user would notice
 **Reading**
@@ -73,6 +74,12 @@
   keeps the place that the family gives it. Those that the policy names after its `*` go last.
 - If different buckets or quantiles would meet, the label that tells them apart stays, and other
   labels are tried. They're never cut down to those that they share.
+- The count that goes with `too_many_series` is of the different series that are left without every label
+  that may be removed. Each boundary, quantile, sum and count is counted once for each set of remaining labels.
+  That's the reason whenever the count is over the allowance, even with mixed boundaries or no steps. So with
+  mixed boundaries, an allowance of that count may still get `bounds_differ`.
+- A family that's malformed, lacks a rule that it can use, or can't lose its unwanted labels is withheld for
+  that, whatever its count is.
 - If the search runs out of steps, the labels that it hasn't settled are all removed. If that would
   combine different boundaries, a second search looks for the fewest labels that keep them apart, and
   others then stay if there's room. By default it finds any one among 255 labels, or any two among

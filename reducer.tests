@@ -180,9 +180,9 @@ test "le and quantile stay, in a family of any type" {
 }
 
 // What becomes of a family `m` of two lines, when it's allowed one: that line, or why there's none.
-fn combined(kind: Str, rule: Rule?, first: Str, second: Str, max_search_steps: u32 = 9) -> Text {
+fn combined(kind: Str, rule: Rule?, first: Str, second: Str) -> Text {
   families = Map.of_pairs<Text, FamilyPolicy>([("m", FamilyPolicy { rule })])
-  policy = Policy { allowance: 1, removable: ["u"], families, max_search_steps }
+  policy = Policy { allowance: 1, removable: ["u"], families }
   reduction = reduce(page_of(["# TYPE m {kind}", first, second]), policy)
   if reduction.page.lines() is [_, line] { return line }
   reduction.explanation.cut_text("withheld, because ").1?.trim() else panic("nothing was withheld")
@@ -211,11 +211,18 @@ test "a summary needs a rule, and its quantiles are never added" {
 }
 
 test "histograms with different boundaries are withheld" {
-  (first, second) = (`m_bucket{u='a',le='1'} 2`, `m_bucket{u='b',le='2'} 5`)
-  expect combined("histogram", none, first, second)
-    == "it only fits if series with different buckets or quantiles are combined"
-  expect combined("histogram", none, first, second, max_search_steps: 0)
-    == "no labels to remove were found within max_search_steps"
+  lines: List<Str> = [
+    `# TYPE m histogram`,
+    `m_bucket{u='a',le='1'} 2`,
+    `m_bucket{u='b',le='1'} 3`,
+    `m_bucket{u='b',le='2'} 5`,
+  ]
+  (max_search_steps, cause): (u32, Text) = each(
+    (9, "it only fits if series with different buckets or quantiles are combined"),
+    (0, "no labels to remove were found within max_search_steps"),
+  )
+  reduction = reduce(page_of(lines), Policy { allowance: 2, removable: ["u"], max_search_steps })
+  expect reduction.page == "" and reduction.explanation.ends_with("withheld, because {cause}\n")
 }
 
 test "with mixed boundaries, each is counted once, whichever user comes first" {
@@ -320,7 +327,7 @@ fn are_combined(kind: Str, first: Str, second: Str) -> Bool {
   )
   if line == "{name}\{{label}=\"{first}\"} 7" { return true }
 
-  expect line == "it only fits if series with different buckets or quantiles are combined"
+  expect line == "the labels that may not be removed still make 2 series"
   false
 }
 

@@ -111,7 +111,9 @@ func TestReasonsForWithholding(t *testing.T) {
 		counter   = "# TYPE m counter\nm{u=\"a\"} 1e308\nm{u=\"b\"} 1e308\n"
 		summary   = "# TYPE m summary\nm{u=\"a\",quantile=\"1\"} 1\nm{u=\"b\",quantile=\"1\"} 1\n"
 		histogram = "# TYPE m histogram\nm_bucket{u=\"a\",v=\"a\",le=\"1\"} 1\nm_bucket{u=\"b\",le=\"2\"} 1\n"
+		thirdUser = "m_bucket{u=\"c\",le=\"2\"} 1\nm_bucket{u=\"c\",le=\"1\"} 1\n"
 	)
+	roomForTwo := map[string]FamilyPolicy{"m": {Allowance: pointer(2)}}
 	for _, test := range []struct {
 		page   string
 		policy Policy
@@ -123,8 +125,9 @@ func TestReasonsForWithholding(t *testing.T) {
 		{counter, Policy{Protected: []string{"u"}, Unwanted: []string{"u"}}, UnwantedButProtected},
 		{summary, Policy{}, NoRule},
 		{summary, Policy{Families: map[string]FamilyPolicy{"m": {Rule: Sum}}}, SummedQuantiles},
-		{histogram, Policy{}, BoundsDiffer},
-		{histogram, Policy{MaxSearchSteps: 1}, SearchLimit},
+		{histogram, Policy{}, TooManySeries},
+		{histogram + thirdUser, Policy{Families: roomForTwo}, BoundsDiffer},
+		{histogram + thirdUser, Policy{Families: roomForTwo, MaxSearchSteps: 1}, SearchLimit},
 	} {
 		test.policy.Allowance, test.policy.Removable = 1, []string{"*"}
 		reduction := mustReduce(t, test.page, test.policy)

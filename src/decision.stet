@@ -5,7 +5,8 @@ part decision_spec
 import ./candidates { has_label, is_in_keys, removable_labels, unwanted_labels }
 import ./family { Family, Flaw, Metrics, series_count, series_in }
 import ./merge {
-  are_apart, are_combined, are_placed, different_series, have_sources, kept_labels, merge, series_left,
+  are_apart, are_combined, are_placed, different_series, have_sources, kept_labels, merge,
+  series_left,
 }
 import ./policy { Policy, Rule }
 import ./search

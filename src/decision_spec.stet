@@ -145,7 +145,7 @@ proof fn candidates_of_the_rest(
   claim every all: Set<Str> {
     if has_all_that_may_go(all, family, policy, gone) {
       has_all_that_may_go(all, rest, policy, [])
-        and series_left(rest.metrics.entry_list(), all) == series_left(entries, all)
+        and different_series(rest.metrics.entry_list(), all) == different_series(entries, all)
     }
   } by {
     if has_all_that_may_go(all, family, policy, gone) {

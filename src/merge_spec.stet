@@ -80,6 +80,18 @@ pub spec fn series_left(entries: [Entry], removed: Set<Str>) -> Int {
     + if has_source(kept_labels(last.key, removed), earlier, removed) { 0 } else { last.value.size }
 }
 
+// Going by the first metrics only misses series where the others have different parts.
+pub proof fn first_metrics_give_no_more(entries: [Entry], removed: Set<Str>) {
+  claim series_left(entries, removed) <= different_series(entries, removed)
+  claim if (every entry in entries { parts_match(entry.value, entries[0].value) }) {
+    series_left(entries, removed) == different_series(entries, removed)
+  }
+
+  if entries.size > 0 {
+    first_metrics_give_no_more(entries[..entries.size - 1], removed)
+  }
+}
+
 pub proof fn removing_fewer_leaves_more(entries: [Entry], removed: Set<Str>) {
   claim every fewer: Set<Str> {
     if removed.has_all(fewer) { series_left(entries, fewer) >= series_left(entries, removed) }
@@ -92,7 +104,7 @@ pub proof fn removing_fewer_leaves_more(entries: [Entry], removed: Set<Str>) {
 pub proof fn same_labels_leave_as_many(entries: [Entry], removed: Set<Str>) {
   claim every same: Set<Str> {
     if (every entry in entries { acts_as_union(entry.key, same, removed, removed) }) {
-      series_left(entries, same) == series_left(entries, removed)
+      different_series(entries, same) == different_series(entries, removed)
     }
   } by {
     if (every entry in entries { acts_as_union(entry.key, same, removed, removed) }) {
@@ -360,6 +372,7 @@ pub proof fn counting_in_two_steps(
   require are_placed(entries, halfway, first) and is_in_order(halfway, entries, first)
   require every entry in entries { acts_as_union(entry.key, both, first, second) }
   claim series_left(halfway.entry_list(), second) == series_left(entries, both)
+  claim different_series(halfway.entry_list(), second) == different_series(entries, both)
 
   prove every entry in entries {
     kept_labels(entry.key, both) == kept_labels(kept_labels(entry.key, first), second)
@@ -368,6 +381,7 @@ pub proof fn counting_in_two_steps(
   }
 
   counting_a_prefix(entries, first, halfway, second, both)
+  different_in_a_prefix(entries, first, halfway, second, both)
 }
 
 proof fn counting_a_prefix(
@@ -392,6 +406,84 @@ proof fn counting_a_prefix(
 
   if entries.size > 0 {
     counting_a_prefix(entries[..entries.size - 1], first, halfway, second, both)
+  }
+}
+
+proof fn different_in_a_prefix(
+  entries: [Entry],
+  first: Set<Str>,
+  halfway: Metrics,
+  second: Set<Str>,
+  both: Set<Str>,
+) {
+  spec keys = keys_left(entries, first)
+
+  require are_placed(entries, halfway, first)
+  require keys.size <= halfway.size and every at in 0..keys.size { halfway.key_at(at) == keys[at] }
+  require every entry in entries {
+    kept_labels(entry.key, both) == kept_labels(kept_labels(entry.key, first), second)
+  }
+
+  claim different_series(halfway.entry_list()[..keys.size], second)
+    == different_series(entries, both)
+  claim every kept: [Label] {
+    every part: Part {
+      has_series(kept, part, halfway.entry_list()[..keys.size], second)
+        == has_series(kept, part, entries, both)
+    }
+  }
+
+  if entries.last() is some(last) {
+    spec earlier = entries[..entries.size - 1]
+    different_in_a_prefix(earlier, first, halfway, second, both)
+
+    spec key = kept_labels(last.key, first)
+    spec kept = kept_labels(last.key, both)
+    if has_source(key, earlier, first) {
+      // An earlier metric has the same parts, so the last one adds nothing.
+      prove every reading in last.value { has_series(kept, reading.part, earlier, both) }
+    } else {
+      spec merged = halfway.entry_list()[keys.size - 1]
+      prove merged.key == key and parts_match(merged.value, last.value)
+      same_parts_add_as_many(
+        kept,
+        merged.value,
+        halfway.entry_list()[..keys.size - 1],
+        second,
+        last.value,
+        earlier,
+        both,
+      )
+    }
+  }
+}
+
+proof fn same_parts_add_as_many(
+  kept: [Label],
+  a: [Reading],
+  before_a: [Entry],
+  removed_a: Set<Str>,
+  b: [Reading],
+  before_b: [Entry],
+  removed_b: Set<Str>,
+) {
+  require parts_match(a, b) and every part: Part {
+    has_series(kept, part, before_a, removed_a) == has_series(kept, part, before_b, removed_b)
+  }
+
+  claim a.count(reading => not has_series(kept, reading.part, before_a, removed_a))
+    == b.count(reading => not has_series(kept, reading.part, before_b, removed_b))
+
+  if a.size > 0 {
+    same_parts_add_as_many(
+      kept,
+      a[..a.size - 1],
+      before_a,
+      removed_a,
+      b[..b.size - 1],
+      before_b,
+      removed_b,
+    )
   }
 }
 

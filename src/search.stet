@@ -5,8 +5,10 @@
 // That tries choices in order of preference, and with many labels it may never reach one that
 // works. So if it runs out of steps, we first find a few labels that keep those histograms apart.
 
-import ./family { Metrics, add_counts }
-import ./merge { has_source, have_same_parts, parts_match, series_left, without }
+import ./family { Metrics, Part, Reading, add_counts }
+import ./merge {
+  different_series, has_series, has_source, have_same_parts, parts_match, series_left, without,
+}
 import ./syntax { Label }
 
 pub type Choice =
@@ -55,11 +57,11 @@ pub fn choose(metrics: Metrics, candidates: [Str], allowance: Int, max_steps: In
   // They fit in a Set, which a caller's proof needs in order to use the next claim.
   claim Set.of(candidates) returns _
 
-  // If the metrics all have the same parts, the only obstacle is that there are too many.
-  claim if result is :too_many_series(fewest) {
-    fewest > allowance and fewest == series_left(metrics.entry_list(), Set.of(candidates))
-  }
+  spec left = different_series(metrics.entry_list(), Set.of(candidates))
+  claim (result is :too_many_series(_)) == (left > allowance)
+  claim if result is :too_many_series(fewest) { fewest == left }
 
+  // If the metrics all have the same parts, the only obstacle is that there are too many.
   claim if are_alike(metrics) { result is :remove(_) | :fall_back(_) | :too_many_series(_) }
 
   // And then no label goes needlessly unless the steps ran out, which takes more labels than steps.
@@ -69,7 +71,13 @@ pub fn choose(metrics: Metrics, candidates: [Str], allowance: Int, max_steps: In
 
   claim if are_alike(metrics) and candidates.size <= max_steps { result is not :fall_back(_) }
 
-  fewest = count_series(metrics, candidates, Int.max_value())
+  proof merge.first_metrics_give_no_more(metrics.entry_list(), Set.of(candidates))
+  fewest = if have_one_layout(metrics) {
+    count_series(metrics, candidates, Int.max_value())
+  } else {
+    count_different(metrics, candidates)
+  }
+
   if fewest > allowance { return :too_many_series(fewest) }
 
   preferred = settle(metrics, candidates, allowance, max_steps)
@@ -106,8 +114,8 @@ fn settle(metrics: Metrics, candidates: [Str], allowance: Int, max_steps: Int) -
 
   claim if are_alike(metrics) and candidates.size <= max_steps { result is :remove(_) }
 
-  // This is true of any family with no boundaries, and of most others. They never backtrack.
-  is_uniform = metrics.all((_, readings) => have_same_parts(readings, metrics.value_at(0)))
+  // Such a family never backtracks.
+  is_uniform = have_one_layout(metrics)
 
   var pending: List<Branch> = [Branch { removed: [], undecided: candidates.size }]
   for step in 0..max_steps {
@@ -183,7 +191,51 @@ fn keep_apart(metrics: Metrics, candidates: [Str], allowance: Int, max_steps: In
   :gave_up
 }
 
-// Counts the series that would be left, but stops as soon as there are more than `enough`.
+// This is true of any family with no boundaries, and of most others.
+fn have_one_layout(metrics: Metrics) -> Bool {
+  claim result == are_alike(metrics)
+
+  metrics.all((_, readings) => have_same_parts(readings, metrics.value_at(0)))
+}
+
+// Counts the different series that would be left, even where metrics with different parts meet.
+fn count_different(metrics: Metrics, removed: [Str]) -> Size {
+  spec entries = metrics.entry_list()
+  claim Set.of(removed) returns _
+  claim result == different_series(entries, Set.of(removed))
+
+  names = Set.of(removed)
+  var seen = Map<List<Label>, Set<Part>>(), count: Size = 0
+  for done in 0..metrics.size {
+    invariant count == different_series(entries[..done], names)
+    invariant every kept: List<Label> {
+      every part: Part {
+        (seen.get(kept) is some(parts) and parts.has(part))
+          == has_series(kept, part, entries[..done], names)
+      }
+    }
+
+    edit parts = seen.get_or_insert(without(metrics.key_at(done), names), Set())
+    count = add_counts(count, add_parts(edit parts, metrics.value_at(done)))
+  }
+
+  count
+}
+
+// Returns how many are new.
+fn add_parts(edit parts: Set<Part>, readings: [Reading]) -> Size {
+  claim result == readings.count(reading => not (old parts).has(reading.part))
+  claim every part: Part {
+    parts.has(part) == ((old parts).has(part) or any reading in readings { reading.part == part })
+  }
+
+  new_count = readings.count(reading => not parts.has(reading.part))
+  for reading in readings { parts.add(reading.part) }
+  new_count
+}
+
+// Counts the series that would be left, but stops as soon as there are more than `enough`. It's
+// quicker than `count_different`, and only gives fewer where the metrics couldn't be merged.
 fn count_series(metrics: Metrics, removed: [Str], enough: Int) -> Size {
   spec entries = metrics.entry_list()
   claim Set.of(removed) returns _

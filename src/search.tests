@@ -45,7 +45,8 @@ test "a label that keeps different histograms apart stays" {
 
   // Keeping c would need a to go, so the search has to come back and remove c.
   expect chosen("0001 0011 1002 1012", 2) == "c"
-  expect chosen("0001 0011 1002 1012", 1) == "bounds differ"
+  expect chosen("0001 0011 1002 1012", 1) == "at least 2"
+  expect chosen("0001 0012 1002 1011", 3) == "bounds differ"
 }
 
 test "when the steps run out, the undecided labels go if they can" {
@@ -64,7 +65,8 @@ test "keeping histograms apart finds a choice exactly when there is one" (seed: 
   allowance = 1 + rng.below(rows.size)
 
   choice = keep_apart(families[0].metrics, ["a", "b", "c"], allowance, 100)
-  if chosen(rows.join(" "), allowance) == "bounds differ" {
+  if choose(families[0].metrics, ["a", "b", "c"], allowance, 100) is :bounds_differ
+      | :too_many_series(_) {
     expect choice is :bounds_differ
   } else {
     expect choice is :remove(labels)

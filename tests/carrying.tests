@@ -72,6 +72,9 @@ test "mixed boundaries are withheld with the history kept, or start afresh if th
   mixed = histogram("a", "4 4 2 4", bound: "2") + histogram("b", "3 3 -1 3")
   if each(true, false) {
     expect collector.scrape(mixed) == ""
+      and collector.reports[0].outcome == :withheld(:too_many_series(5))
+    collector.policy.allowance = 5
+    expect collector.scrape(mixed) == ""
       and collector.reports[0].outcome == :withheld(:bounds_differ)
     expect collector.values(restarted_page()) == "7 16 31 16"
   } else {
