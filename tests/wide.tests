@@ -1,5 +1,6 @@
 // Draws histograms with too many labels for the model to try every choice. Each is built from a
-// known answer: it fits if just the one or two labels that its buckets follow are kept.
+// known answer: it fits if just the one or two labels that its buckets follow are kept, or else
+// nothing can make it fit.
 
 import random { Rng }
 import /reducer { reduce }
@@ -49,4 +50,43 @@ test "a histogram is kept if one or two of 15 labels keep its buckets apart" (se
 
   kept = labels.filter(label => not removed.has("l{label}"))
   expect reduction.families[0].series_after == distinct(rows, kept) <= allowance
+}
+
+const user_bits = 7
+
+// Returns a value for each user: the same one, or their own, or one of a few. Users who are within
+// a bit of `odd` are only told from it by a value of their own.
+fn draw_column(edit rng: Rng, odd: Int) -> List<Int> {
+  if rng.chance(0.1) { return List.filled_by(1 << user_bits, user => user) }
+
+  value_count = [1, 1, 2, 5][rng.below(4)]
+  List.filled_by(1 << user_bits, user => {
+    if u64(user ^ odd).count_ones() <= 1 { 0 } else { rng.below(value_count) }
+  })
+}
+
+// Each step reads the whole family, and matching boundaries take one for each label. It mustn't
+// need more than that, or go on for long if it may.
+test "a histogram that can't keep an odd series apart is withheld in a few steps" (seed: u64) {
+  var rng = random.new(seed), columns = List<List<Int>>()
+  users = List.filled_by(1 << user_bits, user => user)
+  odd = rng.below(users.size)
+
+  // The odd user is only apart from all the others if every user is.
+  for bit in 0..user_bits { columns.push(users.map(user => (user >> bit) & 1)) }
+  for _ in 0..rng.between(10, 25) { columns.push(draw_column(edit rng, odd)) }
+  rng.shuffle(edit columns)
+
+  var lines = users.map(user => {
+    pairs = List.filled_by(columns.size, label => "l{label}=\"{columns[label][user]}\"")
+    "m_bucket\{{pairs.join(",")},le=\"{if user == odd { 2 } else { 1 }}\"} 1\n"
+  })
+
+  rng.shuffle(edit lines)
+  page = "# TYPE m histogram\n" + lines.join("")
+  policy = Policy { allowance: rng.between(2, users.size - 1), removable: ["*"] }
+  for max_search_steps in [u32(columns.size), u32.max_value()] {
+    expect reduce(page, Policy { ..policy, max_search_steps }).families[0].outcome
+      == :withheld(:bounds_differ)
+  }
 }
