@@ -80,10 +80,13 @@
   mixed boundaries, an allowance of that count may still get `bounds_differ`.
 - A family that's malformed, lacks a rule that it can use, or can't lose its unwanted labels is withheld for
   that, whatever its count is.
+- With mixed boundaries, a search with steps of its own first asks whether any choice could work. If it shows
+  that none could, the reason is `bounds_differ`. Otherwise it has no effect on the answer or its mark.
 - If the search runs out of steps, the labels that it hasn't settled are all removed. If that would
   combine different boundaries, a second search looks for the fewest labels that keep them apart, and
   others then stay if there's room. By default it finds any one among 255 labels, or any two among
-  15. The family is withheld if it finds none.
+  15. The family is withheld if it finds none. What's found before the steps run out can depend on the order of
+  the lines.
 
 **Unwanted labels**
 - They go before any search, and take none of its steps. Others are then chosen as if the page had come
@@ -112,7 +115,7 @@
   type. Other comments are dropped, and a withheld family leaves nothing on the page.
 - An unchanged family keeps its sample lines exactly. A reduced one has its labels sorted by name, with
   its boundary or quantile last and empty ones left out, and its values in plain digits.
-- A family that's reduced after any of its searches ran out of steps is marked, in its report and at
+- A family that's reduced after any search for its labels ran out of steps is marked, in its report and at
   the end of its line in the explanation, even if more steps would have made no difference. One without
   mixed boundaries is marked only if it has more removable labels than steps, or its history has the mark.
 - A family's line in the explanation names the first 20 removed labels, and then says how many more

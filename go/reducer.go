@@ -24,8 +24,8 @@ type Policy struct {
 	Unwanted []string `json:"unwanted"`
 	// Families is keyed by the name on a family's TYPE line.
 	Families map[string]FamilyPolicy `json:"families"`
-	// MaxSearchSteps limits a search for labels to remove. Each step reads the family once or twice.
-	// A family with mixed boundaries may take three searches, and any other takes one. Zero means
+	// MaxSearchSteps limits a search for labels to remove. Each step reads the family up to three
+	// times. A family with mixed boundaries may take four searches, and any other takes one. Zero means
 	// 256, which is enough to try every choice among seven labels.
 	MaxSearchSteps uint32 `json:"max_search_steps"`
 	// MemoryLimit is the most bytes that the library may use in one call. Zero means no limit.

@@ -86,3 +86,26 @@ func TestANewBoundaryThatIsBeingRolledOut(t *testing.T) {
 	}
 	expectWithheldQuickly(t, histogramPage("7"), histogramPage("8"), 10, "user")
 }
+
+// The odd line is compared with the others, and mustn't be read again for each of them.
+func TestOneOddSeriesWithVeryManyLabels(t *testing.T) {
+	timeWith := func(labels int) time.Duration {
+		var page strings.Builder
+		page.WriteString("# TYPE s summary\n")
+		for user := range 100_000 {
+			fmt.Fprintf(&page, "s_count{user=\"%d\"} 1\n", user)
+		}
+		page.WriteString("s_sum{")
+		for label := range labels {
+			fmt.Fprintf(&page, `k%d="x",`, label)
+		}
+		report, taken := timed(t, page.String()+"} 1\n")
+		expectEqual(t, report.SeriesAfter, 2)
+		return taken
+	}
+
+	// Either has enough labels to use up the search's steps.
+	if usual, taken := timeWith(300), timeWith(20_000); taken > 3*usual {
+		t.Errorf("it took %v, and %v with fewer labels", taken, usual)
+	}
+}

@@ -32,8 +32,8 @@ pub data Policy {
   unwanted: List<Text> = [],
   // The key is the name on the family's TYPE line.
   families: Map<Text, FamilyPolicy> = Map(),
-  // Limits a search for labels to remove. Each step reads the family once or twice. A family with
-  // mixed boundaries may take three searches, and any other takes one.
+  // Limits a search for labels to remove. Each step reads the family up to three times. A family
+  // with mixed boundaries may take four searches, and any other takes one.
   max_search_steps: u32 = default_max_search_steps,
 }
 

@@ -4,6 +4,9 @@
 // added. So removing labels one after another could miss a choice that works, and we backtrack.
 // That tries choices in order of preference, and with many labels it may never reach one that
 // works. So if it runs out of steps, we first find a few labels that keep those histograms apart.
+//
+// Both are slow to learn that no choice works, as when one odd series is among a million. So a
+// search that only answers that question comes before them.
 
 import ./family { Metrics, Part, Reading, add_counts }
 import ./merge {
@@ -47,7 +50,7 @@ pub spec fn are_alike(metrics: Metrics) -> Bool {
   every _, readings in metrics { parts_match(readings, metrics.value_at(0)) }
 }
 
-// Makes up to three searches, each of at most `max_steps` steps.
+// Makes up to four searches, each of at most `max_steps` steps.
 pub fn choose(metrics: Metrics, candidates: [Str], allowance: Int, max_steps: Int) -> Choice {
   from candidates
   claim if result is :remove(labels) | :fall_back(labels) {
@@ -72,13 +75,17 @@ pub fn choose(metrics: Metrics, candidates: [Str], allowance: Int, max_steps: In
   claim if are_alike(metrics) and candidates.size <= max_steps { result is not :fall_back(_) }
 
   proof merge.first_metrics_give_no_more(metrics.entry_list(), Set.of(candidates))
-  fewest = if have_one_layout(metrics) {
+  is_uniform = have_one_layout(metrics)
+  fewest = if is_uniform {
     count_series(metrics, candidates, Int.max_value())
   } else {
     count_different(metrics, candidates)
   }
 
   if fewest > allowance { return :too_many_series(fewest) }
+  if not is_uniform and is_hopeless(metrics, candidates, allowance, max_steps) {
+    return :bounds_differ
+  }
 
   preferred = settle(metrics, candidates, allowance, max_steps)
   if preferred is not :gave_up { return preferred }
@@ -181,7 +188,8 @@ fn keep_apart(metrics: Metrics, candidates: [Str], allowance: Int, max_steps: In
     removed = candidates.filter(label => not kept.has(label))
     if count_series(metrics, removed, allowance) > allowance { continue }
 
-    differing = find_clash(metrics, removed) else return :remove(removed)
+    (a, b) = find_clash(metrics, removed) else return :remove(removed)
+    differing = Set.of(differing_names(metrics.key_at(a), metrics.key_at(b)))
     for label in reverse removed {
       if queue.size >= max_steps { break }
       if differing.has(label) { queue.push(kept.union(Set.of([label]))) }
@@ -189,6 +197,75 @@ fn keep_apart(metrics: Metrics, candidates: [Str], allowance: Int, max_steps: In
   }
 
   :gave_up
+}
+
+// The choices that keep all of `kept`, none of `gone`, and some of `options` if there are any.
+data Trial { kept: Set<Str> = Set(), gone: Set<Str> = Set(), options: List<Str> = [] }
+
+// Whether it's certain that no choice works. Like `keep_apart`, it keeps a label for each clash,
+// but it goes by the nearest metrics that clash, which leave the fewest labels to try.
+fn is_hopeless(metrics: Metrics, candidates: [Str], allowance: Int, max_steps: Int) -> Bool {
+  var pending: List<Trial> = [Trial {}]
+  for _ in 0..max_steps {
+    var trial = pending.pop() else break
+
+    // This step keeps the last option alone. Choices that keep any other are left for later.
+    if trial.options.pop() is some(label) {
+      if not trial.options.is_empty() { pending.push(trial) }
+      trial.kept.add(label)
+      trial.gone.extend(trial.options)
+    }
+
+    removed = candidates.filter(label => not trial.kept.has(label))
+    if count_series(metrics, removed, allowance) > allowance { continue }
+
+    (a, b) = find_clash(metrics, removed) else return false
+    (needed, options) = labels_to_keep(metrics, a, b, removed, trial.gone)
+    if not needed.is_empty() {
+      pending.push(Trial { kept: trial.kept.union(needed), gone: trial.gone })
+    } else if not options.is_empty() {
+      pending.push(Trial { ..trial, options: removed.filter(label => options.has(label)) })
+    }
+  }
+
+  pending.is_empty()
+}
+
+// Each metric that would meet the clashing ones at `a` and `b` has different parts from one of
+// them, so a label that tells it from that one has to stay. Returns those that are the only such
+// label for some metric, and then the fewest that any metric has. Those in `gone` don't count.
+fn labels_to_keep(
+  metrics: Metrics,
+  a: Size,
+  b: Size,
+  removed: [Str],
+  gone: Set<Str>,
+) -> (Set<Str>, Set<Str>) {
+  from metrics
+  require a < metrics.size and b < metrics.size
+
+  removed_names = Set.of(removed)
+  shared = without(metrics.key_at(a), removed_names)
+  var needed = Set<Str>(), fewest = differing_names(metrics.key_at(a), metrics.key_at(b))
+  fewest.retain(name => not gone.has(name))
+  for labels, readings in metrics {
+    // Most metrics wouldn't meet them, and this is the quickest way to see that.
+    if not shared.all(label => is_among(label, labels)) { continue }
+
+    other = metrics.key_at(if have_same_parts(readings, metrics.value_at(a)) { b } else { a })
+
+    // These aren't near, and one very long line mustn't be read again for every short one.
+    if other.size > 2 * labels.size { continue }
+
+    var names = differing_names(labels, other)
+    if not names.all(name => removed_names.has(name)) { continue }
+
+    names.retain(name => not gone.has(name))
+    if names is [only] { needed.add(only) }
+    if names.size < fewest.size { fewest = names }
+  }
+
+  (needed, Set.of(fewest))
 }
 
 // This is true of any family with no boundaries, and of most others.
@@ -257,20 +334,38 @@ fn count_series(metrics: Metrics, removed: [Str], enough: Int) -> Size {
   count
 }
 
-// Looks for two metrics with different parts that would meet, and returns the names of the labels
-// that tell them apart now.
-fn find_clash(metrics: Metrics, removed: [Str]) -> Set<Str>? {
-  from metrics
+// Returns the positions of two metrics with different parts that would meet.
+fn find_clash(metrics: Metrics, removed: [Str]) -> (Size, Size)? {
+  claim if result is some((a, b)) { a < metrics.size and b < metrics.size }
 
   names = Set.of(removed)
   var first_positions = Map<List<Label>, Size>()
   for at in 0..metrics.size {
     first = first_positions.get_or_insert(without(metrics.key_at(at), names), at)
-    if not have_same_parts(metrics.value_at(first), metrics.value_at(at)) {
-      (a, b) = (Set.of(metrics.key_at(first)), Set.of(metrics.key_at(at)))
-      return Set.of(a.difference(b).union(b.difference(a)).map(label => label.name))
-    }
+    if not have_same_parts(metrics.value_at(first), metrics.value_at(at)) { return (first, at) }
   }
 
   none
+}
+
+fn is_among(label: Label, sorted: [Label]) -> Bool {
+  sorted.get(sorted.partition_point(each => each.name < label.name)) == label
+}
+
+// Returns the names of the labels that tell two metrics apart. Both lists are sorted by name.
+fn differing_names(a: [Label], b: [Label]) -> List<Str> {
+  from a, b
+
+  var names = List<Str>(), at = 0
+  for label in a {
+    while at < b.size and b[at].name < label.name {
+      names.push(b[at].name)
+      at += 1
+    }
+
+    if b.get(at) != label { names.push(label.name) }
+    if b.get(at)?.name == label.name { at += 1 }
+  }
+
+  names + b[at..].map(label => label.name)
 }

@@ -88,3 +88,39 @@ test "of the labels that would each keep histograms apart, the last one stays" (
     else return
   expect keep_apart(metrics, ["a", "b", "c"], rows.size, 100) == :remove(best)
 }
+
+test "a family is only hopeless if no choice works, and enough steps always find that out" (
+  seed: u64,
+) {
+  var rng = random.new(seed), rows = Map<Text, Int>()
+  names: List<Str> = ["a", "b", "c", "d", "e", "f"]
+  for _ in 0..rng.between(2, 40) {
+    // A 0 stands for no label.
+    labels = names.map(name => "{name}=\"{rng.below(3)}\"").join(",").replace("0", "")
+    rows[labels] = if rng.chance(0.1) { 2 } else { 1 }
+  }
+
+  text = "# TYPE m histogram\n"
+    + rows.map((labels, bound) => "m_bucket\{{labels},le=\"{bound}\"} 1\n").join("")
+  families = page.parse(text)
+  metrics = families[0].metrics
+  candidates = rng.sample(names, rng.between(4, 6))
+  allowance = rng.below(rows.size + 1)
+
+  var has_choice = false
+  for choice in 0..1 << candidates.size {
+    var removed = Set<Str>()
+    for bit, name in candidates {
+      if ((choice >> bit) & 1) == 1 { removed.add(name) }
+    }
+
+    if merge.merge(metrics, removed, :sum) is some(merged) and merged.size <= allowance {
+      has_choice = true
+    }
+  }
+
+  expect is_hopeless(metrics, candidates, allowance, 256) == not has_choice
+  if has_choice {
+    expect not is_hopeless(metrics, candidates, allowance, rng.below(8))
+  }
+}
