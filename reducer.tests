@@ -210,6 +210,13 @@ test "a summary needs a rule, and its quantiles are never added" {
     == "no rule is declared for combining its readings"
 }
 
+test "a counter's quantiles aren't blamed on its rule" {
+  (first, second) = (`m{u='a',quantile='0.9'} 1`, `m{u='b',quantile='0.9'} 2`)
+  rule: Rule? = each(none, :sum, :min, :max)
+  expect combined("counter", rule, first, second) == "it's a counter, and quantiles can't be added"
+  expect combined("gauge", :sum, first, second) == "its rule is sum, and quantiles can't be added"
+}
+
 test "histograms with different boundaries are withheld" {
   lines: List<Str> = [
     `# TYPE m histogram`,

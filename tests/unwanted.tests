@@ -86,6 +86,16 @@ test "histograms are added without an unwanted label, but only if their boundari
   expect collector.reports[0].outcome == :withheld(:bounds_differ)
 }
 
+test "boundaries that would meet without an unwanted label aren't blamed on the allowance" {
+  allowance = each(1, 10, 1_000_000)
+  var collector = Collector { policy: Policy { allowance, unwanted: ["pod"] } }
+  page = page_of(`# TYPE h histogram; h_bucket{pod='a',le='1'} 1; h_bucket{pod='b',le='2'} 1`)
+  expect first(edit collector, page) == ""
+  expect collector.explained
+    == "h (2 series, allowance {allowance}): withheld, because it can't lose its unwanted labels "
+      + "without combining different buckets or quantiles"
+}
+
 test "other readings that meet need a rule, and no total may be too large" {
   var collector = without_user()
   expect first(edit collector, plain("gauge", "g", "a 5, b 7")) == ""
