@@ -120,6 +120,9 @@
   mixed boundaries is marked only if it has more removable labels than steps, or its history has the mark.
 - A family's line in the explanation names the first 20 removed labels, and then says how many more
   there are, ahead of any mark. Its report lists them all.
+- Two reasons have two wordings each. `bounds_differ` says that a family "can't lose its unwanted labels" if
+  that alone would combine its boundaries, and otherwise that it "only fits if" they're combined.
+  `summed_quantiles` says "it's a counter" of a counter, whatever its rule, and "its rule is sum" of any other.
 
 **With a history**
 - A lost label stays removed, with any mark for steps. More are searched for only if the family doesn't

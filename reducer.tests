@@ -247,7 +247,7 @@ test "with mixed boundaries, each is counted once, whichever user comes first" {
     expect outcome == :withheld(:too_many_series(4))
     expect reduction.explanation.ends_with("may not be removed still make 4 series\n")
   } else if allowance == 4 {
-    expect outcome == :withheld(:bounds_differ)
+    expect outcome == :withheld(:bounds_differ(:to_fit))
     expect reduction.explanation.contains("because it only fits if series with different buckets")
   } else {
     expect outcome == :unchanged
@@ -265,7 +265,7 @@ test "buckets with different boundaries aren't added, even if no TYPE line says 
   families = Map.of_pairs<Text, FamilyPolicy>([("m_bucket", FamilyPolicy { rule: :sum })])
   reduction = reduce(page, Policy { allowance: 3, removable: ["pod"], families })
   expect reduction.page == ""
-  expect reduction.families[0].outcome == :withheld(:bounds_differ)
+  expect reduction.families[0].outcome == :withheld(:bounds_differ(:to_fit))
 }
 
 // The page that's left of a family `rpc` when it may lose `pod`, or why it's withheld.
@@ -291,7 +291,8 @@ test "a gauge's quantiles are combined only where they match" {
     `rpc{pod='a',quantile='0.9'} 9`,
     `rpc{pod='b',quantile='0.5'} 1`,
   ]
-  expect without_pods(lines + [`rpc{pod='b',quantile='0.99'} 2`], 3, :max) == "bounds_differ"
+  expect without_pods(lines + [`rpc{pod='b',quantile='0.99'} 2`], 3, :max)
+    == "bounds_differ(to_fit)"
   expect without_pods(lines + [`rpc{pod='b',quantile='0.90'} 2`], 3, :max)
     == page_of([`# TYPE rpc gauge`, `rpc{quantile='0.5'} 8`, `rpc{quantile='0.9'} 9`])
 }

@@ -126,6 +126,7 @@ func TestReasonsForWithholding(t *testing.T) {
 		{summary, Policy{}, NoRule},
 		{summary, Policy{Families: map[string]FamilyPolicy{"m": {Rule: Sum}}}, SummedQuantiles},
 		{histogram, Policy{}, TooManySeries},
+		{histogram, Policy{Unwanted: []string{"u", "v"}}, BoundsDiffer},
 		{histogram + thirdUser, Policy{Families: roomForTwo}, BoundsDiffer},
 		{histogram + thirdUser, Policy{Families: roomForTwo, MaxSearchSteps: 1}, SearchLimit},
 	} {

@@ -20,9 +20,8 @@ pub type Reason =
   | no_rule
   // It has quantiles, and it's a counter or its rule is to add them.
   | summed_quantiles
-  // It only fits, or loses its unwanted labels, if metrics with different buckets or quantiles are
-  // combined.
-  | bounds_differ
+  // Metrics with different buckets or quantiles would have to be combined.
+  | bounds_differ(Purpose)
   // The search for labels to remove reached the policy's `max_search_steps`.
   | search_limit
   // A total is too large for a 64-bit float, and would make a reader refuse the whole page.
@@ -30,6 +29,9 @@ pub type Reason =
   | malformed(Flaw)
   // It has a label that can be neither written nor removed.
   | unwanted_but_protected
+
+// Why labels had to go.
+pub type Purpose = to_fit | to_lose_unwanted
 
 pub data Reduced { removed: List<Str>, metrics: Metrics, ran_out_of_steps: Bool }
 
@@ -163,7 +165,7 @@ fn reduce_family(family: Family, policy: Policy) -> Reduced fails Reason {
     :remove(labels) => (labels, false)
     :fall_back(labels) => (labels, true)
     :too_many_series(fewest) => fail :too_many_series(fewest)
-    :bounds_differ => fail :bounds_differ
+    :bounds_differ => fail :bounds_differ(:to_fit)
     :gave_up => fail :search_limit
   }
 
@@ -234,7 +236,7 @@ fn reduce_without(family: Family, policy: Policy, gone: [Str]) -> Reduced fails 
     Rule.sum
   }
 
-  metrics = merge(family.metrics, Set.of(gone), rule) else fail :bounds_differ
+  metrics = merge(family.metrics, Set.of(gone), rule) else fail :bounds_differ(:to_lose_unwanted)
   proof merging_adds_no_label(family.metrics, metrics, Set.of(gone))
   proof merging_keeps_parts(family.metrics, metrics, Set.of(gone))
 

@@ -67,6 +67,17 @@ spec fn needs_no_rule(family: Family, policy: Policy, gone: [Str]) -> Bool {
     and search.fits(family.metrics, gone, policy.allowance_for(family.name))
 }
 
+// Losing just these labels would bring together two metrics with different parts.
+spec fn clashes_without(gone: [Str], family: Family) -> Bool {
+  entries = family.metrics.entry_list()
+  gone.size > 0 and any a in entries {
+    any b in entries {
+      kept_labels(a.key, Set.of(gone)) == kept_labels(b.key, Set.of(gone))
+        and not merge.parts_match(a.value, b.value)
+    }
+  }
+}
+
 spec fn is_cause(reason: Reason, family: Family, policy: Policy, gone: [Str]) -> Bool {
   match reason {
     :too_many_series(fewest) => fewest > policy.allowance_for(family.name) and every all: Set<Str> {
@@ -82,7 +93,14 @@ spec fn is_cause(reason: Reason, family: Family, policy: Policy, gone: [Str]) ->
         and not needs_no_rule(family, policy, gone)
         and have_quantiles(family.metrics)
     }
-    :bounds_differ | :search_limit => not search.are_alike(family.metrics)
+    :bounds_differ(:to_lose_unwanted) => clashes_without(gone, family)
+    :bounds_differ(:to_fit) | :search_limit => not search.are_alike(family.metrics)
+      and not clashes_without(gone, family)
+      and every all: Set<Str> {
+        if has_all_that_may_go(all, family, policy, gone) {
+          different_series(family.metrics.entry_list(), all) <= policy.allowance_for(family.name)
+        }
+      }
     :out_of_range => true  // This one is only tested.
     :malformed(flaw) => family.flaw == flaw
     :unwanted_but_protected => any label in gone { policy.is_protected(family.name, label) }

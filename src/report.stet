@@ -88,7 +88,7 @@ pub fn explain(reports: [FamilyReport]) -> Text {
       :unchanged if report.started_afresh => "unchanged"
       :unchanged => continue
       :reduced(removed) => "reduced to {report.series_after} by removing {name_labels(removed)}"
-      :withheld(reason) => "withheld, because {explain_reason(reason)}"
+      :withheld(reason) => "withheld, because {explain_reason(reason, report.kind)}"
     }
 
     text.add(
@@ -116,12 +116,16 @@ fn name_labels(labels: [Text]) -> Text {
   if others > 0 { "{names} and {others} more" } else { names }
 }
 
-fn explain_reason(reason: Reason) -> Text {
+fn explain_reason(reason: Reason, kind: Kind) -> Text {
   match reason {
     :too_many_series(fewest) => "the labels that may not be removed still make {fewest} series"
     :no_rule => "no rule is declared for combining its readings"
+    :summed_quantiles if kind == :counter => "it's a counter, and quantiles can't be added"
     :summed_quantiles => "its rule is sum, and quantiles can't be added"
-    :bounds_differ => "it only fits if series with different buckets or quantiles are combined"
+    :bounds_differ(:to_fit) =>
+      "it only fits if series with different buckets or quantiles are combined"
+    :bounds_differ(:to_lose_unwanted) =>
+      "it can't lose its unwanted labels without combining different buckets or quantiles"
     :search_limit => "no labels to remove were found within max_search_steps"
     :out_of_range => "a total would be too large for a 64-bit float"
     :malformed(flaw) => "line {flaw.line_number} {flaw.fault.message}"

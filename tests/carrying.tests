@@ -75,7 +75,7 @@ test "mixed boundaries are withheld with the history kept, or start afresh if th
       and collector.reports[0].outcome == :withheld(:too_many_series(5))
     collector.policy.allowance = 5
     expect collector.scrape(mixed) == ""
-      and collector.reports[0].outcome == :withheld(:bounds_differ)
+      and collector.reports[0].outcome == :withheld(:bounds_differ(:to_fit))
     expect collector.values(restarted_page()) == "7 16 31 16"
   } else {
     collector.policy.allowance = 8

@@ -164,7 +164,7 @@ pub fn best_fate(family: Family, policy: Policy, lost: [Text] = []) -> Fate {
   has_quantiles = family.series.any(series => series.part is :quantile(_))
   if has_quantiles and rule == :sum { return :withheld("summed quantiles") }
 
-  if series_without(family, rule, gone) is none { return :withheld("mixed bounds") }
+  if series_without(family, rule, gone) is none { return :withheld("unwanted bounds") }
 
   // Counting in binary, with the first label as the lowest bit, tries the choices in order of
   // preference.
@@ -196,7 +196,8 @@ fn is_reported(fate: Fate, outcome: Outcome) -> Bool {
       :no_rule => why == "no rule"
       :summed_quantiles => why == "summed quantiles"
       :too_many_series(fewest) => why == "at least {fewest}"
-      :bounds_differ => why == "mixed bounds"
+      :bounds_differ(:to_fit) => why == "mixed bounds"
+      :bounds_differ(:to_lose_unwanted) => why == "unwanted bounds"
       :search_limit => why == "out of steps"
       :unwanted_but_protected => why == "protected"
       :out_of_range => false
@@ -353,5 +354,5 @@ test "the drawn cases reach every fate, for every kind and rule" {
   expect reached.keys().sorted().join(", ")
     == "at least, counter sum, gauge max, gauge min, gauge sum, histogram sum, malformed, "
       + "mixed bounds, no rule, no rule needed, protected, summary max, summary min, summary sum, "
-      + "summed quantiles, unchanged, untyped max, untyped min, untyped sum"
+      + "summed quantiles, unchanged, untyped max, untyped min, untyped sum, unwanted bounds"
 }

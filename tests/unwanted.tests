@@ -83,7 +83,7 @@ test "histograms are added without an unwanted label, but only if their boundari
     == `h_bucket{le='1'} 3; h_bucket{le='+Inf'} 12; h_sum 30.75; h_count 12`
 
   expect first(edit collector, a + histogram("b", "2 2 0.25 2", bound: "2")) == ""
-  expect collector.reports[0].outcome == :withheld(:bounds_differ)
+  expect collector.reports[0].outcome == :withheld(:bounds_differ(:to_lose_unwanted))
 }
 
 test "boundaries that would meet without an unwanted label aren't blamed on the allowance" {

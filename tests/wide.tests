@@ -87,6 +87,6 @@ test "a histogram that can't keep an odd series apart is withheld in a few steps
   policy = Policy { allowance: rng.between(2, users.size - 1), removable: ["*"] }
   for max_search_steps in [u32(columns.size), u32.max_value()] {
     expect reduce(page, Policy { ..policy, max_search_steps }).families[0].outcome
-      == :withheld(:bounds_differ)
+      == :withheld(:bounds_differ(:to_fit))
   }
 }
