@@ -1,9 +1,7 @@
 # Notes
 
 ## Open questions about the spec
-- What should happen when a label is both unwanted and protected, as `le` and `quantile` always are? It
-  can be neither removed (rule 3) nor written (rule 14). For now a family that has it is withheld, so
-  protecting a label for one family doesn't exempt that family from the policy's `unwanted`.
+None.
 
 ## Rules that must always hold
 1. A counter's written total, less what's reported as carried, is the page's total to the last digit.
@@ -29,6 +27,8 @@
 18. A family starts afresh only if its type changed, a lost label may no longer go, or it would otherwise
     be withheld.
 19. The reason and any count given for withholding a family are true, in any order of its lines.
+20. A family that has a label that's both unwanted and protected is withheld. `le` and `quantile` are always
+    protected, and protecting a label for one family doesn't exempt it from the policy's `unwanted`.
 
 ## Other rules that a user would notice
 **Reading**
@@ -93,9 +93,8 @@
   without them.
 - A report names the labels lost on earlier pages, then the other unwanted ones that the family has on
   this page, sorted by name, and then those that were chosen.
-- A family is withheld, even if it fits, when it has an unwanted label that's protected, or when losing
-  its unwanted labels would combine different boundaries, readings that have no rule, or quantiles by
-  adding them.
+- A family is withheld, even if it fits, when losing its unwanted labels would combine different boundaries,
+  readings that have no rule, or quantiles by adding them.
 - A family needs no rule to lose unwanted labels if no two of its series then meet, and it fits. Each
   line keeps its value, quantiles included.
 

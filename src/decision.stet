@@ -60,6 +60,11 @@ pub fn decide(family: Family, policy: Policy) -> Decision {
     starts_from(required, reduced, family, policy)
   }
 
+  // A label that can be neither written nor removed takes its family with it.
+  claim if (any label in required { policy.is_protected(family.name, label) }) {
+    result is :withheld(:unwanted_but_protected | :malformed(_))
+  }
+
   // A family isn't withheld without cause.
   claim if result is :withheld(reason) { is_cause(reason, family, policy, required) }
 
