@@ -497,3 +497,36 @@ test "the label that's listed first goes first, in the second search too" {
     `h_bucket{b='3',c='x',d='x',le='2'} 8`,
   ])
 }
+
+test "more steps first find a choice, and then show that it's the best" {
+  page = page_of([
+    `# TYPE h histogram`,
+    `h_bucket{a='0',b='0',c='0',le='1'} 1`,
+    `h_bucket{a='0',b='0',c='1',le='1'} 1`,
+    `h_bucket{a='1',b='0',c='0',le='2'} 1`,
+    `h_bucket{a='1',b='0',c='1',le='2'} 1`,
+  ])
+  steps = each(1..=6)
+  policy = Policy { allowance: 2, removable: ["a", "b", "c"], max_search_steps: u32(steps) }
+  report = reduce(page, policy).families[0]
+  if steps == 1 {
+    expect report.outcome == :withheld(:search_limit)
+  } else {
+    expect report.outcome == :reduced(["c"]) and report.series_after == 2
+    expect report.ran_out_of_steps == (steps < 6)
+  }
+}
+
+test "a policy's entry only reaches the family that has its name" {
+  buckets = page_of([`h_bucket{user='a',le='+Inf'} 1`, `h_bucket{user='b',le='+Inf'} 2`])
+  header = "# TYPE h histogram\n"
+
+  var by_series = Policy { allowance: 1, removable: ["user"] }
+  by_series.families["h_bucket"] = FamilyPolicy { protected: ["user"] }
+  expect reduce(header + buckets, by_series).page == header + page_of([`h_bucket{le='+Inf'} 3`])
+
+  // With no TYPE line, the family is h_bucket.
+  var by_histogram = Policy { allowance: 2 }
+  by_histogram.families["h"] = FamilyPolicy { unwanted: ["user"] }
+  expect reduce(buckets, by_histogram).page == buckets
+}

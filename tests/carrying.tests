@@ -160,3 +160,11 @@ test "the history doesn't grow with series that have left" {
 
   expect sizes.size == 1 and collector.carried() == "399"
 }
+
+test "a combined line's timestamp comes from this page alone, so it can stand still or go back" {
+  var collector = Collector {}
+  (a, b) = ("# TYPE c counter\nc\{user=\"a\"}", "c\{user=\"b\"} 7 9000\n")
+  expect collector.scrape("{a} 5 1000\n{b}") == "c 12 9000"
+  expect collector.scrape("{a} 6 2000\n{b}") == "c 13 9000"
+  expect collector.scrape("{a} 8 3000\n") == "c 15 3000" and collector.carried() == "7"
+}

@@ -34,3 +34,26 @@ test "an earlier line that's unreadable is reported ahead of the cut, even one i
     PageProblem { line_number: 2, message: "expected a metric name" }
   )
 }
+
+test "a cut between two lines isn't noticed, and a page of just a newline forgets every family" {
+  var collector = Collector {}
+  expect collector.scrape(whole_page) == "c 12000"
+  expect collector.scrape(just_a(5000)) == "c 12000" and collector.reports[0].carried == "7000"
+  expect collector.scrape(whole_page) == "c 19000" and collector.reports[0].carried == "7000"
+
+  expect collector.scrape("\n") == "" and collector.reports.is_empty()
+  expect collector.scrape(just_a(5000)) == `c{user='a'} 5000`
+  expect collector.reports[0].outcome == :unchanged and collector.explained == ""
+}
+
+test "a last line with a mistake of its own is refused for that, and not for the cut" {
+  (last_line, message): (Text, Text) = each(
+    (`c{user="b"} 70`, "the page doesn't end with a newline, so it may be cut short"),
+    (`c{user="b`, "expected = and a quoted value after the label name"),
+  )
+  var collector = Collector {}
+  expect collector.scrape(just_a(5000) + last_line) fails :bad_page(PageProblem {
+    line_number: 3,
+    message,
+  })
+}

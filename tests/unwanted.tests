@@ -295,3 +295,37 @@ test "a counter's quantile is the page's own, while its other lines keep rising"
   expect collector.scrape(counter("a 1") + page_of(`c{user='a',quantile='0.5'} 2`))
     == `c 6; c{quantile='0.5'} 2`
 }
+
+test "what a summary's line already carries goes on when its rule is dropped" {
+  var collector = Collector { policy: Policy { allowance: 10, unwanted: ["pod"] } }
+  steps: List<(Rule?, Text, Int, Int)> = [
+    (:max, `s_count{pod='a'} 5; s_count{pod='b'} 7`, 12, 0),
+    (:max, `s_count{pod='a'} 6`, 13, 7),
+    (none, `s_count{pod='a'} 8`, 15, 7),
+    (none, `s_count{pod='d'} 1`, 1, 0),
+  ]
+  for (rule, lines, total, carried) in steps {
+    collector.set_rule("s", rule)
+    expect collector.scrape(page_of("# TYPE s summary; {lines}")) == "s_count {total}"
+    expect collector.reports[0].carried == "{carried}" and not collector.reports[0].started_afresh
+  }
+}
+
+test "lost labels are reported first, then unwanted ones, and then those that are chosen" {
+  policy = Policy { allowance: 2, removable: ["user", "path", "code"] }
+  var collector = Collector { policy }
+  _ = collector.scrape(
+    page_of(`# TYPE c counter; c{user='a',pod='p',path='/x',code='200'} 1`)
+      + page_of(`c{user='b',pod='p',path='/x',code='200'} 2`)
+      + page_of(`c{user='a',pod='p',path='/x',code='500'} 4`)
+  )
+  expect collector.reports[0].outcome == :reduced(["user"])
+
+  collector.policy.unwanted = ["pod"]
+  page = page_of(`# TYPE c counter; c{user='a',pod='p',path='/x',code='200'} 3`)
+    + page_of(`c{user='b',pod='q',path='/y',code='200'} 10`)
+    + page_of(`c{user='a',pod='p',path='/x',code='500'} 1`)
+  expect collector.scrape(page) == `c{code='200'} 15; c{code='500'} 5`
+  expect collector.explained
+    == "c (3 series, allowance 2): reduced to 2 by removing user, pod, path; carried 6"
+}
