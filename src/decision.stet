@@ -3,10 +3,10 @@
 part decision_spec
 
 import ./candidates { has_label, is_in_keys, removable_labels, unwanted_labels }
-import ./family { Family, Flaw, Metrics, series_count, series_in }
+import ./family { Family, Flaw, Metrics, count_readings, series_in }
 import ./merge {
-  are_apart, are_combined, are_placed, different_series, have_sources, kept_labels, merge,
-  series_left,
+  are_apart, are_combined, are_placed, exact_series_left, have_sources, kept_labels, merge,
+  series_lower_bound,
 }
 import ./policy { Policy, Rule }
 import ./search
@@ -245,7 +245,7 @@ fn reduce_without(family: Family, policy: Policy, gone: [Str]) -> Reduced fails 
   proof merging_adds_no_label(family.metrics, metrics, Set.of(gone))
   proof merging_keeps_parts(family.metrics, metrics, Set.of(gone))
 
-  if series_count(metrics) <= policy.allowance_for(family.name) {
+  if count_readings(metrics) <= policy.allowance_for(family.name) {
     if not is_in_float_range(metrics) { fail :out_of_range }
     return Reduced { removed: copy gone, metrics, ran_out_of_steps: false }
   }

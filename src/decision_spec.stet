@@ -82,7 +82,7 @@ spec fn is_cause(reason: Reason, family: Family, policy: Policy, gone: [Str]) ->
   match reason {
     :too_many_series(fewest) => fewest > policy.allowance_for(family.name) and every all: Set<Str> {
       if has_all_that_may_go(all, family, policy, gone) {
-        fewest == different_series(family.metrics.entry_list(), all)
+        fewest == exact_series_left(family.metrics.entry_list(), all)
       }
     }
     :no_rule => family.declared_kind is not some(:counter | :histogram)
@@ -98,7 +98,7 @@ spec fn is_cause(reason: Reason, family: Family, policy: Policy, gone: [Str]) ->
       and not clashes_without(gone, family)
       and every all: Set<Str> {
         if has_all_that_may_go(all, family, policy, gone) {
-          different_series(family.metrics.entry_list(), all) <= policy.allowance_for(family.name)
+          exact_series_left(family.metrics.entry_list(), all) <= policy.allowance_for(family.name)
         }
       }
     :out_of_range => true  // This one is only tested.
@@ -163,7 +163,7 @@ proof fn candidates_of_the_rest(
   claim every all: Set<Str> {
     if has_all_that_may_go(all, family, policy, gone) {
       has_all_that_may_go(all, rest, policy, [])
-        and different_series(rest.metrics.entry_list(), all) == different_series(entries, all)
+        and exact_series_left(rest.metrics.entry_list(), all) == exact_series_left(entries, all)
     }
   } by {
     if has_all_that_may_go(all, family, policy, gone) {
@@ -236,7 +236,7 @@ proof fn needed_for_the_rest(
     }
   } by {
     if not first.has(label) and search.has_to_go(label, chosen, rest.metrics, allowance) {
-      prove series_left(rest.metrics.entry_list(), all_but(second, label)) > allowance
+      prove series_lower_bound(rest.metrics.entry_list(), all_but(second, label)) > allowance
       merge.counting_in_two_steps(
         entries,
         first,

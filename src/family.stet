@@ -39,7 +39,8 @@ pub fn add_counts(a: Size, b: Size) -> Size {
 
 pub spec fn series_in(metrics: Metrics) -> Int { metrics.values().sum(readings => readings.size) }
 
-pub fn series_count(metrics: Metrics) -> Size {
+// Each reading is one series.
+pub fn count_readings(metrics: Metrics) -> Size {
   claim result == series_in(metrics)
 
   var count: Size = 0

@@ -51,7 +51,7 @@ pub fn merge(metrics: Metrics, removed: Set<Str>, rule: Rule) -> Metrics? {
   spec entries = metrics.entry_list()
   claim if result is some(merged) { are_placed(entries, merged, removed) }
   claim if result is some(merged) { have_sources(merged, entries, removed) }
-  claim if result is some(merged) { series_in(merged) == series_left(entries, removed) }
+  claim if result is some(merged) { series_in(merged) == series_lower_bound(entries, removed) }
   claim if result is some(merged) { is_in_order(merged, entries, removed) }
   claim if result is some(merged) { are_combined(merged, entries, removed, rule) }
   claim if result is some(merged) and rule == :sum and are_finite(entries) {
@@ -75,7 +75,7 @@ pub fn merge(metrics: Metrics, removed: Set<Str>, rule: Rule) -> Metrics? {
 
     // Nothing else has been added.
     invariant have_sources(merged, entries[..done], removed)
-    invariant series_in(merged) == series_left(entries[..done], removed)
+    invariant series_in(merged) == series_lower_bound(entries[..done], removed)
     invariant is_in_order(merged, entries[..done], removed)
 
     // The values are right so far.

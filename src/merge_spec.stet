@@ -58,11 +58,11 @@ spec fn keys_left(entries: [Entry], removed: Set<Str>) -> [[Label]] {
 
 // How many different series there are without these labels. A line counts unless an earlier metric
 // has the same part and keeps the same labels.
-pub spec fn different_series(entries: [Entry], removed: Set<Str>) -> Int {
+pub spec fn exact_series_left(entries: [Entry], removed: Set<Str>) -> Int {
   last = entries.last() else return 0
   earlier = entries[..entries.size - 1]
   kept = kept_labels(last.key, removed)
-  different_series(earlier, removed)
+  exact_series_left(earlier, removed)
     + last.value.count(reading => not has_series(kept, reading.part, earlier, removed))
 }
 
@@ -72,29 +72,29 @@ pub spec fn has_series(kept: [Label], part: Part, entries: [Entry], removed: Set
   }
 }
 
-// How many series there are without these labels, going by the first of any metrics that meet.
-pub spec fn series_left(entries: [Entry], removed: Set<Str>) -> Int {
+// The same, going only by the first of any metrics that meet. It's exact if they can be merged.
+pub spec fn series_lower_bound(entries: [Entry], removed: Set<Str>) -> Int {
   last = entries.last() else return 0
   earlier = entries[..entries.size - 1]
-  series_left(earlier, removed)
+  series_lower_bound(earlier, removed)
     + if has_source(kept_labels(last.key, removed), earlier, removed) { 0 } else { last.value.size }
 }
 
 // Going by the first metrics only misses series where the others have different parts.
-pub proof fn first_metrics_give_no_more(entries: [Entry], removed: Set<Str>) {
-  claim series_left(entries, removed) <= different_series(entries, removed)
+pub proof fn lower_bound_holds(entries: [Entry], removed: Set<Str>) {
+  claim series_lower_bound(entries, removed) <= exact_series_left(entries, removed)
   claim if (every entry in entries { parts_match(entry.value, entries[0].value) }) {
-    series_left(entries, removed) == different_series(entries, removed)
+    series_lower_bound(entries, removed) == exact_series_left(entries, removed)
   }
 
-  if entries.size > 0 {
-    first_metrics_give_no_more(entries[..entries.size - 1], removed)
-  }
+  if entries.size > 0 { lower_bound_holds(entries[..entries.size - 1], removed) }
 }
 
 pub proof fn removing_fewer_leaves_more(entries: [Entry], removed: Set<Str>) {
   claim every fewer: Set<Str> {
-    if removed.has_all(fewer) { series_left(entries, fewer) >= series_left(entries, removed) }
+    if removed.has_all(fewer) {
+      series_lower_bound(entries, fewer) >= series_lower_bound(entries, removed)
+    }
   } by {
     if removed.has_all(fewer) { more_metrics_meet(entries, fewer, removed) }
   }
@@ -104,7 +104,7 @@ pub proof fn removing_fewer_leaves_more(entries: [Entry], removed: Set<Str>) {
 pub proof fn same_labels_leave_as_many(entries: [Entry], removed: Set<Str>) {
   claim every same: Set<Str> {
     if (every entry in entries { acts_as_union(entry.key, same, removed, removed) }) {
-      different_series(entries, same) == different_series(entries, removed)
+      exact_series_left(entries, same) == exact_series_left(entries, removed)
     }
   } by {
     if (every entry in entries { acts_as_union(entry.key, same, removed, removed) }) {
@@ -119,7 +119,7 @@ pub proof fn same_labels_leave_as_many(entries: [Entry], removed: Set<Str>) {
 
 proof fn more_metrics_meet(entries: [Entry], fewer: Set<Str>, removed: Set<Str>) {
   require removed.has_all(fewer)
-  claim series_left(entries, fewer) >= series_left(entries, removed)
+  claim series_lower_bound(entries, fewer) >= series_lower_bound(entries, removed)
 
   if entries.size > 0 {
     more_metrics_meet(entries[..entries.size - 1], fewer, removed)
@@ -371,8 +371,8 @@ pub proof fn counting_in_two_steps(
 ) {
   require are_placed(entries, halfway, first) and is_in_order(halfway, entries, first)
   require every entry in entries { acts_as_union(entry.key, both, first, second) }
-  claim series_left(halfway.entry_list(), second) == series_left(entries, both)
-  claim different_series(halfway.entry_list(), second) == different_series(entries, both)
+  claim series_lower_bound(halfway.entry_list(), second) == series_lower_bound(entries, both)
+  claim exact_series_left(halfway.entry_list(), second) == exact_series_left(entries, both)
 
   prove every entry in entries {
     kept_labels(entry.key, both) == kept_labels(kept_labels(entry.key, first), second)
@@ -380,11 +380,11 @@ pub proof fn counting_in_two_steps(
     removing_both(entry.key, first, second, both)
   }
 
-  counting_a_prefix(entries, first, halfway, second, both)
-  different_in_a_prefix(entries, first, halfway, second, both)
+  lower_bound_of_a_prefix(entries, first, halfway, second, both)
+  exact_count_of_a_prefix(entries, first, halfway, second, both)
 }
 
-proof fn counting_a_prefix(
+proof fn lower_bound_of_a_prefix(
   entries: [Entry],
   first: Set<Str>,
   halfway: Metrics,
@@ -399,17 +399,18 @@ proof fn counting_a_prefix(
     kept_labels(entry.key, both) == kept_labels(kept_labels(entry.key, first), second)
   }
 
-  claim series_left(halfway.entry_list()[..keys.size], second) == series_left(entries, both)
+  claim series_lower_bound(halfway.entry_list()[..keys.size], second)
+    == series_lower_bound(entries, both)
   claim every kept: [Label] {
     has_source(kept, halfway.entry_list()[..keys.size], second) == has_source(kept, entries, both)
   }
 
   if entries.size > 0 {
-    counting_a_prefix(entries[..entries.size - 1], first, halfway, second, both)
+    lower_bound_of_a_prefix(entries[..entries.size - 1], first, halfway, second, both)
   }
 }
 
-proof fn different_in_a_prefix(
+proof fn exact_count_of_a_prefix(
   entries: [Entry],
   first: Set<Str>,
   halfway: Metrics,
@@ -424,8 +425,8 @@ proof fn different_in_a_prefix(
     kept_labels(entry.key, both) == kept_labels(kept_labels(entry.key, first), second)
   }
 
-  claim different_series(halfway.entry_list()[..keys.size], second)
-    == different_series(entries, both)
+  claim exact_series_left(halfway.entry_list()[..keys.size], second)
+    == exact_series_left(entries, both)
   claim every kept: [Label] {
     every part: Part {
       has_series(kept, part, halfway.entry_list()[..keys.size], second)
@@ -435,7 +436,7 @@ proof fn different_in_a_prefix(
 
   if entries.last() is some(last) {
     spec earlier = entries[..entries.size - 1]
-    different_in_a_prefix(earlier, first, halfway, second, both)
+    exact_count_of_a_prefix(earlier, first, halfway, second, both)
 
     spec key = kept_labels(last.key, first)
     spec kept = kept_labels(last.key, both)

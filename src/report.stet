@@ -1,7 +1,7 @@
 // Says what became of each family, as data for a program and in words for a person.
 
 import ./decision { Decision, Reason }
-import ./family { Family, add_counts, series_count, series_in }
+import ./family { Family, add_counts, count_readings, series_in }
 import ./syntax { Kind }
 
 // `reduced` has the labels that were removed.
@@ -31,7 +31,7 @@ pub fn describe(family: Family, allowance: Int, decision: Decision) -> FamilyRep
   (series_after, outcome) = match decision {
     :unchanged => (series_before, Outcome.unchanged)
     :reduced(reduced) => {
-      (series_count(reduced.metrics), Outcome.reduced(reduced.removed.map(label => copy label)))
+      (count_readings(reduced.metrics), Outcome.reduced(reduced.removed.map(label => copy label)))
     }
     :withheld(reason) => (0, Outcome.withheld(reason))
   }

@@ -8,10 +8,9 @@
 // Both are slow to learn that no choice works, as when one odd series is among a million. So a
 // search that only answers that question comes before them.
 
-import ./family { Metrics, Part, Reading, add_counts }
-import ./merge {
-  different_series, has_series, has_source, have_same_parts, parts_match, series_left, without,
-}
+import ./counts { count_exactly, count_lower_bound }
+import ./family { Metrics }
+import ./merge { exact_series_left, have_same_parts, parts_match, series_lower_bound, without }
 import ./syntax { Label }
 
 pub type Choice =
@@ -30,7 +29,7 @@ pub type Choice =
 data Branch { removed: List<Str>, undecided: Size }
 
 pub spec fn fits(metrics: Metrics, removed: [Str], allowance: Int) -> Bool {
-  series_left(metrics.entry_list(), Set.of(removed)) <= allowance
+  series_lower_bound(metrics.entry_list(), Set.of(removed)) <= allowance
 }
 
 spec fn is_choice(removed: [Str], metrics: Metrics, candidates: [Str], allowance: Int) -> Bool {
@@ -41,7 +40,7 @@ spec fn is_choice(removed: [Str], metrics: Metrics, candidates: [Str], allowance
 pub spec fn has_to_go(label: Str, others: [Str], metrics: Metrics, allowance: Int) -> Bool {
   every names: Set<Str> {
     if not names.has(label) and every name in names { others.has(name) } {
-      series_left(metrics.entry_list(), names) > allowance
+      series_lower_bound(metrics.entry_list(), names) > allowance
     }
   }
 }
@@ -60,7 +59,7 @@ pub fn choose(metrics: Metrics, candidates: [Str], allowance: Int, max_steps: In
   // They fit in a Set, which a caller's proof needs in order to use the next claim.
   claim Set.of(candidates) returns _
 
-  spec left = different_series(metrics.entry_list(), Set.of(candidates))
+  spec left = exact_series_left(metrics.entry_list(), Set.of(candidates))
   claim (result is :too_many_series(_)) == (left > allowance)
   claim if result is :too_many_series(fewest) { fewest == left }
 
@@ -74,12 +73,12 @@ pub fn choose(metrics: Metrics, candidates: [Str], allowance: Int, max_steps: In
 
   claim if are_alike(metrics) and candidates.size <= max_steps { result is not :fall_back(_) }
 
-  proof merge.first_metrics_give_no_more(metrics.entry_list(), Set.of(candidates))
+  proof merge.lower_bound_holds(metrics.entry_list(), Set.of(candidates))
   is_uniform = have_one_layout(metrics)
   fewest = if is_uniform {
-    count_series(metrics, candidates, Int.max_value())
+    count_lower_bound(metrics, candidates, Int.max_value())
   } else {
-    count_different(metrics, candidates)
+    count_exactly(metrics, candidates)
   }
 
   if fewest > allowance { return :too_many_series(fewest) }
@@ -160,7 +159,7 @@ fn settle(metrics: Metrics, candidates: [Str], allowance: Int, max_steps: Int) -
     }
 
     // Keeping the label is pushed last so that it's tried first.
-    if count_series(metrics, candidates[..next] + removed, allowance) <= allowance {
+    if count_lower_bound(metrics, candidates[..next] + removed, allowance) <= allowance {
       pending.push(Branch { removed, undecided: next })
     }
   }
@@ -186,7 +185,7 @@ fn keep_apart(metrics: Metrics, candidates: [Str], allowance: Int, max_steps: In
   for step in 0..max_steps {
     kept = queue.get(step) else return :bounds_differ
     removed = candidates.filter(label => not kept.has(label))
-    if count_series(metrics, removed, allowance) > allowance { continue }
+    if count_lower_bound(metrics, removed, allowance) > allowance { continue }
 
     (a, b) = find_clash(metrics, removed) else return :remove(removed)
     differing = Set.of(differing_names(metrics.key_at(a), metrics.key_at(b)))
@@ -217,7 +216,7 @@ fn is_hopeless(metrics: Metrics, candidates: [Str], allowance: Int, max_steps: I
     }
 
     removed = candidates.filter(label => not trial.kept.has(label))
-    if count_series(metrics, removed, allowance) > allowance { continue }
+    if count_lower_bound(metrics, removed, allowance) > allowance { continue }
 
     (a, b) = find_clash(metrics, removed) else return false
     (needed, options) = labels_to_keep(metrics, a, b, removed, trial.gone)
@@ -273,65 +272,6 @@ fn have_one_layout(metrics: Metrics) -> Bool {
   claim result == are_alike(metrics)
 
   metrics.all((_, readings) => have_same_parts(readings, metrics.value_at(0)))
-}
-
-// Counts the different series that would be left, even where metrics with different parts meet.
-fn count_different(metrics: Metrics, removed: [Str]) -> Size {
-  spec entries = metrics.entry_list()
-  claim Set.of(removed) returns _
-  claim result == different_series(entries, Set.of(removed))
-
-  names = Set.of(removed)
-  var seen = Map<List<Label>, Set<Part>>(), count: Size = 0
-  for done in 0..metrics.size {
-    invariant count == different_series(entries[..done], names)
-    invariant every kept: List<Label> {
-      every part: Part {
-        (seen.get(kept) is some(parts) and parts.has(part))
-          == has_series(kept, part, entries[..done], names)
-      }
-    }
-
-    edit parts = seen.get_or_insert(without(metrics.key_at(done), names), Set())
-    count = add_counts(count, add_parts(edit parts, metrics.value_at(done)))
-  }
-
-  count
-}
-
-// Returns how many are new.
-fn add_parts(edit parts: Set<Part>, readings: [Reading]) -> Size {
-  claim result == readings.count(reading => not (old parts).has(reading.part))
-  claim every part: Part {
-    parts.has(part) == ((old parts).has(part) or any reading in readings { reading.part == part })
-  }
-
-  new_count = readings.count(reading => not parts.has(reading.part))
-  for reading in readings { parts.add(reading.part) }
-  new_count
-}
-
-// Counts the series that would be left, but stops as soon as there are more than `enough`. It's
-// quicker than `count_different`, and only gives fewer where the metrics couldn't be merged.
-fn count_series(metrics: Metrics, removed: [Str], enough: Int) -> Size {
-  spec entries = metrics.entry_list()
-  claim Set.of(removed) returns _
-  claim result <= series_left(entries, Set.of(removed))
-  claim if result <= enough { result == series_left(entries, Set.of(removed)) }
-
-  names = Set.of(removed)
-  var seen = Set<List<Label>>(), count: Size = 0
-  for done in 0..metrics.size {
-    invariant every kept: List<Label> { seen.has(kept) == has_source(kept, entries[..done], names) }
-
-    if seen.add(without(metrics.key_at(done), names)) {
-      count = add_counts(count, metrics.value_at(done).size)
-    }
-
-    if count > enough { break }
-  }
-
-  count
 }
 
 // Returns the positions of two metrics with different parts that would meet.
