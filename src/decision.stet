@@ -9,7 +9,7 @@ import ./merge {
   series_lower_bound,
 }
 import ./policy { Policy, Rule }
-import ./search
+import ./search { Choice, Obstacle }
 import ./syntax { Kind }
 
 // Why a family is left off the page.
@@ -165,13 +165,10 @@ fn reduce_family(family: Family, policy: Policy) -> Reduced fails Reason {
   candidates = removable_labels(family, policy)
   allowance = policy.allowance_for(family.name)
   proof merge.same_labels_leave_as_many(family.metrics.entry_list(), Set.of(candidates))
-  choice = search.choose(family.metrics, candidates, allowance, policy.max_search_steps)
-  (removed, ran_out_of_steps) = match choice {
-    :remove(labels) => (labels, false)
-    :fall_back(labels) => (labels, true)
-    :too_many_series(fewest) => fail :too_many_series(fewest)
-    :bounds_differ => fail :bounds_differ(:to_fit)
-    :gave_up => fail :search_limit
+  Choice { removed, ran_out_of_steps } = search.choose(
+    family.metrics, candidates, allowance, policy.max_search_steps,
+  ) catch obstacle {
+    fail reason_for(obstacle)
   }
 
   metrics = merge(family.metrics, Set.of(removed), rule) else {
@@ -180,6 +177,14 @@ fn reduce_family(family: Family, policy: Policy) -> Reduced fails Reason {
 
   if not is_in_float_range(metrics) { fail :out_of_range }
   Reduced { removed, metrics, ran_out_of_steps }
+}
+
+fn reason_for(obstacle: Obstacle) -> Reason {
+  match obstacle {
+    :too_many_series(fewest) => :too_many_series(fewest)
+    :bounds_differ => :bounds_differ(:to_fit)
+    :out_of_steps => :search_limit
+  }
 }
 
 // Removes the labels that a family lost on earlier pages, even if it would fit with them, then its

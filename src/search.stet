@@ -13,15 +13,18 @@ import ./family { Metrics }
 import ./merge { exact_series_left, have_same_parts, parts_match, series_lower_bound, without }
 import ./syntax { Label }
 
-pub type Choice =
-  | remove(List<Str>)
-  // A search ran out of steps. Removing these will do, but more steps might find a better choice.
-  | fall_back(List<Str>)
+// Labels that the family fits without, and can be merged without. If a search ran out of steps,
+// more steps might have found a better choice.
+pub data Choice { removed: List<Str>, ran_out_of_steps: Bool }
+
+// Why there's no choice.
+pub type Obstacle =
   // There are this many series even without all the candidates.
   | too_many_series(Size)
   // Every choice that's small enough would combine metrics with different parts.
   | bounds_differ
-  | gave_up
+  // The steps ran out before any choice was found.
+  | out_of_steps
 
 // The candidates from `undecided` on are settled, and `removed` has those of them that go. The
 // metrics can be merged without `removed`. A branch doesn't list the undecided candidates, since a
@@ -45,33 +48,42 @@ pub spec fn has_to_go(label: Str, others: [Str], metrics: Metrics, allowance: In
   }
 }
 
+// Every label had to go, unless there were more candidates than steps and the choice says so.
+spec fn is_thorough(
+  choice: Choice,
+  metrics: Metrics,
+  candidates: [Str],
+  allowance: Int,
+  max_steps: Int,
+) -> Bool {
+  if choice.ran_out_of_steps { return candidates.size > max_steps }
+  every label in choice.removed { has_to_go(label, choice.removed, metrics, allowance) }
+}
+
 pub spec fn are_alike(metrics: Metrics) -> Bool {
   every _, readings in metrics { parts_match(readings, metrics.value_at(0)) }
 }
 
-// Makes up to four searches, each of at most `max_steps` steps.
-pub fn choose(metrics: Metrics, candidates: [Str], allowance: Int, max_steps: Int) -> Choice {
+// The candidates start with the one that would be missed least. Each search has `max_steps` steps.
+pub fn choose(metrics: Metrics, candidates: [Str], allowance: Int, max_steps: Int) -> Choice
+    fails Obstacle {
   from candidates
-  claim if result is :remove(labels) | :fall_back(labels) {
-    is_choice(labels, metrics, candidates, allowance)
-  }
+  claim if succeeds { is_choice(result.removed, metrics, candidates, allowance) }
 
-  // They fit in a Set, which a caller's proof needs in order to use the next claim.
+  // They fit in a Set, which a caller's proof needs in order to use the next claims.
   claim Set.of(candidates) returns _
 
   spec left = exact_series_left(metrics.entry_list(), Set.of(candidates))
-  claim (result is :too_many_series(_)) == (left > allowance)
-  claim if result is :too_many_series(fewest) { fewest == left }
+  claim (fails :too_many_series(_)) == (left > allowance)
+  claim if fails :too_many_series(fewest) { fewest == left }
 
   // If the metrics all have the same parts, the only obstacle is that there are too many.
-  claim if are_alike(metrics) { result is :remove(_) | :fall_back(_) | :too_many_series(_) }
+  claim if are_alike(metrics) { succeeds or fails :too_many_series(_) }
 
   // And then no label goes needlessly unless the steps ran out, which takes more labels than steps.
-  claim if are_alike(metrics) and result is :remove(labels) {
-    every label in labels { has_to_go(label, labels, metrics, allowance) }
+  claim if are_alike(metrics) and succeeds {
+    is_thorough(result, metrics, candidates, allowance, max_steps)
   }
-
-  claim if are_alike(metrics) and candidates.size <= max_steps { result is not :fall_back(_) }
 
   proof merge.lower_bound_holds(metrics.entry_list(), Set.of(candidates))
   is_uniform = have_one_layout(metrics)
@@ -81,44 +93,41 @@ pub fn choose(metrics: Metrics, candidates: [Str], allowance: Int, max_steps: In
     count_exactly(metrics, candidates)
   }
 
-  if fewest > allowance { return :too_many_series(fewest) }
+  if fewest > allowance { fail :too_many_series(fewest) }
   if not is_uniform and is_hopeless(metrics, candidates, allowance, max_steps) {
-    return :bounds_differ
+    fail :bounds_differ
   }
 
-  preferred = settle(metrics, candidates, allowance, max_steps)
-  if preferred is not :gave_up { return preferred }
+  if best_choice(metrics, candidates, allowance, max_steps) is some(choice) { return choice }
 
-  coarse = keep_apart(metrics, candidates, allowance, max_steps)
-  :remove(safe) = coarse else return coarse
+  safe = match keep_apart(metrics, candidates, allowance, max_steps) {
+    :safe_to_remove(labels) => labels
+    :impossible => fail :bounds_differ
+    :out_of_steps => fail :out_of_steps
+  }
 
-  // Any of these can go, so this search only has to keep as many as there's room for.
-  refined = settle(metrics, safe, allowance, max_steps)
-
-  // Even if it finished, the first search didn't, and that one had more labels to choose from.
-  if refined is :remove(labels) { :fall_back(labels) } else { refined }
+  // This is marked even if it finishes, since the first try had more labels to choose from.
+  among_safe = best_choice(metrics, safe, allowance, max_steps) else fail :out_of_steps
+  Choice { ..among_safe, ran_out_of_steps: true }
 }
 
-// Settles the candidates from last to first, and keeps each one if the family can fit with it. So
-// no label is removed needlessly, unless that takes more than `max_steps` steps to work out.
-fn settle(metrics: Metrics, candidates: [Str], allowance: Int, max_steps: Int) -> Choice {
+// Settles the candidates from last to first, and keeps each one if the family can fit with it. If
+// the steps run out, those that are undecided all go. Returns none if that would make metrics
+// clash.
+fn best_choice(metrics: Metrics, candidates: [Str], allowance: Int, max_steps: Int) -> Choice?
+    fails Obstacle {
   from candidates
   proved require fits(metrics, candidates, allowance)
-  claim if result is :remove(labels) | :fall_back(labels) {
-    is_choice(labels, metrics, candidates, allowance)
+  claim if succeeds and result is some(choice) {
+    is_choice(choice.removed, metrics, candidates, allowance)
   }
 
+  claim succeeds or fails :bounds_differ
   claim if are_alike(metrics) {
-    result is :remove(_) | :fall_back(_)
-  } else {
-    result is not :too_many_series(_)
+    succeeds
+      and result is some(choice)
+      and is_thorough(choice, metrics, candidates, allowance, max_steps)
   }
-
-  claim if are_alike(metrics) and result is :remove(labels) {
-    every label in labels { has_to_go(label, labels, metrics, allowance) }
-  }
-
-  claim if are_alike(metrics) and candidates.size <= max_steps { result is :remove(_) }
 
   // Such a family never backtracks.
   is_uniform = have_one_layout(metrics)
@@ -145,7 +154,7 @@ fn settle(metrics: Metrics, candidates: [Str], allowance: Int, max_steps: Int) -
     }
 
     Branch { removed, undecided } = pending.pop() else break
-    if undecided == 0 { return :remove(removed) }
+    if undecided == 0 { return Choice { removed, ran_out_of_steps: false } }
 
     next = undecided - 1
     proof merge.removing_fewer_leaves_more(
@@ -164,30 +173,35 @@ fn settle(metrics: Metrics, candidates: [Str], allowance: Int, max_steps: Int) -
     }
   }
 
-  best = pending.pop() else return :bounds_differ
-  if best.undecided == 0 { return :remove(best.removed) }
+  best = pending.pop() else fail :bounds_differ
+  if best.undecided == 0 {
+    return Choice { removed: best.removed, ran_out_of_steps: false }
+  }
 
   // The steps ran out, and it's better to lose the undecided labels than the whole family.
   removed = candidates[..best.undecided] + best.removed
-  if is_uniform or find_clash(metrics, removed) is none { :fall_back(removed) } else { :gave_up }
+  if not is_uniform and find_clash(metrics, removed) is not none { return none }
+  Choice { removed, ran_out_of_steps: true }
 }
+
+// The family fits without all of `safe_to_remove`, and nothing clashes, but fewer might do.
+type Separation = safe_to_remove(List<Str>) | impossible | out_of_steps
 
 // Keeps as few of the candidates as it can. Wherever two metrics clash, a label that tells them
 // apart has to stay, so only those are tried. Among n candidates, it finds any one label that's
 // enough in n + 1 steps, and any two in n * n + 1.
-fn keep_apart(metrics: Metrics, candidates: [Str], allowance: Int, max_steps: Int) -> Choice {
+fn keep_apart(metrics: Metrics, candidates: [Str], allowance: Int, max_steps: Int) -> Separation {
   from candidates
-  claim if result is :remove(labels) { is_choice(labels, metrics, candidates, allowance) }
-  claim result is :remove(_) | :bounds_differ | :gave_up
+  claim if result is :safe_to_remove(labels) { is_choice(labels, metrics, candidates, allowance) }
 
   // The sets of labels to try keeping, with the smallest first.
   var queue: List<Set<Str>> = [Set()]
   for step in 0..max_steps {
-    kept = queue.get(step) else return :bounds_differ
+    kept = queue.get(step) else return :impossible
     removed = candidates.filter(label => not kept.has(label))
     if count_lower_bound(metrics, removed, allowance) > allowance { continue }
 
-    (a, b) = find_clash(metrics, removed) else return :remove(removed)
+    (a, b) = find_clash(metrics, removed) else return :safe_to_remove(removed)
     differing = Set.of(differing_names(metrics.key_at(a), metrics.key_at(b)))
     for label in reverse removed {
       if queue.size >= max_steps { break }
@@ -195,7 +209,7 @@ fn keep_apart(metrics: Metrics, candidates: [Str], allowance: Int, max_steps: In
     }
   }
 
-  :gave_up
+  :out_of_steps
 }
 
 // The choices that keep all of `kept`, none of `gone`, and some of `options` if there are any.

@@ -15,13 +15,15 @@ fn page_of(rows: Str) -> Text {
 fn chosen(rows: Str, allowance: Int, max_steps: Int = 100) -> Text {
   text = page_of(rows)
   families = page.parse(text) catch _ { panic("the test's page can't be read") }
-  match choose(families[0].metrics, ["a", "b", "c"], allowance, max_steps) {
-    :remove(labels) => labels.join(" ")
-    :fall_back(labels) => "{labels.join(" ")}, out of steps"
-    :too_many_series(fewest) => "at least {fewest}"
-    :bounds_differ => "bounds differ"
-    :gave_up => "gave up"
+  choice = choose(families[0].metrics, ["a", "b", "c"], allowance, max_steps) catch obstacle {
+    return match obstacle {
+      :too_many_series(fewest) => "at least {fewest}"
+      :bounds_differ => "bounds differ"
+      :out_of_steps => "gave up"
+    }
   }
+
+  choice.removed.join(" ") + if choice.ran_out_of_steps { ", out of steps" } else { "" }
 }
 
 const cube = "0001 0011 0101 0111 1001 1011 1101 1111"
@@ -64,12 +66,12 @@ test "keeping histograms apart finds a choice exactly when there is one" (seed: 
   families = page.parse(text)
   allowance = 1 + rng.below(rows.size)
 
-  choice = keep_apart(families[0].metrics, ["a", "b", "c"], allowance, 100)
-  if choose(families[0].metrics, ["a", "b", "c"], allowance, 100) is :bounds_differ
-      | :too_many_series(_) {
-    expect choice is :bounds_differ
+  separation = keep_apart(families[0].metrics, ["a", "b", "c"], allowance, 100)
+  answer = chosen(rows.join(" "), allowance)
+  if answer == "bounds differ" or answer.starts_with("at least") {
+    expect separation is :impossible
   } else {
-    expect choice is :remove(labels)
+    expect separation is :safe_to_remove(labels)
       and merge.merge(families[0].metrics, Set.of(labels), :sum) is some(merged)
       and merged.size <= allowance
   }
@@ -86,7 +88,7 @@ test "of the labels that would each keep histograms apart, the last one stays" (
   choices: List<List<Str>> = [["a", "b", "c"], ["a", "b"], ["a", "c"], ["b", "c"]]
   best = choices.first_where(removed => merge.merge(metrics, Set.of(removed), :sum) is not none)
     else return
-  expect keep_apart(metrics, ["a", "b", "c"], rows.size, 100) == :remove(best)
+  expect keep_apart(metrics, ["a", "b", "c"], rows.size, 100) == :safe_to_remove(best)
 }
 
 test "a family is only hopeless if no choice works, and enough steps always find that out" (
