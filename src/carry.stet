@@ -4,9 +4,8 @@ part carry_spec
 
 import ./family { Family, Metrics, Reading, Role, series_in }
 import ./history { Line, Lines, Past, lines_of }
-import ./merge {
-  are_combined, are_placed, have_sources, kept_labels, parts_match, total_of, without,
-}
+import ./label_lists { kept_labels, without }
+import ./merge { are_combined, are_placed, have_sources, parts_match, total_of }
 import ./number { Number }
 import ./policy { Rule }
 import ./syntax { Kind, Label }

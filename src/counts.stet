@@ -1,7 +1,8 @@
 // Counts the series that a family would have without some of its labels, before any are removed.
 
 import ./family { Metrics, Part, Reading, add_counts }
-import ./merge { exact_series_left, has_series, has_source, series_lower_bound, without }
+import ./label_lists { without }
+import ./merge { exact_series_left, has_series, has_source, series_lower_bound }
 import ./syntax { Label }
 
 // The true count, which holds even where metrics with different parts meet.
@@ -61,4 +62,9 @@ pub fn count_lower_bound(metrics: Metrics, removed: [Str], enough: Int) -> Size 
   }
 
   count
+}
+
+// Whether the family is within its allowance, if it can be merged without these labels.
+pub spec fn fits(metrics: Metrics, removed: [Str], allowance: Int) -> Bool {
+  series_lower_bound(metrics.entry_list(), Set.of(removed)) <= allowance
 }

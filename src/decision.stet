@@ -3,10 +3,11 @@
 part decision_spec
 
 import ./candidates { has_label, is_in_keys, removable_labels, unwanted_labels }
+import ./counts { fits }
 import ./family { Family, Flaw, Metrics, count_readings, series_in }
+import ./label_lists { kept_labels }
 import ./merge {
-  are_apart, are_combined, are_placed, exact_series_left, have_sources, kept_labels, merge,
-  series_lower_bound,
+  are_apart, are_combined, are_placed, exact_series_left, have_sources, merge, series_lower_bound,
 }
 import ./policy { Policy, Rule }
 import ./search { Choice, Obstacle }

@@ -14,7 +14,7 @@ pub spec fn has_nothing_unwanted(metrics: Metrics, family: Str, policy: Policy) 
 spec fn starts_from(gone: [Str], reduced: Reduced, family: Family, policy: Policy) -> Bool {
   reduced.removed.size >= gone.size
     and reduced.removed[..gone.size] == gone
-    and if search.fits(family.metrics, gone, policy.allowance_for(family.name)) {
+    and if fits(family.metrics, gone, policy.allowance_for(family.name)) {
       reduced.removed == gone and not reduced.ran_out_of_steps
     }
 }
@@ -64,7 +64,7 @@ spec fn needs_no_rule(family: Family, policy: Policy, gone: [Str]) -> Bool {
   gone.size > 0
     and (every label in gone { policy.is_unwanted(family.name, label) })
     and are_apart(family.metrics.entry_list(), Set.of(gone))
-    and search.fits(family.metrics, gone, policy.allowance_for(family.name))
+    and fits(family.metrics, gone, policy.allowance_for(family.name))
 }
 
 // Losing just these labels would bring together two metrics with different parts.

@@ -3,16 +3,10 @@
 part merge_spec
 
 import ./family { Metrics, Part, Reading, Role, series_in }
+import ./label_lists { kept_labels, without }
 import ./number { Number }
 import ./policy { Rule }
 import ./syntax { Label }
-
-pub fn without(labels: [Label], removed: Set<Str>) -> List<Label> {
-  from labels
-  claim result == kept_labels(labels, removed)
-
-  labels.filter(label => not removed.has(label.name))
-}
 
 // Whether two metrics can be combined line by line. They need the same boundaries, and if one has a
 // sum or a count then so must the other, or the total would cover only some of the observations.

@@ -4,10 +4,6 @@ part of merge
 
 pub type Entry = MapEntry<List<Label>, List<Reading>>
 
-pub spec fn kept_labels(labels: [Label], removed: Set<Str>) -> [Label] {
-  labels.filter(label => not removed.has(label.name))
-}
-
 pub spec fn parts_match(a: [Reading], b: [Reading]) -> Bool {
   a.size == b.size and every i in 0..a.size { a[i].part == b[i].part }
 }
