@@ -55,25 +55,25 @@ fn add_names(edit names: Set<Str>, labels: [Label], readings: [Reading]) {
 }
 
 // Returns the labels that the family has and that may be removed, with the first to go first.
-pub fn removable_labels(family: Family, policy: Policy) -> List<Str> {
-  from family
-  claim every label in result { policy.is_removable(family.name, label) }
+pub fn removable_labels(metrics: Metrics, family: Str, policy: Policy) -> List<Str> {
+  from metrics
+  claim every label in result { policy.is_removable(family, label) }
   claim result.all_distinct(name => name)
-  claim every name in result { is_in_keys(family.metrics, name) }
-  claim every labels, _ in family.metrics {
+  claim every name in result { is_in_keys(metrics, name) }
+  claim every labels, _ in metrics {
     every label in labels {
-      if policy.is_removable(family.name, label.name) { result.has(label.name) }
+      if policy.is_removable(family, label.name) { result.has(label.name) }
     }
   }
 
   var ranked = List<(Rank, Int, Str)>()
-  value_counts = count_values(family.metrics)
+  value_counts = count_values(metrics)
   for name, value_count in value_counts {
-    invariant every entry in ranked { policy.is_removable(family.name, entry.2) }
+    invariant every entry in ranked { policy.is_removable(family, entry.2) }
     invariant every entry in ranked { value_counts.has(entry.2) and not _rest.has(entry.2) }
     invariant ranked.all_distinct(entry => entry.2)
 
-    rank = policy.removal_rank(family.name, name) else continue
+    rank = policy.removal_rank(family, name) else continue
 
     // Among the labels that `*` stands for, the one with the most values is likeliest to be
     // careless.
@@ -82,7 +82,7 @@ pub fn removable_labels(family: Family, policy: Policy) -> List<Str> {
 
   ranked.sort()
   prove every name, _ in value_counts {
-    if policy.is_removable(family.name, name) {
+    if policy.is_removable(family, name) {
       any entry in ranked { entry.2 == name }
     }
   }

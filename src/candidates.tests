@@ -8,7 +8,7 @@ const sample_page = `m{job="a",path="/",pod="1",user="1",le="1"} 1`
   + `m{job="a",path="/x",pod="2",user="3"} 1`
 
 fn order(policy: Policy) -> Text {
-  removable_labels(page.parse(sample_page)[0], policy).join(" ")
+  removable_labels(page.parse(sample_page)[0].metrics, "m", policy).join(" ")
 }
 
 test "only listed labels that the family has are candidates, in the policy's order" {

@@ -35,7 +35,9 @@ pub fn keep_apart(
 ) -> Separation {
   from candidates
   claim if result is :safe_to_remove(labels) {
-    fits(metrics, labels, allowance) and every label in labels { candidates.has(label) }
+    Set.of(labels) returns _
+      and fits(metrics, labels, allowance)
+      and every label in labels { candidates.has(label) }
   }
 
   // The sets of labels to try keeping, with the smallest first.

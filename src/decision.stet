@@ -125,16 +125,131 @@ pub fn decide(family: Family, policy: Policy) -> Decision {
   if family.flaw is some(flaw) { return :withheld(:malformed(flaw)) }
 
   unwanted = unwanted_labels(family, policy)
-  if not unwanted.is_empty() {
-    return :reduced(reduce_without(family, policy, unwanted) catch reason {
-      return :withheld(reason)
-    })
+  if unwanted.is_empty() and family.sample_lines.size <= policy.allowance_for(family.name) {
+    return :unchanged
   }
 
-  if family.sample_lines.size <= policy.allowance_for(family.name) { return :unchanged }
+  if unwanted.any(label => policy.protects(family.name, label)) {
+    return :withheld(:unwanted_but_protected)
+  }
 
-  reduced = reduce_family(family, policy) catch reason { return :withheld(reason) }
+  reduced = remove_labels(family, policy, unwanted) catch reason { return :withheld(reason) }
   :reduced(reduced)
+}
+
+// For a family that lost labels on earlier pages, which go again even if it would fit with them.
+// Returns none if the policy doesn't permit that, or the family would be withheld.
+pub fn reduce_with_lost_labels(family: Family, policy: Policy, lost: [Str]) -> Reduced? {
+  from family, lost
+  proved require lost.size > 0
+  claim if result is some(reduced) { is_sound(reduced, family, policy) }
+
+  // The lost labels come first, then the other unwanted ones, and no others go if the family fits
+  // without those.
+  spec required = lost + unwanted_labels(family, policy).filter(label => not lost.has(label))
+  claim if result is some(reduced) { starts_from(required, reduced, family, policy) }
+
+  if family.flaw is not none { return none }
+
+  gone = lost + unwanted_labels(family, policy).filter(label => not lost.has(label))
+  if not gone.all(label => policy.may_remove(family.name, label)) { return none }
+  remove_labels(family, policy, gone) catch _ { return none }
+}
+
+// Removes the labels in `gone`, and then any more that have to go. If there are none in `gone`, the
+// family is taken not to fit as it is.
+fn remove_labels(family: Family, policy: Policy, gone: [Str]) -> Reduced fails Reason {
+  from family, gone
+  proved require family.flaw is none and may_start_from(gone, family, policy)
+  claim if succeeds { is_sound(result, family, policy) }
+  claim if succeeds and gone.size > 0 { starts_from(gone, result, family, policy) }
+  claim if succeeds { loses_no_more(result, family, policy, gone) }
+  claim if fails reason { is_cause(reason, family, policy, gone) }
+
+  rule = usable_rule(family, policy) catch reason {
+    return remove_without_combining(family, policy, gone) else fail reason
+  }
+
+  spec var searched = family.metrics
+  choice = if gone.is_empty() {
+    choose_labels(family.metrics, family.name, policy)
+  } else {
+    rest = merge(family.metrics, Set.of(gone), rule) else fail :bounds_differ(:to_lose_unwanted)
+    proof merging_adds_no_label(family.metrics, rest, Set.of(gone))
+    if count_readings(rest) <= policy.allowance_for(family.name) {
+      if not is_in_float_range(rest) { fail :out_of_range }
+      return Reduced { removed: copy gone, metrics: rest, ran_out_of_steps: false }
+    }
+
+    // More are chosen as if the page had come without those labels.
+    proof merging_keeps_parts(family.metrics, rest, Set.of(gone))
+    proof candidates_of_the_rest(rest, family, policy, gone, Set.of(gone))
+    spec searched = rest
+    choose_labels(rest, family.name, policy)
+  }
+
+  spec chosen = choice
+
+  // This starts from the page again, and not from `rest`, so that each value is combined in one
+  // step from the page's own lines. That's what the claims about totals are proved of.
+  removed = gone + choice.removed
+  metrics = merge(family.metrics, Set.of(removed), rule) else {
+    panic("the search only chooses labels that leave matching parts")
+  }
+
+  proof merging_adds_no_label(family.metrics, metrics, Set.of(removed))
+  proof choosing_from_the_rest(chosen, searched, family, policy, gone, removed)
+  if not is_in_float_range(metrics) { fail :out_of_range }
+  Reduced { removed, metrics, ran_out_of_steps: choice.ran_out_of_steps }
+}
+
+// A family with no rule that it can use may still lose unwanted labels, if no two of its metrics
+// then meet and it fits.
+fn remove_without_combining(family: Family, policy: Policy, gone: [Str]) -> Reduced? {
+  from family, gone
+  proved require family.flaw is none and may_start_from(gone, family, policy)
+  claim if result is some(reduced) {
+    is_sound(reduced, family, policy) and reduced.removed == gone and not reduced.ran_out_of_steps
+  } else {
+    not needs_no_rule(family, policy, gone)
+  }
+
+  if gone.is_empty() or not gone.all(label => policy.lists_as_unwanted(family.name, label)) {
+    return none
+  }
+
+  metrics = try merge.relabel(family.metrics, Set.of(gone))
+  proof merging_adds_no_label(family.metrics, metrics, Set.of(gone))
+  if count_readings(metrics) > policy.allowance_for(family.name) { return none }
+  Reduced { removed: copy gone, metrics, ran_out_of_steps: false }
+}
+
+// Searches among the labels that the policy lists as removable.
+fn choose_labels(metrics: Metrics, family: Str, policy: Policy) -> Choice fails Reason {
+  from metrics
+  claim if succeeds {
+    fits(metrics, result.removed, policy.allowance_for(family))
+      and (every label in result.removed { policy.is_removable(family, label) })
+      and are_all_needed(result.removed, result.ran_out_of_steps, metrics, family, policy, [])
+  }
+
+  claim if succeeds { Set.of(result.removed) returns _ }
+  claim if fails reason { stops_the_search(reason, metrics, family, policy, []) }
+
+  candidates = removable_labels(metrics, family, policy)
+  allowance = policy.allowance_for(family)
+  proof merge.same_labels_leave_as_many(metrics.entry_list(), Set.of(candidates))
+  search.choose(metrics, candidates, allowance, policy.max_search_steps) catch obstacle {
+    fail reason_for(obstacle)
+  }
+}
+
+fn reason_for(obstacle: Obstacle) -> Reason {
+  match obstacle {
+    :too_many_series(fewest) => :too_many_series(fewest)
+    :bounds_differ => :bounds_differ(:to_fit)
+    :out_of_steps => :search_limit
+  }
 }
 
 // Counters and histograms are always added, whatever the policy declares.
@@ -147,156 +262,6 @@ fn usable_rule(family: Family, policy: Policy) -> Rule fails Reason {
   rule = combining_rule(family.kind(), policy.rule_for(family.name)) else fail :no_rule
   if rule == :sum and has_quantiles(family.metrics) { fail :summed_quantiles }
   rule
-}
-
-fn reduce_family(family: Family, policy: Policy) -> Reduced fails Reason {
-  from family
-  proved require family.flaw is none
-  claim if succeeds {
-    keeps_limits(result, family, policy)
-      and follows_its_rule(result, family, policy)
-      and keeps_total(result, family)
-  }
-
-  claim if succeeds { Set.of(result.removed) returns _ }
-  claim if succeeds { loses_no_more(result, family, policy, []) }
-  claim if fails reason { is_cause(reason, family, policy, []) }
-
-  rule = usable_rule(family, policy)
-  candidates = removable_labels(family, policy)
-  allowance = policy.allowance_for(family.name)
-  proof merge.same_labels_leave_as_many(family.metrics.entry_list(), Set.of(candidates))
-  Choice { removed, ran_out_of_steps } = search.choose(
-    family.metrics, candidates, allowance, policy.max_search_steps,
-  ) catch obstacle {
-    fail reason_for(obstacle)
-  }
-
-  metrics = merge(family.metrics, Set.of(removed), rule) else {
-    panic("the search only chooses labels that leave matching parts")
-  }
-
-  if not is_in_float_range(metrics) { fail :out_of_range }
-  Reduced { removed, metrics, ran_out_of_steps }
-}
-
-fn reason_for(obstacle: Obstacle) -> Reason {
-  match obstacle {
-    :too_many_series(fewest) => :too_many_series(fewest)
-    :bounds_differ => :bounds_differ(:to_fit)
-    :out_of_steps => :search_limit
-  }
-}
-
-// Removes the labels that a family lost on earlier pages, even if it would fit with them, then its
-// other unwanted ones, and then any more that have to go. Returns none if the policy doesn't permit
-// that, or it would be withheld.
-pub fn reduce_again(family: Family, policy: Policy, lost: [Str]) -> Reduced? {
-  from family, lost
-  claim if result is some(reduced) {
-    keeps_limits(reduced, family, policy)
-      and has_page_values(reduced, family, policy)
-      and keeps_total(reduced, family)
-      and has_nothing_unwanted(reduced.metrics, family.name, policy)
-  }
-
-  // The lost labels come first, then the other unwanted ones, and no others go if the family fits
-  // without those.
-  spec required = lost + unwanted_labels(family, policy).filter(label => not lost.has(label))
-  claim if result is some(reduced) { starts_from(required, reduced, family, policy) }
-  claim if result is some(reduced) {
-    reduced.removed.size >= lost.size and reduced.removed[..lost.size] == lost
-  }
-
-  if family.flaw is not none { return none }
-  if not lost.all(label => policy.may_remove(family.name, label)) { return none }
-
-  unwanted = unwanted_labels(family, policy).filter(label => not lost.has(label))
-  reduce_without(family, policy, lost + unwanted) catch _ { return none }
-}
-
-// Removes these labels, even if the family would fit with them, and then any more that have to go.
-fn reduce_without(family: Family, policy: Policy, gone: [Str]) -> Reduced fails Reason {
-  from family, gone
-  proved require family.flaw is none
-  proved require every label in gone {
-    policy.permits_removing(family.name, label) or policy.is_unwanted(family.name, label)
-  }
-
-  proved require every name: Str {
-    if policy.is_unwanted(family.name, name) and has_label(family.metrics, name) { gone.has(name) }
-  }
-
-  claim if succeeds {
-    keeps_limits(result, family, policy)
-      and has_page_values(result, family, policy)
-      and keeps_total(result, family)
-  }
-
-  claim if succeeds { has_nothing_unwanted(result.metrics, family.name, policy) }
-  claim if succeeds { starts_from(gone, result, family, policy) }
-  claim if succeeds { loses_no_more(result, family, policy, gone) }
-  claim if fails reason { is_cause(reason, family, policy, gone) }
-
-  if gone.any(label => policy.protects(family.name, label)) { fail :unwanted_but_protected }
-
-  rule = usable_rule(family, policy) catch reason {
-    // Unwanted labels need no rule if nothing is combined, and then any rule gives the same lines.
-    are_unwanted = gone.all(label => policy.lists_as_unwanted(family.name, label))
-    if not (are_unwanted and merge.stay_apart(family.metrics, Set.of(gone))) { fail reason }
-    Rule.sum
-  }
-
-  metrics = merge(family.metrics, Set.of(gone), rule) else fail :bounds_differ(:to_lose_unwanted)
-  proof merging_adds_no_label(family.metrics, metrics, Set.of(gone))
-  proof merging_keeps_parts(family.metrics, metrics, Set.of(gone))
-
-  if count_readings(metrics) <= policy.allowance_for(family.name) {
-    if not is_in_float_range(metrics) { fail :out_of_range }
-    return Reduced { removed: copy gone, metrics, ran_out_of_steps: false }
-  }
-
-  spec halfway = metrics
-
-  // The rest are chosen as if the page had come without those labels.
-  rest = Family { name: family.name, declared_kind: family.declared_kind, metrics }
-  proof candidates_of_the_rest(rest, family, policy, gone, Set.of(gone))
-  further = reduce_family(rest, policy)
-
-  spec chosen = further
-  spec more = Set.of(further.removed)
-  spec stepwise = further.metrics
-  removed = gone + further.removed
-  merged = merge(family.metrics, Set.of(removed), rule) else {
-    panic("metrics that can be merged in two steps can be merged in one")
-  }
-
-  proof merge.merging_in_two_steps(
-    family.metrics.entry_list(),
-    Set.of(gone),
-    halfway,
-    more,
-    stepwise,
-    Set.of(removed),
-    merged,
-  )
-
-  proof merging_adds_no_label(family.metrics, merged, Set.of(removed))
-  spec both = Set.of(removed)
-
-  reduced = Reduced { removed, metrics: merged, ran_out_of_steps: further.ran_out_of_steps }
-  proof choosing_from_the_rest(
-    chosen,
-    reduced,
-    rest,
-    family,
-    policy,
-    gone,
-    Set.of(gone),
-    more,
-    both,
-  )
-  reduced
 }
 
 // What holds of a reduced family whatever its history is. It fits, and has lost only labels that

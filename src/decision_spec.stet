@@ -8,7 +8,22 @@ pub spec fn has_nothing_unwanted(metrics: Metrics, family: Str, policy: Policy) 
   }
 }
 
+// It keeps its limits, has this page's values, and has lost every unwanted label.
+pub spec fn is_sound(reduced: Reduced, family: Family, policy: Policy) -> Bool {
+  keeps_limits(reduced, family, policy)
+    and has_page_values(reduced, family, policy)
+    and keeps_total(reduced, family)
+    and has_nothing_unwanted(reduced.metrics, family.name, policy)
+}
+
 // Below, `gone` has the labels that go whether or not the family fits.
+
+// The policy permits them all to go, and they include the family's unwanted ones.
+spec fn may_start_from(gone: [Str], family: Family, policy: Policy) -> Bool {
+  (every label in gone { policy.permits_removing(family.name, label) }) and every name: Str {
+    if policy.is_unwanted(family.name, name) and has_label(family.metrics, name) { gone.has(name) }
+  }
+}
 
 // They come first, and if it fits without them, there's no search.
 spec fn starts_from(gone: [Str], reduced: Reduced, family: Family, policy: Policy) -> Bool {
@@ -22,39 +37,55 @@ spec fn starts_from(gone: [Str], reduced: Reduced, family: Family, policy: Polic
 // Unless it's marked, a family whose boundaries all match couldn't have kept any other label that
 // it lost. And it's only marked if it has more other removable labels than steps.
 spec fn loses_no_more(reduced: Reduced, family: Family, policy: Policy, gone: [Str]) -> Bool {
-  if not search.are_alike(family.metrics) { return true }
-  if reduced.ran_out_of_steps {
+  are_all_needed(
+    reduced.removed, reduced.ran_out_of_steps, family.metrics, family.name, policy, gone,
+  )
+}
+
+spec fn are_all_needed(
+  removed: [Str],
+  ran_out_of_steps: Bool,
+  metrics: Metrics,
+  family: Str,
+  policy: Policy,
+  gone: [Str],
+) -> Bool {
+  if not search.are_alike(metrics) { return true }
+  if ran_out_of_steps {
     any names: [Str] {
-      names.size > policy.max_search_steps and are_candidates(names, family, policy, gone)
+      names.size > policy.max_search_steps and are_candidates(names, metrics, family, policy, gone)
     }
   } else {
-    every label in reduced.removed {
-      gone.has(label)
-        or search.has_to_go(
-          label,
-          reduced.removed,
-          family.metrics,
-          policy.allowance_for(family.name),
-        )
+    every label in removed {
+      gone.has(label) or search.has_to_go(label, removed, metrics, policy.allowance_for(family))
     }
   }
 }
 
 // Each is a different removable label that the family still has.
-spec fn are_candidates(names: [Str], family: Family, policy: Policy, gone: [Str]) -> Bool {
+spec fn are_candidates(
+  names: [Str],
+  metrics: Metrics,
+  family: Str,
+  policy: Policy,
+  gone: [Str],
+) -> Bool {
   names.all_distinct(name => name) and every name in names {
-    policy.is_removable(family.name, name)
-      and is_in_keys(family.metrics, name)
-      and not gone.has(name)
+    policy.is_removable(family, name) and is_in_keys(metrics, name) and not gone.has(name)
   }
 }
 
 // Of the family's labels, it has just those that are gone or removable.
-spec fn has_all_that_may_go(names: Set<Str>, family: Family, policy: Policy, gone: [Str]) -> Bool {
-  every entry in family.metrics.entry_list() {
+spec fn has_all_that_may_go(
+  names: Set<Str>,
+  metrics: Metrics,
+  family: Str,
+  policy: Policy,
+  gone: [Str],
+) -> Bool {
+  every entry in metrics.entry_list() {
     every label in entry.key {
-      names.has(label.name)
-        == (gone.has(label.name) or policy.is_removable(family.name, label.name))
+      names.has(label.name) == (gone.has(label.name) or policy.is_removable(family, label.name))
     }
   }
 }
@@ -80,10 +111,9 @@ spec fn clashes_without(gone: [Str], family: Family) -> Bool {
 
 spec fn is_cause(reason: Reason, family: Family, policy: Policy, gone: [Str]) -> Bool {
   match reason {
-    :too_many_series(fewest) => fewest > policy.allowance_for(family.name) and every all: Set<Str> {
-      if has_all_that_may_go(all, family, policy, gone) {
-        fewest == exact_series_left(family.metrics.entry_list(), all)
-      }
+    :too_many_series(_) | :bounds_differ(:to_fit) | :search_limit => {
+      stops_the_search(reason, family.metrics, family.name, policy, gone)
+        and (reason is :too_many_series(_) or not clashes_without(gone, family))
     }
     :no_rule => family.declared_kind is not some(:counter | :histogram)
       and policy.rule_for(family.name) is none
@@ -94,16 +124,35 @@ spec fn is_cause(reason: Reason, family: Family, policy: Policy, gone: [Str]) ->
         and have_quantiles(family.metrics)
     }
     :bounds_differ(:to_lose_unwanted) => clashes_without(gone, family)
-    :bounds_differ(:to_fit) | :search_limit => not search.are_alike(family.metrics)
-      and not clashes_without(gone, family)
-      and every all: Set<Str> {
-        if has_all_that_may_go(all, family, policy, gone) {
-          exact_series_left(family.metrics.entry_list(), all) <= policy.allowance_for(family.name)
-        }
-      }
     :out_of_range => true  // This one is only tested.
     :malformed(flaw) => family.flaw == flaw
     :unwanted_but_protected => any label in gone { policy.is_protected(family.name, label) }
+  }
+}
+
+// The reasons that a search can give. Its count is exact, and only mixed boundaries stop it
+// otherwise.
+spec fn stops_the_search(
+  reason: Reason,
+  metrics: Metrics,
+  family: Str,
+  policy: Policy,
+  gone: [Str],
+) -> Bool {
+  allowance = policy.allowance_for(family)
+  match reason {
+    :too_many_series(fewest) => fewest > allowance and every all: Set<Str> {
+      if has_all_that_may_go(all, metrics, family, policy, gone) {
+        fewest == exact_series_left(metrics.entry_list(), all)
+      }
+    }
+    :bounds_differ(:to_fit) | :search_limit => not search.are_alike(metrics)
+      and every all: Set<Str> {
+        if has_all_that_may_go(all, metrics, family, policy, gone) {
+          exact_series_left(metrics.entry_list(), all) <= allowance
+        }
+      }
+    else => false
   }
 }
 
@@ -136,17 +185,16 @@ spec fn have_quantiles(metrics: Metrics) -> Bool {
 }
 
 // `rest` is the family without the labels in `gone`.
-spec fn is_rest_of(rest: Family, family: Family, gone: Set<Str>) -> Bool {
+spec fn is_rest_of(rest: Metrics, family: Family, gone: Set<Str>) -> Bool {
   entries = family.metrics.entry_list()
-  rest.name == family.name
-    and are_placed(entries, rest.metrics, gone)
-    and have_sources(rest.metrics, entries, gone)
-    and merge.is_in_order(rest.metrics, entries, gone)
+  are_placed(entries, rest, gone)
+    and have_sources(rest, entries, gone)
+    and merge.is_in_order(rest, entries, gone)
 }
 
 // The search has the family's other removable labels to choose from.
 proof fn candidates_of_the_rest(
-  rest: Family,
+  rest: Metrics,
   family: Family,
   policy: Policy,
   gone: [Str],
@@ -157,64 +205,62 @@ proof fn candidates_of_the_rest(
   spec entries = family.metrics.entry_list()
 
   claim every names: [Str] {
-    if are_candidates(names, rest, policy, []) { are_candidates(names, family, policy, gone) }
+    if are_candidates(names, rest, family.name, policy, []) {
+      are_candidates(names, family.metrics, family.name, policy, gone)
+    }
   }
 
   claim every all: Set<Str> {
-    if has_all_that_may_go(all, family, policy, gone) {
-      has_all_that_may_go(all, rest, policy, [])
-        and exact_series_left(rest.metrics.entry_list(), all) == exact_series_left(entries, all)
+    if has_all_that_may_go(all, family.metrics, family.name, policy, gone) {
+      has_all_that_may_go(all, rest, family.name, policy, [])
+        and exact_series_left(rest.entry_list(), all) == exact_series_left(entries, all)
     }
   } by {
-    if has_all_that_may_go(all, family, policy, gone) {
-      merge.counting_in_two_steps(entries, first, rest.metrics, all, all)
+    if has_all_that_may_go(all, family.metrics, family.name, policy, gone) {
+      merge.counting_in_two_steps(entries, first, rest, all, all)
     }
   }
 }
 
-// If the rest of a family loses no more than it has to, nor does the whole.
+// If the rest of a family fits and loses no more than it has to, the same is true of the whole.
 proof fn choosing_from_the_rest(
-  further: Reduced,
-  reduced: Reduced,
-  rest: Family,
+  more: Choice,
+  rest: Metrics,
   family: Family,
   policy: Policy,
   gone: [Str],
-  first: Set<Str>,
-  second: Set<Str>,
-  both: Set<Str>,
+  removed: [Str],
 ) {
-  require is_rest_of(rest, family, first) and loses_no_more(further, rest, policy, [])
-  require reduced.removed == gone + further.removed
-    and reduced.ran_out_of_steps == further.ran_out_of_steps
-  require every name: Str {
-    first.has(name) == gone.has(name)
-      and second.has(name) == further.removed.has(name)
-      and both.has(name) == reduced.removed.has(name)
+  require removed == gone + more.removed
+  require Set.of(more.removed) returns _ and Set.of(removed) returns _
+  require if gone.size == 0 {
+    identical(rest, family.metrics)
+  } else {
+    Set.of(gone) returns _ and is_rest_of(rest, family, Set.of(gone))
   }
 
-  claim loses_no_more(reduced, family, policy, gone)
+  require fits(rest, more.removed, policy.allowance_for(family.name))
+  require are_all_needed(more.removed, more.ran_out_of_steps, rest, family.name, policy, [])
 
-  merging_keeps_parts(family.metrics, rest.metrics, first)
-  if further.ran_out_of_steps {
-    candidates_of_the_rest(rest, family, policy, gone, first)
-  } else {
-    needed_for_the_rest(
-      rest,
-      family,
-      first,
-      further.removed,
-      second,
-      reduced.removed,
-      both,
-      policy.allowance_for(family.name),
-    )
+  claim fits(family.metrics, removed, policy.allowance_for(family.name))
+  claim are_all_needed(removed, more.ran_out_of_steps, family.metrics, family.name, policy, gone)
+
+  if gone.size > 0 {
+    (first, second, both) = (Set.of(gone), Set.of(more.removed), Set.of(removed))
+    merge.counting_in_two_steps(family.metrics.entry_list(), first, rest, second, both)
+    merging_keeps_parts(family.metrics, rest, first)
+    if more.ran_out_of_steps {
+      candidates_of_the_rest(rest, family, policy, gone, first)
+    } else {
+      allowance = policy.allowance_for(family.name)
+      needed_for_the_rest(rest, family, first, more.removed, second, removed, both, allowance)
+    }
   }
 }
 
 // A label that has to go from the rest of a family has to go from the whole of it.
 proof fn needed_for_the_rest(
-  rest: Family,
+  rest: Metrics,
   family: Family,
   first: Set<Str>,
   chosen: [Str],
@@ -231,16 +277,16 @@ proof fn needed_for_the_rest(
   spec entries = family.metrics.entry_list()
 
   claim every label in chosen {
-    if not first.has(label) and search.has_to_go(label, chosen, rest.metrics, allowance) {
+    if not first.has(label) and search.has_to_go(label, chosen, rest, allowance) {
       search.has_to_go(label, removed, family.metrics, allowance)
     }
   } by {
-    if not first.has(label) and search.has_to_go(label, chosen, rest.metrics, allowance) {
-      prove series_lower_bound(rest.metrics.entry_list(), all_but(second, label)) > allowance
+    if not first.has(label) and search.has_to_go(label, chosen, rest, allowance) {
+      prove series_lower_bound(rest.entry_list(), all_but(second, label)) > allowance
       merge.counting_in_two_steps(
         entries,
         first,
-        rest.metrics,
+        rest,
         all_but(second, label),
         all_but(both, label),
       )

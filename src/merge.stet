@@ -21,8 +21,32 @@ pub fn have_same_parts(a: [Reading], b: [Reading]) -> Bool {
   true
 }
 
+// Removes labels and leaves every reading as it is. Returns none if two metrics would meet.
+pub fn relabel(metrics: Metrics, removed: Set<Str>) -> Metrics? {
+  from metrics
+  spec entries = metrics.entry_list()
+  claim (result is not none) == are_apart(entries, removed)
+
+  // Each line is the total of just itself.
+  claim if result is some(relabeled) { is_merge_of(relabeled, entries, removed, :sum) }
+
+  // Asking first saves copying the readings of a family that's about to be withheld.
+  if not stay_apart(metrics, removed) { return none }
+
+  var relabeled: Metrics = Map()
+  for done in 0..metrics.size {
+    invariant is_merge_of(relabeled, entries[..done], removed, :sum)
+
+    spec before = relabeled
+    relabeled.put(without(metrics.key_at(done), removed), metrics.value_at(done))
+    proof merging_one_more(entries, done, removed, before, relabeled, :sum)
+  }
+
+  relabeled
+}
+
 // Whether these labels can go without any two metrics meeting.
-pub fn stay_apart(metrics: Metrics, removed: Set<Str>) -> Bool {
+fn stay_apart(metrics: Metrics, removed: Set<Str>) -> Bool {
   spec entries = metrics.entry_list()
   claim result == are_apart(entries, removed)
 
@@ -43,14 +67,8 @@ pub fn stay_apart(metrics: Metrics, removed: Set<Str>) -> Bool {
 pub fn merge(metrics: Metrics, removed: Set<Str>, rule: Rule) -> Metrics? {
   from metrics
   spec entries = metrics.entry_list()
-  claim if result is some(merged) { are_placed(entries, merged, removed) }
-  claim if result is some(merged) { have_sources(merged, entries, removed) }
-  claim if result is some(merged) { series_in(merged) == series_lower_bound(entries, removed) }
+  claim if result is some(merged) { is_merge_of(merged, entries, removed, rule) }
   claim if result is some(merged) { is_in_order(merged, entries, removed) }
-  claim if result is some(merged) { are_combined(merged, entries, removed, rule) }
-  claim if result is some(merged) and rule == :sum and are_finite(entries) {
-    total_of(merged.entry_list()) == total_of(entries)
-  }
 
   // It only fails for boundaries that differ.
   claim if result is none {
@@ -64,20 +82,8 @@ pub fn merge(metrics: Metrics, removed: Set<Str>, rule: Rule) -> Metrics? {
 
   var merged: Metrics = Map()
   for done in 0..metrics.size {
-    // Each metric so far has its place.
-    invariant are_placed(entries[..done], merged, removed)
-
-    // Nothing else has been added.
-    invariant have_sources(merged, entries[..done], removed)
-    invariant series_in(merged) == series_lower_bound(entries[..done], removed)
+    invariant is_merge_of(merged, entries[..done], removed, rule)
     invariant is_in_order(merged, entries[..done], removed)
-
-    // The values are right so far.
-    invariant are_combined(merged, entries[..done], removed, rule)
-
-    invariant if rule == :sum and are_finite(entries) {
-      are_finite(merged.entry_list()) and total_of(merged.entry_list()) == total_of(entries[..done])
-    }
 
     spec before = merged
     kept = without(metrics.key_at(done), removed)

@@ -8,6 +8,17 @@ pub spec fn parts_match(a: [Reading], b: [Reading]) -> Bool {
   a.size == b.size and every i in 0..a.size { a[i].part == b[i].part }
 }
 
+// Every metric has its place, nothing else is added, and the values are right.
+pub spec fn is_merge_of(merged: Metrics, entries: [Entry], removed: Set<Str>, rule: Rule) -> Bool {
+  are_placed(entries, merged, removed)
+    and have_sources(merged, entries, removed)
+    and series_in(merged) == series_lower_bound(entries, removed)
+    and are_combined(merged, entries, removed, rule)
+    and if rule == :sum and are_finite(entries) {
+      are_finite(merged.entry_list()) and total_of(merged.entry_list()) == total_of(entries)
+    }
+}
+
 // Each metric has a merged one with the labels that it keeps, and with the same boundaries.
 pub spec fn are_placed(entries: [Entry], merged: Metrics, removed: Set<Str>) -> Bool {
   every entry in entries {
@@ -305,34 +316,6 @@ proof fn total_grows(
   claim is_combined(after, entries[..done + 1], removed, kept, at, rule)
 }
 
-// Removing two sets of labels at once leaves no more series than removing one and then the other.
-pub proof fn merging_in_two_steps(
-  entries: [Entry],
-  first: Set<Str>,
-  halfway: Metrics,
-  second: Set<Str>,
-  stepwise: Metrics,
-  both: Set<Str>,
-  direct: Metrics,
-) {
-  require is_union(both, first, second)
-  require are_placed(entries, halfway, first) and are_placed(halfway.entry_list(), stepwise, second)
-  require are_placed(entries, direct, both) and have_sources(direct, entries, both)
-  claim series_in(direct) <= series_in(stepwise)
-
-  prove every entry in entries {
-    kept_labels(entry.key, both) == kept_labels(kept_labels(entry.key, first), second)
-  } by {
-    removing_both(entry.key, first, second, both)
-  }
-
-  prove every entry in entries {
-    stepwise.get(kept_labels(entry.key, both)) is some(totals) and totals.size == entry.value.size
-  }
-
-  no_more_series(direct.entry_list(), stepwise.entry_list())
-}
-
 pub spec fn is_union(both: Set<Str>, first: Set<Str>, second: Set<Str>) -> Bool {
   every name: Str { both.has(name) == (first.has(name) or second.has(name)) }
 }
@@ -481,25 +464,5 @@ proof fn same_parts_add_as_many(
       before_b,
       removed_b,
     )
-  }
-}
-
-proof fn no_more_series(entries: [Entry], others: [Entry]) {
-  require every i in 0..entries.size {
-    every j in 0..i { entries[j].key != entries[i].key }
-  }
-
-  require every entry in entries {
-    any other in others {
-      other.key == entry.key and other.value.size == entry.value.size
-    }
-  }
-
-  claim entries.sum(entry => entry.value.size) <= others.sum(entry => entry.value.size)
-
-  if entries.last() is some(last)
-      and others.find_where(other => other.key == last.key and other.value.size == last.value.size)
-        is some(at) {
-    no_more_series(entries[..entries.size - 1], others.without(at))
   }
 }

@@ -7,7 +7,7 @@ import ./carry {
 }
 import ./decision {
   Decision, Reduced, decide, has_nothing_unwanted, has_page_values, is_in_float_range, keeps_limits,
-  reduce_again,
+  reduce_with_lost_labels,
 }
 import ./family { Family }
 import ./history { Past, are_values_of, values_of }
@@ -129,7 +129,7 @@ fn follow(family: Family, policy: Policy, past: Past) -> Verdict? {
     :reduced(first) = decision else return Verdict { decision }
     first
   } else {
-    try reduce_again(family, policy, past.lost)
+    try reduce_with_lost_labels(family, policy, past.lost)
   }
 
   if past.ran_out_of_steps { reduced.ran_out_of_steps = true }

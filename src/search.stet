@@ -86,7 +86,7 @@ data Branch { removed: List<Str>, undecided: Size }
 fn best_choice(metrics: Metrics, candidates: [Str], allowance: Int, max_steps: Int) -> Choice?
     fails Obstacle {
   from candidates
-  proved require fits(metrics, candidates, allowance)
+  proved require Set.of(candidates) returns _ and fits(metrics, candidates, allowance)
   claim if succeeds and result is some(choice) {
     is_choice(choice.removed, metrics, candidates, allowance)
   }
@@ -106,6 +106,7 @@ fn best_choice(metrics: Metrics, candidates: [Str], allowance: Int, max_steps: I
     // Every branch fits if all its undecided candidates go as well.
     invariant every branch in pending {
       branch.undecided <= candidates.size
+        and Set.of(candidates[..branch.undecided] + branch.removed) returns _
         and fits(metrics, candidates[..branch.undecided] + branch.removed, allowance)
     }
 
@@ -161,7 +162,9 @@ fn have_one_layout(metrics: Metrics) -> Bool {
 }
 
 spec fn is_choice(removed: [Str], metrics: Metrics, candidates: [Str], allowance: Int) -> Bool {
-  fits(metrics, removed, allowance) and every label in removed { candidates.has(label) }
+  Set.of(removed) returns _
+    and fits(metrics, removed, allowance)
+    and every label in removed { candidates.has(label) }
 }
 
 // If this label stays, no choice among `others` makes the family fit.
