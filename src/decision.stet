@@ -1,6 +1,6 @@
 // Decides what becomes of one family.
 
-part decision_spec
+part decision_spec, decision_proofs
 
 import ./candidates { has_label, is_in_keys, removable_labels, unwanted_labels }
 import ./counts { fits }
@@ -41,25 +41,22 @@ pub type Decision = unchanged | reduced(Reduced) | withheld(Reason)
 pub fn decide(family: Family, policy: Policy) -> Decision {
   from family
   spec allowance = policy.allowance_for(family.name)
-  spec entries = family.metrics.entry_list()
   spec required = unwanted_labels(family, policy)
 
-  // A sound family that fits and has no unwanted label is left alone, and any other is reduced
-  // until it fits or else withheld.
+  // A well-formed family that fits and has no unwanted label is left alone, and any other is
+  // reduced until it fits or else withheld.
   claim (result is :unchanged)
     == (family.flaw is none
       and family.sample_lines.size <= allowance
       and has_nothing_unwanted(family.metrics, family.name, policy))
-  claim if result is :reduced(reduced) { series_in(reduced.metrics) <= allowance }
+  claim if result is :reduced(reduced) { is_sound(reduced, family, policy) }
 
-  // No unwanted label is left, and those that it had are reported first.
-  claim if result is :reduced(reduced) {
-    has_nothing_unwanted(reduced.metrics, family.name, policy)
-  }
-
+  // Its unwanted labels are reported first, and it loses no other needlessly.
   claim if result is :reduced(reduced) and required.size > 0 {
     starts_from(required, reduced, family, policy)
   }
+
+  claim if result is :reduced(reduced) { loses_no_more(reduced, family, policy, required) }
 
   // A label that can be neither written nor removed takes its family with it.
   claim if (any label in required { policy.is_protected(family.name, label) }) {
@@ -69,42 +66,6 @@ pub fn decide(family: Family, policy: Policy) -> Decision {
   // A family isn't withheld without cause.
   claim if result is :withheld(reason) { is_cause(reason, family, policy, required) }
 
-  // Nor does it lose any other label needlessly.
-  claim if result is :reduced(reduced) { loses_no_more(reduced, family, policy, required) }
-
-  // Every metric goes into one with the same boundaries, and with all its labels but those removed.
-  claim if result is :reduced(reduced) {
-    are_placed(entries, reduced.metrics, Set.of(reduced.removed))
-      and have_sources(reduced.metrics, entries, Set.of(reduced.removed))
-  }
-
-  // Counters and histograms keep their totals, and anything else follows its declared rule or isn't
-  // combined at all.
-  claim if result is :reduced(reduced) {
-    if family.declared_kind is some(:counter | :histogram) {
-      are_combined(reduced.metrics, entries, Set.of(reduced.removed), :sum)
-    } else {
-      (policy.rule_for(family.name) is some(rule)
-          and are_combined(reduced.metrics, entries, Set.of(reduced.removed), rule))
-        or is_only_relabeled(reduced, family, policy)
-    }
-  }
-
-  claim if result is :reduced(reduced) { keeps_total(reduced, family) }
-
-  // Quantiles are never added up, whatever type their family has.
-  claim if result is :reduced(reduced)
-      and (family.declared_kind is some(:counter | :histogram)
-        or policy.rule_for(family.name) == :sum) {
-    is_only_relabeled(reduced, family, policy) or every entry in entries {
-      every reading in entry.value { reading.part.role != :quantile }
-    }
-  }
-
-  claim if result is :reduced(reduced) {
-    every label in reduced.removed { policy.permits_removing(family.name, label) }
-  }
-
   // Buckets or quantiles are never added to each other, even in a family with no TYPE line.
   claim if result is :reduced(reduced) {
     not reduced.removed.has("le") and not reduced.removed.has("quantile")
@@ -113,7 +74,7 @@ pub fn decide(family: Family, policy: Policy) -> Decision {
   // One tenant's numbers never end up under another's name, or under none.
   claim if result is :reduced(reduced) {
     removed = Set.of(reduced.removed)
-    every entry in entries {
+    every entry in family.metrics.entry_list() {
       every label in entry.key {
         if policy.is_protected(family.name, label.name) {
           kept_labels(entry.key, removed).has(label)
@@ -262,50 +223,6 @@ fn usable_rule(family: Family, policy: Policy) -> Rule fails Reason {
   rule = combining_rule(family.kind(), policy.rule_for(family.name)) else fail :no_rule
   if rule == :sum and has_quantiles(family.metrics) { fail :summed_quantiles }
   rule
-}
-
-// What holds of a reduced family whatever its history is. It fits, and has lost only labels that
-// the policy permits. Each metric goes into one with the same boundaries and its other labels.
-pub spec fn keeps_limits(reduced: Reduced, family: Family, policy: Policy) -> Bool {
-  entries = family.metrics.entry_list()
-  family.flaw is none
-    and series_in(reduced.metrics) <= policy.allowance_for(family.name)
-    and (every label in reduced.removed { policy.permits_removing(family.name, label) })
-    and are_placed(entries, reduced.metrics, Set.of(reduced.removed))
-    and have_sources(reduced.metrics, entries, Set.of(reduced.removed))
-}
-
-pub spec fn has_page_values(reduced: Reduced, family: Family, policy: Policy) -> Bool {
-  follows_its_rule(reduced, family, policy) or is_only_relabeled(reduced, family, policy)
-}
-
-// It lost only unwanted labels, and each of its lines is the total of just one of the page's.
-spec fn is_only_relabeled(reduced: Reduced, family: Family, policy: Policy) -> Bool {
-  entries = family.metrics.entry_list()
-  (every label in reduced.removed { policy.is_unwanted(family.name, label) })
-    and are_apart(entries, Set.of(reduced.removed))
-    and are_combined(reduced.metrics, entries, Set.of(reduced.removed), :sum)
-}
-
-// Its values are this page's, combined by the family's rule, and no quantiles were added.
-spec fn follows_its_rule(reduced: Reduced, family: Family, policy: Policy) -> Bool {
-  entries = family.metrics.entry_list()
-  is_added = family.declared_kind is some(:counter | :histogram)
-  declared: Rule? = if is_added { :sum } else { policy.rule_for(family.name) }
-  rule = declared else return false
-  are_combined(reduced.metrics, entries, Set.of(reduced.removed), rule)
-    and if rule == :sum {
-      every entry in entries {
-        every reading in entry.value { reading.part.role != :quantile }
-      }
-    }
-}
-
-pub spec fn keeps_total(reduced: Reduced, family: Family) -> Bool {
-  entries = family.metrics.entry_list()
-  if family.kind() == :counter and merge.are_finite(entries) {
-    merge.total_of(reduced.metrics.entry_list()) == merge.total_of(entries)
-  }
 }
 
 fn has_quantiles(metrics: Metrics) -> Bool {

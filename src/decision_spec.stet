@@ -1,12 +1,6 @@
-// What a decision has to achieve, and the reasons that it does. None of this is built.
+// What a decision has to achieve, in the terms that its claims use. None of this is built.
 
 part of decision
-
-pub spec fn has_nothing_unwanted(metrics: Metrics, family: Str, policy: Policy) -> Bool {
-  every name: Str {
-    not (policy.is_unwanted(family, name) and has_label(metrics, name))
-  }
-}
 
 // It keeps its limits, has this page's values, and has lost every unwanted label.
 pub spec fn is_sound(reduced: Reduced, family: Family, policy: Policy) -> Bool {
@@ -14,6 +8,56 @@ pub spec fn is_sound(reduced: Reduced, family: Family, policy: Policy) -> Bool {
     and has_page_values(reduced, family, policy)
     and keeps_total(reduced, family)
     and has_nothing_unwanted(reduced.metrics, family.name, policy)
+}
+
+// What holds of a reduced family whatever its history is. It fits, and has lost only labels that
+// the policy permits. Each metric goes into one with the same boundaries and its other labels.
+pub spec fn keeps_limits(reduced: Reduced, family: Family, policy: Policy) -> Bool {
+  entries = family.metrics.entry_list()
+  family.flaw is none
+    and series_in(reduced.metrics) <= policy.allowance_for(family.name)
+    and (every label in reduced.removed { policy.permits_removing(family.name, label) })
+    and are_placed(entries, reduced.metrics, Set.of(reduced.removed))
+    and have_sources(reduced.metrics, entries, Set.of(reduced.removed))
+}
+
+pub spec fn has_page_values(reduced: Reduced, family: Family, policy: Policy) -> Bool {
+  follows_its_rule(reduced, family, policy) or is_only_relabeled(reduced, family, policy)
+}
+
+// It lost only unwanted labels, and each of its lines is the total of just one of the page's.
+spec fn is_only_relabeled(reduced: Reduced, family: Family, policy: Policy) -> Bool {
+  entries = family.metrics.entry_list()
+  (every label in reduced.removed { policy.is_unwanted(family.name, label) })
+    and are_apart(entries, Set.of(reduced.removed))
+    and are_combined(reduced.metrics, entries, Set.of(reduced.removed), :sum)
+}
+
+// Its values are this page's, combined by the family's rule, and no quantiles were added.
+spec fn follows_its_rule(reduced: Reduced, family: Family, policy: Policy) -> Bool {
+  entries = family.metrics.entry_list()
+  is_added = family.declared_kind is some(:counter | :histogram)
+  declared: Rule? = if is_added { :sum } else { policy.rule_for(family.name) }
+  rule = declared else return false
+  are_combined(reduced.metrics, entries, Set.of(reduced.removed), rule)
+    and if rule == :sum {
+      every entry in entries {
+        every reading in entry.value { reading.part.role != :quantile }
+      }
+    }
+}
+
+pub spec fn keeps_total(reduced: Reduced, family: Family) -> Bool {
+  entries = family.metrics.entry_list()
+  if family.kind() == :counter and merge.are_finite(entries) {
+    merge.total_of(reduced.metrics.entry_list()) == merge.total_of(entries)
+  }
+}
+
+pub spec fn has_nothing_unwanted(metrics: Metrics, family: Str, policy: Policy) -> Bool {
+  every name: Str {
+    not (policy.is_unwanted(family, name) and has_label(metrics, name))
+  }
 }
 
 // Below, `gone` has the labels that go whether or not the family fits.
@@ -156,149 +200,8 @@ spec fn stops_the_search(
   }
 }
 
-// Merging brings in no label, and leaves none that was removed, unless it holds a bound.
-proof fn merging_adds_no_label(metrics: Metrics, merged: Metrics, removed: Set<Str>) {
-  require are_placed(metrics.entry_list(), merged, removed)
-  require have_sources(merged, metrics.entry_list(), removed)
-  claim every name: Str {
-    if has_label(merged, name) {
-      has_label(metrics, name) and (name is "le" | "quantile" or not removed.has(name))
-    }
-  }
-}
-
-proof fn merging_keeps_parts(metrics: Metrics, merged: Metrics, removed: Set<Str>) {
-  require are_placed(metrics.entry_list(), merged, removed)
-  require have_sources(merged, metrics.entry_list(), removed)
-  claim if search.are_alike(metrics) { search.are_alike(merged) }
-  claim have_quantiles(merged) == have_quantiles(metrics)
-
-  prove every entry in merged.entry_list() {
-    any source in metrics.entry_list() { merge.parts_match(entry.value, source.value) }
-  }
-}
-
 spec fn have_quantiles(metrics: Metrics) -> Bool {
   any _, readings in metrics {
     any reading in readings { reading.part.role == :quantile }
   }
-}
-
-// `rest` is the family without the labels in `gone`.
-spec fn is_rest_of(rest: Metrics, family: Family, gone: Set<Str>) -> Bool {
-  entries = family.metrics.entry_list()
-  are_placed(entries, rest, gone)
-    and have_sources(rest, entries, gone)
-    and merge.is_in_order(rest, entries, gone)
-}
-
-// The search has the family's other removable labels to choose from.
-proof fn candidates_of_the_rest(
-  rest: Metrics,
-  family: Family,
-  policy: Policy,
-  gone: [Str],
-  first: Set<Str>,
-) {
-  require is_rest_of(rest, family, first) and every name: Str { first.has(name) == gone.has(name) }
-
-  spec entries = family.metrics.entry_list()
-
-  claim every names: [Str] {
-    if are_candidates(names, rest, family.name, policy, []) {
-      are_candidates(names, family.metrics, family.name, policy, gone)
-    }
-  }
-
-  claim every all: Set<Str> {
-    if has_all_that_may_go(all, family.metrics, family.name, policy, gone) {
-      has_all_that_may_go(all, rest, family.name, policy, [])
-        and exact_series_left(rest.entry_list(), all) == exact_series_left(entries, all)
-    }
-  } by {
-    if has_all_that_may_go(all, family.metrics, family.name, policy, gone) {
-      merge.counting_in_two_steps(entries, first, rest, all, all)
-    }
-  }
-}
-
-// If the rest of a family fits and loses no more than it has to, the same is true of the whole.
-proof fn choosing_from_the_rest(
-  more: Choice,
-  rest: Metrics,
-  family: Family,
-  policy: Policy,
-  gone: [Str],
-  removed: [Str],
-) {
-  require removed == gone + more.removed
-  require Set.of(more.removed) returns _ and Set.of(removed) returns _
-  require if gone.size == 0 {
-    identical(rest, family.metrics)
-  } else {
-    Set.of(gone) returns _ and is_rest_of(rest, family, Set.of(gone))
-  }
-
-  require fits(rest, more.removed, policy.allowance_for(family.name))
-  require are_all_needed(more.removed, more.ran_out_of_steps, rest, family.name, policy, [])
-
-  claim fits(family.metrics, removed, policy.allowance_for(family.name))
-  claim are_all_needed(removed, more.ran_out_of_steps, family.metrics, family.name, policy, gone)
-
-  if gone.size > 0 {
-    (first, second, both) = (Set.of(gone), Set.of(more.removed), Set.of(removed))
-    merge.counting_in_two_steps(family.metrics.entry_list(), first, rest, second, both)
-    merging_keeps_parts(family.metrics, rest, first)
-    if more.ran_out_of_steps {
-      candidates_of_the_rest(rest, family, policy, gone, first)
-    } else {
-      allowance = policy.allowance_for(family.name)
-      needed_for_the_rest(rest, family, first, more.removed, second, removed, both, allowance)
-    }
-  }
-}
-
-// A label that has to go from the rest of a family has to go from the whole of it.
-proof fn needed_for_the_rest(
-  rest: Metrics,
-  family: Family,
-  first: Set<Str>,
-  chosen: [Str],
-  second: Set<Str>,
-  removed: [Str],
-  both: Set<Str>,
-  allowance: Int,
-) {
-  require is_rest_of(rest, family, first) and merge.is_union(both, first, second)
-  require every name: Str {
-    second.has(name) == chosen.has(name) and both.has(name) == removed.has(name)
-  }
-
-  spec entries = family.metrics.entry_list()
-
-  claim every label in chosen {
-    if not first.has(label) and search.has_to_go(label, chosen, rest, allowance) {
-      search.has_to_go(label, removed, family.metrics, allowance)
-    }
-  } by {
-    if not first.has(label) and search.has_to_go(label, chosen, rest, allowance) {
-      prove series_lower_bound(rest.entry_list(), all_but(second, label)) > allowance
-      merge.counting_in_two_steps(
-        entries,
-        first,
-        rest,
-        all_but(second, label),
-        all_but(both, label),
-      )
-      merge.removing_fewer_leaves_more(entries, all_but(both, label))
-    }
-  }
-}
-
-spec fn all_but(names: Set<Str>, name: Str) -> Set<Str> {
-  claim every other: Str { result.has(other) == (names.has(other) and other != name) }
-
-  var others = copy names
-  others.swap_remove(name)
-  others
 }
