@@ -2,7 +2,7 @@
 
 part carry_spec
 
-import ./family { Family, Metrics, Reading, Role, series_in }
+import ./family { Family, Metrics, Reading, Role, have_same_parts, series_in }
 import ./history { Line, Lines, Past, lines_of }
 import ./label_lists { kept_labels, without }
 import ./merge { are_combined, are_placed, have_sources, parts_match, total_of }
@@ -123,7 +123,8 @@ fn zeros_for(sums: Metrics) -> Lines {
   for done in 0..sums.size {
     invariant zeros.size == done and are_tame(zeros)
     invariant every at in 0..done {
-      zeros.key_at(at) == sums.key_at(at) and fits(zeros.value_at(at), sums.value_at(at))
+      zeros.key_at(at) == sums.key_at(at)
+        and lines_match_readings(zeros.value_at(at), sums.value_at(at))
     }
 
     proof history.keys_differ(sums, done)
@@ -197,17 +198,6 @@ fn has_bucket_or_count_fallen(now: [Line], last: [Line]) -> Bool {
   }
 
   false
-}
-
-fn have_same_parts(a: [Line], b: [Line]) -> Bool {
-  claim result == lines_match(a, b)
-
-  if a.size != b.size { return false }
-  for i in 0..a.size {
-    if a[i].part != b[i].part { return false }
-  }
-
-  true
 }
 
 // A total isn't finite if NaN or an infinity went into it, now or last time. That line keeps its

@@ -71,7 +71,7 @@ pub spec fn has_not_fallen(
     every earlier in written.entry_list() {
       if kept_labels(earlier.key, removed) == metrics.key_at(at)
           and not left_out.has(earlier.key)
-          and fits(earlier.value, metrics.value_at(at)) {
+          and lines_match_readings(earlier.value, metrics.value_at(at)) {
         every i, reading in metrics.value_at(at) {
           if never_falls(reading.part.role) {
             reading.value is :finite(_)
@@ -102,11 +102,12 @@ spec fn covers(totals: Lines, written: [Earlier], removed: Set<Str>, left_out: W
 
 spec fn is_laid_out_as(totals: Lines, sums: Metrics) -> Bool {
   totals.size == sums.size and every at in 0..totals.size {
-    totals.key_at(at) == sums.key_at(at) and fits(totals.value_at(at), sums.value_at(at))
+    totals.key_at(at) == sums.key_at(at)
+      and lines_match_readings(totals.value_at(at), sums.value_at(at))
   }
 }
 
-spec fn fits(lines: [Line], readings: [Reading]) -> Bool {
+spec fn lines_match_readings(lines: [Line], readings: [Reading]) -> Bool {
   lines.size == readings.size and every i in 0..lines.size { lines[i].part == readings[i].part }
 }
 

@@ -2,9 +2,8 @@
 // meeting is a clash.
 
 import ./counts { count_lower_bound, fits }
-import ./family { Metrics }
+import ./family { Metrics, have_same_parts }
 import ./label_lists { differing_names, is_among, without }
-import ./merge { have_same_parts }
 import ./syntax { Label }
 
 // Returns the positions of two metrics with different parts that would meet.

@@ -1,4 +1,5 @@
 import random
+import ./merge
 import ./page
 import ./search { buckets_page, chosen, cube }
 

@@ -28,6 +28,27 @@ pub type Reading {
   // The boundary that's compared is always the one that's written.
   claim if @part.role.bound_label is not none { parse_bound(@bound_text) == @part.bound }
 
+// One line of a metric, whether it's on this page or in a history.
+pub trait HasPart { which_part(self) -> Part }
+
+pub Reading is HasPart {
+  fn which_part(self) -> Part { @part }
+}
+
+// Whether two metrics can be combined line by line. They need the same boundaries, and if one has a
+// sum or a count then so must the other, or the total would cover only some of the observations.
+pub fn have_same_parts<T: HasPart>(a: [T], b: [T]) -> Bool {
+  claim result
+    == (a.size == b.size and every i in 0..a.size { a[i].which_part() == b[i].which_part() })
+
+  if a.size != b.size { return false }
+  for i in 0..a.size {
+    if a[i].which_part() != b[i].which_part() { return false }
+  }
+
+  true
+}
+
 // A metric is the readings that share their labels: one for a plain counter or gauge, and several
 // for a histogram or a summary. The labels are sorted by name, and leave out a bound and any empty
 // value.

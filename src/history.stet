@@ -2,11 +2,15 @@
 
 import bytes { Bytes }
 import crc
-import ./family { Metrics, Part, Reading }
+import ./family { HasPart, Metrics, Part, Reading }
 import ./number { Number }
 import ./syntax { Kind, Label }
 
 pub data Line { part: Part, value: Number }
+
+pub Line is HasPart {
+  fn which_part(self) -> Part { @part }
+}
 
 // A family's values, filed as its metrics are.
 pub type Lines = Map<List<Label>, List<Line>>

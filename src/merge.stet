@@ -2,24 +2,11 @@
 
 part merge_spec
 
-import ./family { Metrics, Part, Reading, Role, series_in }
+import ./family { Metrics, Part, Reading, Role, have_same_parts, series_in }
 import ./label_lists { kept_labels, without }
 import ./number { Number }
 import ./policy { Rule }
 import ./syntax { Label }
-
-// Whether two metrics can be combined line by line. They need the same boundaries, and if one has a
-// sum or a count then so must the other, or the total would cover only some of the observations.
-pub fn have_same_parts(a: [Reading], b: [Reading]) -> Bool {
-  claim result == parts_match(a, b)
-
-  if a.size != b.size { return false }
-  for i in 0..a.size {
-    if a[i].part != b[i].part { return false }
-  }
-
-  true
-}
 
 // Removes labels and leaves every reading as it is. Returns none if two metrics would meet.
 pub fn relabel(metrics: Metrics, removed: Set<Str>) -> Metrics? {

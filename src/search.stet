@@ -12,8 +12,8 @@
 
 import ./clashes { find_clash, is_hopeless, keep_apart }
 import ./counts { count_exactly, count_lower_bound, fits }
-import ./family { Metrics }
-import ./merge { exact_series_left, have_same_parts, parts_match, series_lower_bound }
+import ./family { Metrics, have_same_parts }
+import ./merge { exact_series_left, parts_match, series_lower_bound }
 
 // Labels that the family fits without, and can be merged without. If a search ran out of steps,
 // more steps might have found a better choice.

@@ -3,8 +3,7 @@
 import crc
 import random { Rng }
 import /reducer { Reduction, reduce, reduce_with_history }
-import /src/family { Family }
-import /src/merge { have_same_parts }
+import /src/family { Family, have_same_parts }
 import /src/number { Number }
 import /src/page as pages
 import /src/policy { Policy }
