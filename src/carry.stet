@@ -2,6 +2,7 @@
 
 part carry_spec
 
+import ./baseline { Baseline, MetricKeys }
 import ./family { Family, Metrics, Reading, Role, have_same_parts, series_in }
 import ./history { Line, Lines, Past, lines_of }
 import ./label_lists { kept_labels, without }
@@ -12,33 +13,11 @@ import ./syntax { Kind, Label }
 
 pub fn has_running_totals(kind: Kind) -> Bool { kind is :counter | :histogram | :summary }
 
-// The labels of some of the metrics that were last written.
-pub type Written = Set<List<Label>>
-
-// Returns those that held a series that isn't among `metrics`.
-pub fn holding_leavers(past: Past, metrics: Metrics) -> Written {
-  from past
-  claim every written in result { held_a_leaver(written, past, metrics) }
-
-  lost = Set.of(past.lost)
-  var holders: Written = Set()
-  for labels, _ in past.series {
-    if not metrics.has(labels) { holders.add(without(labels, lost)) }
-  }
-
-  holders
-}
-
 // `sums` comes in with this page's plain sums. Each becomes what was last written for the lines
-// that now go into it, plus its series' growth. Those in `left_out` don't count, and their series
-// are taken as new. Returns the amount to report as carried.
-pub fn carry(
-  edit sums: Metrics,
-  family: Family,
-  removed: Set<Str>,
-  past: Past,
-  left_out: Written,
-) -> Number {
+// that now go into it, plus its series' growth. Returns the amount to report as carried.
+pub fn carry(edit sums: Metrics, family: Family, removed: Set<Str>, baseline: Baseline) -> Number {
+  spec past = baseline.past
+
   // Only values change, and never a quantile's.
   claim have_same_lines(sums, old sums) and series_in(sums) == series_in(old sums)
 
@@ -47,10 +26,10 @@ pub fn carry(
     and result.amount() == counted(sums, family.kind()) - counted(old sums, family.kind())
 
   claim if is_tame(family.metrics, past) and are_sums_finite(old sums) {
-    has_not_fallen(sums, past.written(), removed, left_out)
+    has_not_fallen(sums, past.written(), removed, baseline.left_out)
   }
 
-  totals = running_totals(sums, family.metrics, removed, past, left_out)
+  totals = running_totals(sums, family.metrics, removed, baseline)
   var carried = number.zero()
   for at in 0..sums.size {
     invariant have_same_lines(sums, old sums) and series_in(sums) == series_in(old sums)
@@ -75,40 +54,32 @@ pub fn carry(
 }
 
 // Returns a total for each line of `sums`, in the same order.
-fn running_totals(
-  sums: Metrics,
-  metrics: Metrics,
-  removed: Set<Str>,
-  past: Past,
-  left_out: Written,
-) -> Lines {
+fn running_totals(sums: Metrics, metrics: Metrics, removed: Set<Str>, baseline: Baseline) -> Lines {
   from sums
+  spec past = baseline.past
   spec earlier = past.written().entry_list()
   claim is_laid_out_as(result, sums)
   claim if is_tame(metrics, past) {
-    are_tame(result) and covers(result, earlier, removed, left_out)
+    are_tame(result) and covers(result, earlier, removed, baseline.left_out)
   }
 
   var totals = zeros_for(sums)
-  written = past.written()
+  written = baseline.past.written()
   for done in 0..written.size {
     invariant if is_tame(metrics, past) {
-      are_tame(totals) and covers(totals, earlier[..done], removed, left_out)
+      are_tame(totals) and covers(totals, earlier[..done], removed, baseline.left_out)
     }
 
-    if left_out.has(written.key_at(done)) { continue }
-    add_lines(edit totals, without(written.key_at(done), removed), written.value_at(done))
+    lines = baseline.written_at(done) else continue
+    add_lines(edit totals, without(written.key_at(done), removed), lines)
   }
 
-  lost = Set.of(past.lost)
   for labels, readings in metrics {
     invariant if is_tame(metrics, past) {
-      are_tame(totals) and covers(totals, earlier, removed, left_out)
+      are_tame(totals) and covers(totals, earlier, removed, baseline.left_out)
     }
 
-    is_left_out = not left_out.is_empty() and left_out.has(without(labels, lost))
-    last: [Line] = if is_left_out { [] } else { past.series.get(labels) else [] }
-    grown = growth(lines_of(readings), last)
+    grown = growth(lines_of(readings), baseline.last_published(labels))
     add_lines(edit totals, without(labels, removed), grown)
   }
 

@@ -52,20 +52,13 @@ pub spec fn is_tame(metrics: Metrics, past: Past) -> Bool {
   is_page_tame(metrics) and are_tame(past.series) and are_tame(past.combined)
 }
 
-// Whether a series that has left went into the metric that was last written with these labels.
-pub spec fn held_a_leaver(written: [Label], past: Past, metrics: Metrics) -> Bool {
-  any labels, _ in past.series {
-    not metrics.has(labels) and kept_labels(labels, Set.of(past.lost)) == written
-  }
-}
-
 // No line is below an earlier one that goes into it, unless their boundaries differ or the earlier
 // one is left out.
 pub spec fn has_not_fallen(
   metrics: Metrics,
   written: Lines,
   removed: Set<Str>,
-  left_out: Written,
+  left_out: MetricKeys,
 ) -> Bool {
   every at in 0..metrics.size {
     every earlier in written.entry_list() {
@@ -84,7 +77,7 @@ pub spec fn has_not_fallen(
 }
 
 // The same, of totals that are still being added up.
-spec fn covers(totals: Lines, written: [Earlier], removed: Set<Str>, left_out: Written) -> Bool {
+spec fn covers(totals: Lines, written: [Earlier], removed: Set<Str>, left_out: MetricKeys) -> Bool {
   every at in 0..totals.size {
     every earlier in written {
       if kept_labels(earlier.key, removed) == totals.key_at(at)

@@ -1,9 +1,10 @@
 // Decides what becomes of a family in the light of its history, and what to remember of it.
 
+import ./baseline { Baseline, MetricKeys, may_leave_out }
 import ./candidates { has_label }
 import ./carry {
   all_of_a_counter_is_counted, same_lines_keep_places, tame_sums_are_finite, carry, has_not_fallen,
-  has_running_totals, held_a_leaver, holding_leavers, is_tame, Written,
+  has_running_totals, is_tame,
 }
 import ./decision {
   Decision, Reduced, decide, has_nothing_unwanted, has_page_values, is_in_float_range, keeps_limits,
@@ -80,16 +81,11 @@ spec fn goes_on_from(past: Past, decision: Decision, family: Family, policy: Pol
     }
 }
 
-// Only a summary with no rule may fall below an earlier line, and only one that held a series that
-// has left.
+// No line falls below an earlier one, unless that may be left out.
 spec fn keeps_rising(reduced: Reduced, past: Past, family: Family, policy: Policy) -> Bool {
-  any left_out: Written {
+  any left_out: MetricKeys {
     has_not_fallen(reduced.metrics, past.written(), Set.of(reduced.removed), left_out)
-      and every written in left_out {
-        family.kind() == :summary
-          and policy.rule_for(family.name) is none
-          and held_a_leaver(written, past, family.metrics)
-      }
+      and may_leave_out(left_out, past, family, policy)
   }
 }
 
@@ -156,14 +152,9 @@ fn carry_over(edit reduced: Reduced, family: Family, policy: Policy, past: Past)
 
   claim if is_tame(family.metrics, past) { keeps_rising(reduced, past, family, policy) }
 
-  // A summary can lose unwanted labels with no rule, but then one series mustn't be added to
-  // another, as it would be if a series that has left were carried into a line.
-  lacks_a_rule = family.kind() == :summary and policy.rule_for(family.name) is none
-  left_out: Written = if lacks_a_rule { holding_leavers(past, family.metrics) } else { Set() }
-
   spec sums = reduced.metrics
   removed = Set.of(reduced.removed)
-  carried = carry(edit reduced.metrics, family, removed, past, left_out)
+  carried = carry(edit reduced.metrics, family, removed, Baseline.new(family, policy, past))
 
   spec rule = if family.kind() is :counter | :histogram {
     Rule.sum
