@@ -7,7 +7,7 @@ must only panic explicitly
 import ./src/decision { decide }
 import ./src/family { Family }
 import ./src/history as histories { History, Past }
-import ./src/page as pages
+import ./src/page as pages { BadPage }
 import ./src/policy { Policy }
 import ./src/report { FamilyReport }
 import ./src/scrape { Verdict, judge, remember }
@@ -33,10 +33,13 @@ export fn reduce(page: [u8], policy: Policy) -> Reduction fails Problem {
   // Only a bad policy or an unreadable page is refused, and any other page is reduced whole.
   claim succeeds == (policy.check() succeeds and pages.parse(page) succeeds)
   claim if succeeds {
-    pages.parse(page) returns families and is_reduction(result, families, policy)
+    pages.parse(page) returns families and is_reduction(result, families, policy, none)
   }
 
-  reduce_families(read_input(page, policy, needs_last_newline: false), policy)
+  policy.check() catch bad { fail :bad_policy("{bad}") }
+  families = pages.parse(page) catch bad { fail unreadable(bad) }
+  (reduction, _) = reduce_families(families, policy, earlier: none)
+  reduction
 }
 
 // Reduces one of a service's pages, which have to come in order. The first has an empty history.
@@ -50,72 +53,51 @@ export fn reduce_with_history(page: [u8], policy: Policy, history: [u8]) -> Scra
   claim if succeeds {
     pages.parse(page) returns families
       and histories.decode(history) is some(earlier)
-      and is_reduction_after(result.reduction, families, policy, earlier)
-      and result.history == histories.encode(reduce_after(families, policy, earlier).1)
+      and is_reduction(result.reduction, families, policy, earlier)
+      and result.history == histories.encode(reduce_families(families, policy, earlier).1)
   }
 
-  families = read_input(page, policy, needs_last_newline: true)
+  policy.check() catch bad { fail :bad_policy("{bad}") }
+  families = pages.parse_complete(page) catch bad { fail unreadable(bad) }
   earlier = histories.decode(history) else fail :bad_history
-  (reduction, next) = reduce_after(families, policy, earlier)
+  (reduction, next) = reduce_families(families, policy, earlier)
   Scrape { reduction, history: histories.encode(next) }
 }
 
-fn read_input(page: [u8], policy: Policy, needs_last_newline: Bool) -> List<Family> fails Problem {
-  from page
-
-  policy.check() catch bad { fail :bad_policy("{bad}") }
-  {
-    if needs_last_newline { pages.check_ending(page) }
-    pages.parse(page)
-  } catch bad {
-    fail :bad_page(PageProblem { line_number: bad.line_number, message: bad.mistake.message })
-  }
+fn unreadable(bad: BadPage) -> Problem {
+  :bad_page(PageProblem { line_number: bad.line_number, message: bad.mistake.message })
 }
 
-fn reduce_families(families: [Family], policy: Policy) -> Reduction {
+// Also returns the next history. That's left empty if the caller keeps none, since it would take as
+// much memory as the page does.
+fn reduce_families(
+  families: [Family],
+  policy: Policy,
+  earlier: read History?,
+) -> (Reduction, History) {
+  from families, earlier
+
   // Every family is reported, and is within its allowance unless the report says that it's
   // withheld.
-  claim result.families.size == families.size
-  claim every i, family in families { is_accounted_for(family, result.families[i], policy) }
+  claim result.0.families.size == families.size
+  claim every i, family in families { is_accounted_for(family, result.0.families[i], policy) }
 
-  // The page and the reports come from the same decisions.
-  claim is_reduction(result, families, policy)
-
-  var output = "", reports = List<FamilyReport>()
-  for done, family in families {
-    invariant output.bytes == page_text(families[..done], policy)
-    invariant are_reports(reports, families[..done], policy)
-
-    decided = decide(family, policy)
-    write.add_family(edit output, family, decided)
-    reports.push(report.describe(family, policy.allowance_for(family.name), decided))
-  }
-
-  Reduction { page: output, explanation: report.explain(reports), families: reports }
-}
-
-// Also returns the next history.
-fn reduce_after(families: [Family], policy: Policy, earlier: History) -> (Reduction, History) {
-  from families, earlier
-  claim is_reduction_after(result.0, families, policy, earlier)
-  claim is_history_of(result.1, families, policy, earlier)
+  // The page, the reports and the next history come from the same verdicts.
+  claim is_reduction(result.0, families, policy, earlier)
+  claim if earlier is some(known) { is_history_of(result.1, families, policy, known) }
 
   var output = "", reports = List<FamilyReport>(), next = History {}
   for done, family in families {
-    invariant output.bytes == page_text_after(families[..done], policy, earlier)
-    invariant are_reports_after(reports, families[..done], policy, earlier)
-    invariant is_history_of(next, families[..done], policy, earlier)
+    invariant output.bytes == page_text(families[..done], policy, earlier)
+    invariant are_reports(reports, families[..done], policy, earlier)
+    invariant if earlier is some(known) { is_history_of(next, families[..done], policy, known) }
 
-    past = earlier.families.get(family.name)
+    past = earlier?.families.get(family.name)
     verdict = judge(family, policy, past)
     write.add_family(edit output, family, verdict.decision)
-    reports.push(FamilyReport {
-      ..report.describe(family, policy.allowance_for(family.name), verdict.decision),
-      carried: "{verdict.carried}",
-      started_afresh: verdict.started_afresh,
-    })
+    reports.push(report.describe(family, policy.allowance_for(family.name), verdict))
 
-    if remember(family, verdict.decision, past) is some(kept) {
+    if earlier is not none and remember(family, verdict.decision, past) is some(kept) {
       next.families.put(family.name, kept)
     }
   }
@@ -129,62 +111,43 @@ spec fn is_accounted_for(family: Family, account: FamilyReport, policy: Policy) 
       or account.series_after <= policy.allowance_for(family.name))
 }
 
+// With no history, a family gets what `decide` says, and is neither marked nor carries anything.
+spec fn verdict_on(family: Family, policy: Policy, earlier: read History?) -> Verdict {
+  known = earlier else return Verdict { decision: decide(family, policy) }
+  judge(family, policy, known.families.get(family.name))
+}
+
 // The page holds what was decided for each family, in order, and nothing else. The reports say so.
-spec fn is_reduction(reduction: Reduction, families: [Family], policy: Policy) -> Bool {
-  reduction.page.bytes == page_text(families, policy)
-    and are_reports(reduction.families, families, policy)
-    and reduction.explanation == report.explain(reduction.families)
-}
-
-spec fn page_text(families: [Family], policy: Policy) -> [u8] {
-  families.flat_map(family => write.family_text(family, decide(family, policy)))
-}
-
-spec fn are_reports(reports: [FamilyReport], families: [Family], policy: Policy) -> Bool {
-  reports.size == families.size and every i, family in families {
-    reports[i].is_true_of(family, policy.allowance_for(family.name), decide(family, policy))
-      and reports[i].carried == "0"
-      and not reports[i].started_afresh
-  }
-}
-
-spec fn verdict_on(family: Family, policy: Policy, earlier: History) -> Verdict {
-  judge(family, policy, earlier.families.get(family.name))
-}
-
-// As `is_reduction`, for a page that has a history.
-spec fn is_reduction_after(
+spec fn is_reduction(
   reduction: Reduction,
   families: [Family],
   policy: Policy,
-  earlier: History,
+  earlier: read History?,
 ) -> Bool {
-  reduction.page.bytes == page_text_after(families, policy, earlier)
-    and are_reports_after(reduction.families, families, policy, earlier)
+  reduction.page.bytes == page_text(families, policy, earlier)
+    and are_reports(reduction.families, families, policy, earlier)
     and reduction.explanation == report.explain(reduction.families)
 }
 
-spec fn page_text_after(families: [Family], policy: Policy, earlier: History) -> [u8] {
+spec fn page_text(families: [Family], policy: Policy, earlier: read History?) -> [u8] {
   families.flat_map(
     family => write.family_text(family, verdict_on(family, policy, earlier).decision)
   )
 }
 
-spec fn are_reports_after(
+spec fn are_reports(
   reports: [FamilyReport],
   families: [Family],
   policy: Policy,
-  earlier: History,
+  earlier: read History?,
 ) -> Bool {
   reports.size == families.size and every i, family in families {
-    tells_of(reports[i], family, policy, verdict_on(family, policy, earlier))
+    reports[i].is_true_of(
+      family,
+      policy.allowance_for(family.name),
+      verdict_on(family, policy, earlier),
+    )
   }
-}
-
-spec fn tells_of(account: FamilyReport, family: Family, policy: Policy, verdict: Verdict) -> Bool {
-  account.is_true_of(family, policy.allowance_for(family.name), verdict.decision)
-    and account.carried.bytes == verdict.carried.spelling()
-    and account.started_afresh == verdict.started_afresh
 }
 
 // The history has what's remembered of each of the page's families, and nothing else.

@@ -41,16 +41,25 @@ pub fn parse(page: [u8]) -> List<Family> fails BadPage {
   finished
 }
 
-// Refuses a page that doesn't end with a newline, at its last line unless an earlier one is bad.
-pub fn check_ending(page: [u8]) fails BadPage {
-  claim succeeds == (page.last() == '\n')
+// As `parse`, but a page that doesn't end with a newline may be a broken download, and is refused
+// at its last line. Any other mistake is reported ahead of that.
+pub fn parse_complete(page: [u8]) -> List<Family> fails BadPage {
+  claim succeeds == (page.last() == '\n' and parse(page) succeeds)
+  claim if succeeds { identical(result, parse(page)) }
 
-  if page.last() == '\n' { return }
+  families = parse(without_broken_end(page))
+  if page.last() != '\n' {
+    fail BadPage { line_number: page.split('\n').count(), mistake: :cut_short }
+  }
 
-  // Bad UTF-8 is looked for first, so a character that's cut in two would hide an earlier mistake.
-  last_line_at = if page.find_last('\n') is some(at) { at + 1 } else { 0 }
-  _ = parse(if page.utf8() is none { page[..last_line_at] } else { page })
-  fail BadPage { line_number: page.split('\n').count(), mistake: :cut_short }
+  families
+}
+
+// `parse` looks for bad UTF-8 first, so a character that's cut in two would hide an earlier
+// mistake. An unfinished last line is therefore dropped from a page that isn't UTF-8.
+fn without_broken_end(page: [u8]) -> [u8] {
+  if page.last() == '\n' or page.utf8() is not none { return page }
+  page[..if page.find_last('\n') is some(at) { at + 1 } else { 0 }]
 }
 
 fn first_invalid_line(page: [u8]) -> Size {

@@ -1,7 +1,8 @@
 // Says what became of each family, as data for a program and in words for a person.
 
-import ./decision { Decision, Reason }
+import ./decision { Reason }
 import ./family { Family, add_counts, count_readings, series_in }
+import ./scrape { Verdict }
 import ./syntax { Kind }
 
 // `reduced` has the labels that were removed.
@@ -23,12 +24,11 @@ pub data FamilyReport {
   started_afresh: Bool = false,
 }
 
-pub fn describe(family: Family, allowance: Int, decision: Decision) -> FamilyReport {
-  claim result.is_true_of(family, allowance, decision)
-  claim result.carried == "0" and not result.started_afresh
+pub fn describe(family: Family, allowance: Int, verdict: Verdict) -> FamilyReport {
+  claim result.is_true_of(family, allowance, verdict)
 
   series_before = family.sample_lines.size
-  (series_after, outcome) = match decision {
+  (series_after, outcome) = match verdict.decision {
     :unchanged => (series_before, Outcome.unchanged)
     :reduced(reduced) => {
       (count_readings(reduced.metrics), Outcome.reduced(reduced.removed.map(label => copy label)))
@@ -43,7 +43,9 @@ pub fn describe(family: Family, allowance: Int, decision: Decision) -> FamilyRep
     series_before,
     series_after,
     outcome,
-    ran_out_of_steps: decision is :reduced(reduced) and reduced.ran_out_of_steps,
+    ran_out_of_steps: verdict.decision is :reduced(reduced) and reduced.ran_out_of_steps,
+    carried: if verdict.carried is some(amount) { "{amount}" } else { "0" },
+    started_afresh: verdict.started_afresh,
   }
 }
 
@@ -51,14 +53,20 @@ pub spec fn FamilyReport.is_true_of(
   self,
   family: Family,
   allowance: Int,
-  decision: Decision,
+  verdict: Verdict,
 ) -> Bool {
   @name == family.name
     and @kind == (family.declared_kind else :untyped)
     and @allowance == allowance
     and @series_before == family.sample_lines.size
-    and @ran_out_of_steps == (decision is :reduced(made) and made.ran_out_of_steps)
-    and match decision {
+    and @ran_out_of_steps == (verdict.decision is :reduced(made) and made.ran_out_of_steps)
+    and (if verdict.carried is some(amount) {
+      @carried.bytes == amount.spelling()
+    } else {
+      @carried == "0"
+    })
+    and @started_afresh == verdict.started_afresh
+    and match verdict.decision {
       :unchanged => @outcome is :unchanged and @series_after == @series_before
       :reduced(reduced) => {
         @outcome is :reduced(removed)

@@ -18,7 +18,8 @@ import ./policy { Policy, Rule }
 
 pub data Verdict {
   decision: Decision,
-  carried: Number = number.zero(),
+  // How far its lines are beyond the page's sums. It's none unless totals went on from a history.
+  carried: Number? = none,
   started_afresh: Bool = false,
 }
 
@@ -29,7 +30,7 @@ pub fn judge(family: Family, policy: Policy, past: read Past?) -> Verdict {
 
   // With no history, afresh or withheld, a family gets the answer that it would without one.
   claim if past is none or result.started_afresh or result.decision is :withheld(_) {
-    identical(result.decision, decide(family, policy)) and result.carried.amount() == 0
+    identical(result.decision, decide(family, policy)) and result.carried is none
   }
 
   claim if past is none or result.decision is :withheld(_) { not result.started_afresh }
@@ -92,7 +93,7 @@ spec fn keeps_rising(reduced: Reduced, past: Past, family: Family, policy: Polic
 // Carrying is the only way that what's written may differ from the page.
 spec fn differs_only_by_carrying(verdict: Verdict, family: Family, policy: Policy) -> Bool {
   entries = family.metrics.entry_list()
-  carried = verdict.carried.amount()
+  carried = verdict.carried?.amount() else 0
   :reduced(reduced) = verdict.decision else return carried == 0
   match family.kind() {
     :counter => if are_finite(entries) {
