@@ -131,8 +131,7 @@ fn remove_labels(family: Family, policy: Policy, gone: [Str]) -> Reduced fails R
     return remove_without_combining(family, policy, gone) else fail reason
   }
 
-  spec var searched = family.metrics
-  choice = if gone.is_empty() {
+  Choice { removed, ran_out_of_steps } = if gone.is_empty() {
     choose_labels(family.metrics, family.name, policy)
   } else {
     rest = merge(family.metrics, Set.of(gone), rule) else fail :bounds_differ(:to_lose_unwanted)
@@ -142,26 +141,18 @@ fn remove_labels(family: Family, policy: Policy, gone: [Str]) -> Reduced fails R
       return Reduced { removed: copy gone, metrics: rest, ran_out_of_steps: false }
     }
 
-    // More are chosen as if the page had come without those labels.
-    proof merging_keeps_parts(family.metrics, rest, Set.of(gone))
-    proof candidates_of_the_rest(rest, family, policy, gone, Set.of(gone))
-    spec searched = rest
-    choose_labels(rest, family.name, policy)
+    choose_more_labels(rest, family, policy, gone)
   }
-
-  spec chosen = choice
 
   // This starts from the page again, and not from `rest`, so that each value is combined in one
   // step from the page's own lines. That's what the claims about totals are proved of.
-  removed = gone + choice.removed
   metrics = merge(family.metrics, Set.of(removed), rule) else {
     panic("the search only chooses labels that leave matching parts")
   }
 
   proof merging_adds_no_label(family.metrics, metrics, Set.of(removed))
-  proof choosing_from_the_rest(chosen, searched, family, policy, gone, removed)
   if not is_in_float_range(metrics) { fail :out_of_range }
-  Reduced { removed, metrics, ran_out_of_steps: choice.ran_out_of_steps }
+  Reduced { removed, metrics, ran_out_of_steps }
 }
 
 // A family with no rule that it can use may still lose unwanted labels, if no two of its metrics
@@ -203,6 +194,42 @@ fn choose_labels(metrics: Metrics, family: Str, policy: Policy) -> Choice fails 
   search.choose(metrics, candidates, allowance, policy.max_search_steps) catch obstacle {
     fail reason_for(obstacle)
   }
+}
+
+// `rest` is the family without the labels in `gone`. More are chosen as if the page had come like
+// that, and are listed after those.
+fn choose_more_labels(rest: Metrics, family: Family, policy: Policy, gone: [Str]) -> Choice
+    fails Reason {
+  from rest, gone
+  proved require Set.of(gone) returns _ and is_rest_of(rest, family, Set.of(gone))
+  claim if succeeds {
+    result.removed.size >= gone.size and result.removed[..gone.size] == gone
+  }
+
+  claim if succeeds {
+    every label in result.removed { gone.has(label) or policy.is_removable(family.name, label) }
+  }
+
+  claim if succeeds {
+    if Set.of(result.removed) returns _ {
+      fits(family.metrics, result.removed, policy.allowance_for(family.name))
+        and are_all_needed(
+          result.removed, result.ran_out_of_steps, family.metrics, family.name, policy, gone,
+        )
+    }
+  }
+
+  claim if fails reason {
+    stops_the_search(reason, family.metrics, family.name, policy, gone)
+  }
+
+  proof merging_keeps_parts(family.metrics, rest, Set.of(gone))
+  proof candidates_of_the_rest(rest, family, policy, gone, Set.of(gone))
+  more = choose_labels(rest, family.name, policy)
+  spec chosen = more
+  removed = gone + more.removed
+  proof choosing_from_the_rest(chosen, rest, family, policy, gone, removed)
+  Choice { removed, ran_out_of_steps: more.ran_out_of_steps }
 }
 
 fn reason_for(obstacle: Obstacle) -> Reason {

@@ -72,20 +72,17 @@ proof fn choosing_from_the_rest(
   removed: [Str],
 ) {
   require removed == gone + more.removed
-  require Set.of(more.removed) returns _ and Set.of(removed) returns _
-  require if gone.size == 0 {
-    identical(rest, family.metrics)
-  } else {
-    Set.of(gone) returns _ and is_rest_of(rest, family, Set.of(gone))
-  }
-
+  require Set.of(more.removed) returns _
+  require Set.of(gone) returns _ and is_rest_of(rest, family, Set.of(gone))
   require fits(rest, more.removed, policy.allowance_for(family.name))
   require are_all_needed(more.removed, more.ran_out_of_steps, rest, family.name, policy, [])
 
-  claim fits(family.metrics, removed, policy.allowance_for(family.name))
-  claim are_all_needed(removed, more.ran_out_of_steps, family.metrics, family.name, policy, gone)
+  claim if Set.of(removed) returns _ {
+    fits(family.metrics, removed, policy.allowance_for(family.name))
+      and are_all_needed(removed, more.ran_out_of_steps, family.metrics, family.name, policy, gone)
+  }
 
-  if gone.size > 0 {
+  if Set.of(removed) returns _ {
     (first, second, both) = (Set.of(gone), Set.of(more.removed), Set.of(removed))
     merge.counting_in_two_steps(family.metrics.entry_list(), first, rest, second, both)
     merging_keeps_parts(family.metrics, rest, first)
