@@ -1,7 +1,5 @@
 import ./src/policy { FamilyPolicy, Rule }
-
-// The tests write ' for " in label values, which makes the pages easier to read.
-fn page_of(lines: [Str]) -> Text { lines.map(line => line.replace("'", "\"") + "\n").join("") }
+import ./tests/pages as samples { combined, page_of, without_u }
 
 test "a family that fits keeps its lines exactly as they were" {
   page = page_of([
@@ -179,15 +177,6 @@ test "le and quantile stay, in a family of any type" {
     == :withheld(if adds_quantiles { :summed_quantiles } else { :too_many_series(2) })
 }
 
-// What becomes of a family `m` of two lines, when it's allowed one: that line, or why there's none.
-fn combined(kind: Str, rule: Rule?, first: Str, second: Str) -> Text {
-  families = Map.of_pairs<Text, FamilyPolicy>([("m", FamilyPolicy { rule })])
-  policy = Policy { allowance: 1, removable: ["u"], families }
-  reduction = reduce(page_of(["# TYPE m {kind}", first, second]), policy)
-  if reduction.page.lines() is [_, line] { return line }
-  reduction.explanation.cut_text("withheld, because ").1?.trim() else panic("nothing was withheld")
-}
-
 test "other readings combine only under a declared rule" {
   kind = each("gauge", "untyped")
   expect combined(kind, :sum, `m{u='a'} 2`, `m{u='b'} -5`) == "m -3"
@@ -268,41 +257,36 @@ test "buckets with different boundaries aren't added, even if no TYPE line says 
   expect reduction.families[0].outcome == :withheld(:bounds_differ(:to_fit))
 }
 
-// The page that's left of a family `rpc` when it may lose `pod`, or why it's withheld.
-fn without_pods(lines: [Str], allowance: Int, rule: Rule?) -> Text {
-  families = Map.of_pairs<Text, FamilyPolicy>([("rpc", FamilyPolicy { rule })])
-  reduction = reduce(page_of(lines), Policy { allowance, removable: ["pod"], families })
-  if reduction.families[0].outcome is :withheld(reason) { "{reason}" } else { reduction.page }
-}
-
 test "quantiles aren't added, even if no TYPE line says summary" {
-  (a, b) = (`rpc{pod='a',quantile='0.9'} 1`, `rpc{pod='b',quantile='0.9'} 2`)
-  expect without_pods([a, b], 1, :sum) == "summed_quantiles"
-  expect without_pods([`# TYPE rpc counter`, a, b], 1, none) == "summed_quantiles"
-  expect without_pods([`# TYPE rpc counter`, a, b], 1, :max) == "summed_quantiles"
-  expect without_pods([a, b], 1, :max) == page_of([`rpc{quantile='0.9'} 2`])
-  expect without_pods([a, b], 2, :sum) == page_of([a, b])
+  (a, b) = (`m{u='a',quantile='0.9'} 1`, `m{u='b',quantile='0.9'} 2`)
+  expect without_u([a, b], 1, :sum) == "its rule is sum, and quantiles can't be added"
+  expect without_u([`# TYPE m counter`, a, b], 1, none)
+    == "it's a counter, and quantiles can't be added"
+  expect without_u([`# TYPE m counter`, a, b], 1, :max)
+    == "it's a counter, and quantiles can't be added"
+  expect without_u([a, b], 1, :max) == page_of([`m{quantile='0.9'} 2`])
+  expect without_u([a, b], 2, :sum) == page_of([a, b])
 }
 
 test "a gauge's quantiles are combined only where they match" {
   lines: List<Str> = [
-    `# TYPE rpc gauge`,
-    `rpc{pod='a',quantile='0.5'} 8`,
-    `rpc{pod='a',quantile='0.9'} 9`,
-    `rpc{pod='b',quantile='0.5'} 1`,
+    `# TYPE m gauge`,
+    `m{u='a',quantile='0.5'} 8`,
+    `m{u='a',quantile='0.9'} 9`,
+    `m{u='b',quantile='0.5'} 1`,
   ]
-  expect without_pods(lines + [`rpc{pod='b',quantile='0.99'} 2`], 3, :max)
-    == "bounds_differ(to_fit)"
-  expect without_pods(lines + [`rpc{pod='b',quantile='0.90'} 2`], 3, :max)
-    == page_of([`# TYPE rpc gauge`, `rpc{quantile='0.5'} 8`, `rpc{quantile='0.9'} 9`])
+  expect without_u(lines + [`m{u='b',quantile='0.99'} 2`], 3, :max)
+    == "it only fits if series with different buckets or quantiles are combined"
+  expect without_u(lines + [`m{u='b',quantile='0.90'} 2`], 3, :max)
+    == page_of([`# TYPE m gauge`, `m{quantile='0.5'} 8`, `m{quantile='0.9'} 9`])
 }
 
 test "quantile is an ordinary label if it isn't a number, or if the line is a bucket" {
-  expect without_pods([`rpc{pod='a',quantile='high'} 1`, `rpc{pod='b',quantile='high'} 2`], 1, :sum)
-    == page_of([`rpc{quantile='high'} 3`])
+  expect without_u([`m{u='a',quantile='high'} 1`, `m{u='b',quantile='high'} 2`], 1, :sum)
+    == page_of([`m{quantile='high'} 3`])
 
-  (a, b) = (`rpc{pod='a',le='1',quantile='0.9'} 1`, `rpc{pod='b',le='1.0',quantile='0.9'} 2`)
-  expect without_pods([a, b], 1, :sum) == page_of([`rpc{quantile='0.9',le='1'} 3`])
+  (a, b) = (`m{u='a',le='1',quantile='0.9'} 1`, `m{u='b',le='1.0',quantile='0.9'} 2`)
+  expect without_u([a, b], 1, :sum) == page_of([`m{quantile='0.9',le='1'} 3`])
 }
 
 test "a histogram that fits isn't withheld for having many labels" {

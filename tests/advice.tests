@@ -6,12 +6,12 @@ import /reducer { reduce }
 import /src/policy { FamilyPolicy, Policy }
 import ./cases { Family, draw_case }
 import ./model { own_policy }
+import ./pages { why_withheld }
 
-// Returns the words after "because" when the family has this policy of its own, or else nothing.
-fn cause(family: Family, take policy: Policy, own: FamilyPolicy) -> Text {
+// Why the family is withheld when it has this policy of its own, or nothing if it isn't.
+fn cause_under(family: Family, take policy: Policy, own: FamilyPolicy) -> Text {
   policy.families[family.name] = own
-  explanation = reduce((family.headers + family.lines).join("\n"), policy).explanation
-  explanation.cut_text("withheld, because ").1?.trim() else ""
+  why_withheld(reduce((family.headers + family.lines).join("\n"), policy)) else ""
 }
 
 test "a cause goes away when what it blames is changed, and not otherwise" (seed: u64) {
@@ -20,9 +20,9 @@ test "a cause goes away when what it blames is changed, and not otherwise" (seed
     case = draw_case(edit rng)
     for family in case.families {
       own = own_policy(family, case.policy)
-      given = cause(family, case.policy, own)
-      with_room = cause(family, case.policy, FamilyPolicy { ..own, allowance: 1_000_000 })
-      under_max = cause(family, case.policy, FamilyPolicy { ..own, rule: :max })
+      given = cause_under(family, case.policy, own)
+      with_room = cause_under(family, case.policy, FamilyPolicy { ..own, allowance: 1_000_000 })
+      under_max = cause_under(family, case.policy, FamilyPolicy { ..own, rule: :max })
 
       if given.contains("only fits") or given.contains("still make") { expect with_room == "" }
       if given.contains("rule") { expect not under_max.contains("rule") }
@@ -31,7 +31,7 @@ test "a cause goes away when what it blames is changed, and not otherwise" (seed
       if given.contains("unwanted") {
         expect with_room == given and under_max == given
         all_wanted = Policy { ..case.policy, unwanted: [] }
-        expect not cause(family, all_wanted, FamilyPolicy { ..own, unwanted: [] })
+        expect not cause_under(family, all_wanted, FamilyPolicy { ..own, unwanted: [] })
           .contains("unwanted")
       }
     }

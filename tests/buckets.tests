@@ -5,6 +5,7 @@ import random { Rng }
 import /reducer { reduce }
 import /src/policy { FamilyPolicy, Policy }
 import /src/syntax
+import ./pages { label }
 
 data Pod { zone: Int, bounds: List<Int>, observations: List<Int> }
 
@@ -15,10 +16,6 @@ fn draw_pod(edit rng: Rng) -> Pod {
 }
 
 fn Pod.count_up_to(self, bound: Int) -> Int { @observations.count(each => each <= bound) }
-
-fn label(sample: syntax.Sample, name: Str) -> Int? {
-  (try sample.labels.first_where(each => each.name == name)).value.to_int()
-}
 
 test "a reduced bucket counts every observation up to its boundary, under any type" (seed: u64) {
   var rng = random.new(seed)
@@ -41,8 +38,8 @@ test "a reduced bucket counts every observation up to its boundary, under any ty
     reduction = reduce(header + lines, policy)
     for line in reduction.page.lines() {
       :sample(sample) = syntax.parse_line(line) else continue
-      bound = label(sample, "le") else panic("a bucket lost its boundary")
-      sources = pods.filter(pod => pod.zone == (label(sample, "zone") else pod.zone))
+      bound = label(sample, "le")?.to_int() else panic("a bucket lost its boundary")
+      sources = pods.filter(pod => pod.zone == (label(sample, "zone")?.to_int() else pod.zone))
       expect "{sample.value}" == "{sources.sum(pod => pod.count_up_to(bound))}"
     }
 

@@ -1,7 +1,8 @@
 // The ticket's cases for values that go on from one page to the next, and some odd ones.
 
 import /src/policy { Policy }
-import ./collector { Collector, counter, histogram, plain }
+import ./collector { Collector }
+import ./pages { counter, histogram, plain, summary }
 
 fn Collector.carried(self) -> Text { @reports[0].carried }
 
@@ -92,16 +93,14 @@ test "a gauge or an untyped family carries nothing" {
   expect collector.scrape(plain(kind, "g", "a 6")) == "g 6" and collector.carried() == "0"
 }
 
-fn summary(user: Str, quantile: Int, sum: Int, count: Int) -> Text {
-  "# TYPE s summary\ns\{user=\"{user}\",quantile=\"0.9\"} {quantile}\n"
-    + "s_sum\{user=\"{user}\"} {sum}\ns_count\{user=\"{user}\"} {count}\n"
-}
-
 test "a summary's sum and count are carried, and its quantiles aren't" {
   var collector = Collector { policy: Policy { allowance: 3, removable: ["user"] } }
   collector.set_rule("s", :max)
-  expect collector.values(summary("a", 8, 20, 4) + summary("b", 9, 30, 5)) == "9 50 9"
-  expect collector.values(summary("a", 2, 22, 5)) == "2 52 10" and collector.carried() == "5"
+  expect collector.values(
+    summary("a", 4, sum: 20, quantile: 8) + summary("b", 5, sum: 30, quantile: 9)
+  ) == "9 50 9"
+  expect collector.values(summary("a", 5, sum: 22, quantile: 2)) == "2 52 10"
+    and collector.carried() == "5"
 }
 
 test "protecting a lost label withholds the family, or starts it afresh" {

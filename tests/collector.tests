@@ -1,4 +1,4 @@
-// Plays a collector that scrapes one service, and builds short pages for it.
+// Plays a collector that scrapes one service.
 
 import /reducer { reduce_with_history }
 import /src/policy { FamilyPolicy, Policy, Rule }
@@ -26,28 +26,4 @@ pub fn Collector.scrape(edit self, page: Str) -> Text {
 
 pub fn Collector.set_rule(edit self, name: Str, rule: Rule?) {
   @policy.families[name] = FamilyPolicy { rule }
-}
-
-// "a 5, b/200 7" gives user a the value 5, and user b with code 200 the value 7.
-pub fn plain(kind: Str, name: Str, series: Str) -> Text {
-  var page = "# TYPE {name} {kind}\n"
-  for item in series.split(',') {
-    [who, value] = item.words().list() else continue
-    (user, code) = who.cut('/')
-    page.add("{name}\{user=\"{user}\",code=\"{code else ""}\"} {value}\n")
-  }
-
-  page
-}
-
-pub fn counter(series: Str) -> Text { plain("counter", "c", series) }
-
-// One user's lines of the histogram h. The values are its two buckets, its sum and its count.
-pub fn histogram(user: Str, values: Str, bound: Str = "1") -> Text {
-  [low, all, sum, count] = values.words().list() else panic("a histogram has four values")
-  "# TYPE h histogram\n"
-    + "h_bucket\{user=\"{user}\",le=\"{bound}\"} {low}\n"
-    + "h_bucket\{user=\"{user}\",le=\"+Inf\"} {all}\n"
-    + "h_sum\{user=\"{user}\"} {sum}\n"
-    + "h_count\{user=\"{user}\"} {count}\n"
 }

@@ -4,7 +4,8 @@ import random
 import /reducer { reduce, reduce_with_history }
 import /src/policy { Policy }
 import ./cases { draw_case }
-import ./collector { Collector, counter, histogram, plain }
+import ./collector { Collector }
+import ./pages { counter, histogram, plain }
 
 test "an empty history gives the answer of the call that has none" (seed: u64) {
   var rng = random.new(seed)

@@ -5,6 +5,7 @@ import random { Rng }
 import /reducer { reduce }
 import /src/policy { FamilyPolicy, Policy, Rule }
 import /src/syntax
+import ./pages { label }
 
 // Each pod has 100 observations, in rising order.
 data Pod { zone: Int, percents: List<Int>, observations: List<Int> }
@@ -14,10 +15,6 @@ fn draw_pod(edit rng: Rng) -> Pod {
   percents: List<Int> = [50, 90 + if rng.chance(0.2) { rng.below(3) } else { zone }]
   slowest = 1 + rng.below(1000)
   Pod { zone, percents, observations: List.filled_by(100, _ => 1 + rng.below(slowest)).sorted() }
-}
-
-fn label(sample: syntax.Sample, name: Str) -> Str? {
-  (try sample.labels.first_where(each => each.name == name)).value
 }
 
 test "a reduced quantile is the least or greatest of its pods', under any type" (seed: u64) {

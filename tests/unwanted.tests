@@ -3,10 +3,8 @@
 import codec
 import /reducer { reduce, reduce_with_history }
 import /src/policy { FamilyPolicy, Policy, Rule }
-import ./collector { Collector, counter, histogram, plain }
-
-// These pages have ' for ", and "; " between their lines.
-fn page_of(lines: Str) -> Text { lines.replace("'", "\"").replace("; ", "\n") + "\n" }
+import ./collector { Collector }
+import ./pages { counter, histogram, page_of, plain, summary }
 
 fn without_user() -> Collector {
   Collector { policy: Policy { allowance: 10, unwanted: ["user"] } }
@@ -32,7 +30,7 @@ test "a star or a name that no label could have can't be unwanted" {
 test "a family that fits loses an unwanted label, unless it has no value for it" {
   var collector = without_user()
   page = counter("a/200 5, b/200 7")
-    + page_of(`c{code='200'} 1; c{user='a',code='500'} 2; up{job='x',user=''} 1.0`)
+    + page_of([`c{code='200'} 1`, `c{user='a',code='500'} 2`, `up{job='x',user=''} 1.0`])
   expect first(edit collector, page) == `c{code='200'} 13; c{code='500'} 2; up{job='x',user=''} 1.0`
   expect collector.explained == "c (4 series, allowance 10): reduced to 2 by removing user"
   expect collector.reports[1].outcome == :unchanged
@@ -41,24 +39,32 @@ test "a family that fits loses an unwanted label, unless it has no value for it"
 test "a family's list adds to the policy's, and it's reduced even if it has as many series" {
   var collector = without_user()
   collector.policy.families["c"] = FamilyPolicy { unwanted: ["pod"] }
-  page = page_of(`# TYPE c counter; c{pod='p'} 1.5e3`)
-    + page_of(`# TYPE d counter; d{pod='p',user='a'} 1; d{pod='q',user='a'} 2`)
+  page = page_of([
+    `# TYPE c counter`,
+    `c{pod='p'} 1.5e3`,
+    `# TYPE d counter`,
+    `d{pod='p',user='a'} 1`,
+    `d{pod='q',user='a'} 2`,
+  ])
   expect first(edit collector, page) == `c 1500; d{pod='p'} 1; d{pod='q'} 2`
   expect collector.explained.lines() == [
     "c (1 series, allowance 10): reduced to 1 by removing pod",
     "d (2 series, allowance 10): reduced to 2 by removing user",
   ]
 
-  expect first(edit collector, page_of(`# TYPE c counter; c{pod='p',user='a'} 1`)) == "c 1"
+  expect first(edit collector, page_of([`# TYPE c counter`, `c{pod='p',user='a'} 1`])) == "c 1"
   collector.policy.unwanted = []
-  expect first(edit collector, page_of(`# TYPE c counter; c{pod='p',user='a'} 1`))
+  expect first(edit collector, page_of([`# TYPE c counter`, `c{pod='p',user='a'} 1`]))
     == `c{user='a'} 1`
 }
 
 test "unwanted labels take no steps, and more are chosen from the rest" {
-  page = page_of(`# TYPE c counter; c{user='a',pod='p',path='/x',code='200'} 1`) + page_of(
-    `c{user='b',pod='q',path='/y',code='200'} 2; c{user='b',pod='q',path='/y',code='500'} 4`
-  )
+  page = page_of([
+    `# TYPE c counter`,
+    `c{user='a',pod='p',path='/x',code='200'} 1`,
+    `c{user='b',pod='q',path='/y',code='200'} 2`,
+    `c{user='b',pod='q',path='/y',code='500'} 4`,
+  ])
   policy = Policy { allowance: 3, unwanted: ["user", "pod"], removable: ["path", "code"] }
 
   var collector = Collector { policy: Policy { ..policy, max_search_steps: each(0, 1, 256) } }
@@ -89,7 +95,7 @@ test "histograms are added without an unwanted label, but only if their boundari
 test "boundaries that would meet without an unwanted label aren't blamed on the allowance" {
   allowance = each(1, 10, 1_000_000)
   var collector = Collector { policy: Policy { allowance, unwanted: ["pod"] } }
-  page = page_of(`# TYPE h histogram; h_bucket{pod='a',le='1'} 1; h_bucket{pod='b',le='2'} 1`)
+  page = page_of([`# TYPE h histogram`, `h_bucket{pod='a',le='1'} 1`, `h_bucket{pod='b',le='2'} 1`])
   expect first(edit collector, page) == ""
   expect collector.explained
     == "h (2 series, allowance {allowance}): withheld, because it can't lose its unwanted labels "
@@ -123,15 +129,15 @@ test "a family is withheld if it has a label that's both unwanted and protected"
 }
 
 test "le and quantile are protected from the list too, whether or not they hold a bound" {
-  (label, lines): (Text, Text) = each(
-    ("le", `# TYPE m histogram; m_bucket{le='1'} 1`),
-    ("le", `# TYPE m counter; m{le='1'} 1; m{le='2'} 1`),
-    ("le", `# TYPE m counter; m{le='low'} 1`),
-    ("quantile", `# TYPE m summary; m{quantile='0.5'} 1`),
-    ("quantile", `# TYPE m histogram; m_count{quantile='0.5'} 1`),
+  (label, kind, lines): (Text, Text, List<Str>) = each(
+    ("le", "histogram", [`m_bucket{le='1'} 1`]),
+    ("le", "counter", [`m{le='1'} 1`, `m{le='2'} 1`]),
+    ("le", "counter", [`m{le='low'} 1`]),
+    ("quantile", "summary", [`m{quantile='0.5'} 1`]),
+    ("quantile", "histogram", [`m_count{quantile='0.5'} 1`]),
   )
   var collector = Collector { policy: Policy { allowance: 10, unwanted: [label] } }
-  expect first(edit collector, page_of(lines) + "up 1\n") == "up 1"
+  expect first(edit collector, "# TYPE m {kind}\n{page_of(lines)}up 1\n") == "up 1"
   expect collector.reports[0].outcome == :withheld(:unwanted_but_protected)
 }
 
@@ -170,15 +176,19 @@ const stored_earlier =
 
 test "a label that becomes unwanted is reported after those that were lost" {
   var collector = Collector { policy: Policy { allowance: 2, removable: ["user"] } }
-  page =
-    page_of(`# TYPE c counter; c{user='a',pod='p'} 1; c{user='b',pod='p'} 2; c{user='d',pod='q'} 4`)
+  page = page_of([
+    `# TYPE c counter`,
+    `c{user='a',pod='p'} 1`,
+    `c{user='b',pod='p'} 2`,
+    `c{user='d',pod='q'} 4`,
+  ])
   expect collector.scrape(page) == `c{pod='p'} 3; c{pod='q'} 4`
   if each(false, true) {
     collector.history = codec.from_base64(stored_earlier) else panic("it's base64")
   }
 
   collector.policy.unwanted = each(["pod"], ["pod", "user", "pod", "zone"])
-  expect collector.scrape(page_of(`# TYPE c counter; c{user='a',pod='p'} 3`)) == "c 9"
+  expect collector.scrape(page_of([`# TYPE c counter`, `c{user='a',pod='p'} 3`])) == "c 9"
   expect collector.explained
     == "c (1 series, allowance 2): reduced to 1 by removing user, pod; carried 6"
 }
@@ -228,16 +238,12 @@ test "with no rule, a lost label that's only removable comes back" {
 test "quantiles can lose an unwanted label under sum, so long as none are added" {
   var collector = without_user()
   collector.set_rule("m", :sum)
-  page = page_of("# TYPE m {each("summary", "counter", "gauge")}; m\{user='a',quantile='0.5'} 3")
+  page = page_of(["# TYPE m {each("summary", "counter", "gauge")}", `m{user='a',quantile='0.5'} 3`])
   expect first(edit collector, page) == `m{quantile='0.5'} 3`
   expect collector.scrape(page.replace(`"a"`, `"b"`)) == `m{quantile='0.5'} 3`
 
-  expect first(edit collector, page + page_of(`m{user='b',quantile='0.5'} 4`)) == ""
+  expect first(edit collector, page + page_of([`m{user='b',quantile='0.5'} 4`])) == ""
   expect collector.reports[0].outcome == :withheld(:summed_quantiles)
-}
-
-fn summary(user: Str, count: Int) -> Text {
-  page_of("# TYPE s summary; s_count\{user='{user}'} {count}")
 }
 
 test "a summary with no rule is carried over a restart, but not from one series into another" {
@@ -266,9 +272,12 @@ test "a summary's other lines go on when a pod is replaced" {
     (5002, "d", 3, (5102, 3, 100), (5102, 10, 107)),
   ] {
     (x_total, y_total, carried) = if rule is none { with_no_rule } else { under_max }
-    page = "# TYPE s summary; s_count\{job='x',pod='a'} {x}; s_count\{job='y',pod='{pod}'} {y}"
-    expect collector.scrape(page_of(page))
-      == "s_count\{job='x'} {x_total}; s_count\{job='y'} {y_total}"
+    page = page_of([
+      "# TYPE s summary",
+      "s_count\{job='x',pod='a'} {x}",
+      "s_count\{job='y',pod='{pod}'} {y}",
+    ])
+    expect collector.scrape(page) == "s_count\{job='x'} {x_total}; s_count\{job='y'} {y_total}"
     expect collector.reports[0].carried == "{carried}" and not collector.reports[0].started_afresh
   }
 }
@@ -291,22 +300,22 @@ test "with no rule, a summary's earlier line is left out if any of its series ha
 
 test "a counter's quantile is the page's own, while its other lines keep rising" {
   var collector = without_user()
-  _ = collector.scrape(counter("a 5") + page_of(`c{user='a',quantile='0.5'} 9`))
-  expect collector.scrape(counter("a 1") + page_of(`c{user='a',quantile='0.5'} 2`))
+  _ = collector.scrape(counter("a 5") + page_of([`c{user='a',quantile='0.5'} 9`]))
+  expect collector.scrape(counter("a 1") + page_of([`c{user='a',quantile='0.5'} 2`]))
     == `c 6; c{quantile='0.5'} 2`
 }
 
 test "what a summary's line already carries goes on when its rule is dropped" {
   var collector = Collector { policy: Policy { allowance: 10, unwanted: ["pod"] } }
-  steps: List<(Rule?, Text, Int, Int)> = [
-    (:max, `s_count{pod='a'} 5; s_count{pod='b'} 7`, 12, 0),
-    (:max, `s_count{pod='a'} 6`, 13, 7),
-    (none, `s_count{pod='a'} 8`, 15, 7),
-    (none, `s_count{pod='d'} 1`, 1, 0),
+  steps: List<(Rule?, List<Str>, Int, Int)> = [
+    (:max, [`s_count{pod='a'} 5`, `s_count{pod='b'} 7`], 12, 0),
+    (:max, [`s_count{pod='a'} 6`], 13, 7),
+    (none, [`s_count{pod='a'} 8`], 15, 7),
+    (none, [`s_count{pod='d'} 1`], 1, 0),
   ]
   for (rule, lines, total, carried) in steps {
     collector.set_rule("s", rule)
-    expect collector.scrape(page_of("# TYPE s summary; {lines}")) == "s_count {total}"
+    expect collector.scrape("# TYPE s summary\n" + page_of(lines)) == "s_count {total}"
     expect collector.reports[0].carried == "{carried}" and not collector.reports[0].started_afresh
   }
 }
@@ -314,17 +323,21 @@ test "what a summary's line already carries goes on when its rule is dropped" {
 test "lost labels are reported first, then unwanted ones, and then those that are chosen" {
   policy = Policy { allowance: 2, removable: ["user", "path", "code"] }
   var collector = Collector { policy }
-  _ = collector.scrape(
-    page_of(`# TYPE c counter; c{user='a',pod='p',path='/x',code='200'} 1`)
-      + page_of(`c{user='b',pod='p',path='/x',code='200'} 2`)
-      + page_of(`c{user='a',pod='p',path='/x',code='500'} 4`)
-  )
+  _ = collector.scrape(page_of([
+    `# TYPE c counter`,
+    `c{user='a',pod='p',path='/x',code='200'} 1`,
+    `c{user='b',pod='p',path='/x',code='200'} 2`,
+    `c{user='a',pod='p',path='/x',code='500'} 4`,
+  ]))
   expect collector.reports[0].outcome == :reduced(["user"])
 
   collector.policy.unwanted = ["pod"]
-  page = page_of(`# TYPE c counter; c{user='a',pod='p',path='/x',code='200'} 3`)
-    + page_of(`c{user='b',pod='q',path='/y',code='200'} 10`)
-    + page_of(`c{user='a',pod='p',path='/x',code='500'} 1`)
+  page = page_of([
+    `# TYPE c counter`,
+    `c{user='a',pod='p',path='/x',code='200'} 3`,
+    `c{user='b',pod='q',path='/y',code='200'} 10`,
+    `c{user='a',pod='p',path='/x',code='500'} 1`,
+  ])
   expect collector.scrape(page) == `c{code='200'} 15; c{code='500'} 5`
   expect collector.explained
     == "c (3 series, allowance 2): reduced to 2 by removing user, pod, path; carried 6"
