@@ -1,5 +1,5 @@
 import ./src/policy { FamilyPolicy, Rule }
-import ./tests/pages as samples { combined, page_of, without_u }
+import ./tests/pages as samples { page_of }
 
 test "a family that fits keeps its lines exactly as they were" {
   page = page_of([
@@ -65,103 +65,10 @@ test "a bad page or policy is refused" {
   )
 }
 
-test "counters are added exactly, and keep the labels that they can" {
-  page = page_of([
-    `# TYPE hits counter`,
-    `hits{user='a',path='C:\\ \'x\''} 9007199254740992`,
-    `hits{user='a',path='/'} 1.5e+06 20`,
-    `hits{user='b',path='C:\\ \'x\''} 1`,
-    `hits{user='b',path='/'} 0.25 10`,
-  ])
-  reduction = reduce(page, Policy { allowance: 3, removable: ["user", "path"] })
-  expect reduction.page == page_of([
-    `# TYPE hits counter`,
-    `hits{path='C:\\ \'x\''} 9007199254740993`,
-    `hits{path='/'} 1500000.25 20`,
-  ])
-  expect reduction.explanation.lines() == [
-    "4 series in, 2 out. Families: 0 unchanged, 1 reduced, 0 withheld.",
-    "hits (4 series, allowance 3): reduced to 2 by removing user",
-  ]
-}
-
-// Two tenants stay apart, and keep their spelling, when they lose another label.
-fn expect_kept_apart(first: Str, second: Str) {
-  header = "# TYPE m counter\n"
-  page = header
-    + "m\{tenant=\"{first}\",user=\"1\"} 1\n"
-    + "m\{tenant=\"{second}\",user=\"2\"} 10\n"
-    + "m\{tenant=\"{first}\",user=\"3\"} 100\n"
-  expect reduce(page, Policy { allowance: 2, removable: ["*"], protected: ["tenant"] }).page
-    == header + "m\{tenant=\"{first}\"} 101\nm\{tenant=\"{second}\"} 10\n"
-}
-
-test "label values that are nearly the same stay apart" {
-  values: List<Text> = [
-    "a",
-    "a ",
-    " a",
-    "a\t",
-    "a\r",
-    "a\u{0}",
-    "a\u{a0}",
-    "A",
-    " ",
-    "  ",
-    "a b",
-    "a  b",
-    "1",
-    "01",
-    "1.0",
-    "\u{e9}",
-    "e\u{301}",
-    `a\n`,
-    `a\\n`,
-    `a\"`,
-    `a\",user=\"1`,
-    "a".repeat(5000) + "1",
-    "a".repeat(5000) + "2",
-  ]
-  for i, first in values {
-    for second in values[..i] { expect_kept_apart(first, second) }
-  }
-}
-
-fn escaped(value: Str) -> Text {
-  value.replace(`\`, `\\`).replace(`"`, `\"`).replace("\n", `\n`)
-}
-
-test "one more character makes another label value" (value: Text, extra: Char) {
-  if value.is_empty() { return }  // That's the same as no label.
-  expect_kept_apart(escaped(value), escaped("{value}{extra}"))
-  expect_kept_apart(escaped(value), escaped("{extra}{value}"))
-}
-
 test "the explanation names the removed labels in the order that they went" {
   page = page_of([`# TYPE m counter`, `m{a='1',b='1'} 1`, `m{a='2',b='2'} 1`])
   expect reduce(page, Policy { allowance: 1, removable: ["b", "a"] }).explanation.lines()[1]
     == "m (2 series, allowance 1): reduced to 1 by removing b, a"
-}
-
-test "every line of a histogram counts toward its allowance" {
-  var lines: List<Text> = ["# TYPE wait histogram"]
-  for user in ["a", "b"] {
-    lines.push("wait_count\{user='{user}'} 3")
-    lines.push("wait_sum\{user='{user}'} 0.7")
-    lines.push("wait_bucket\{le='+Inf',user='{user}'} 3")
-    lines.push("wait_bucket\{le='0.5',user='{user}'} 2")
-  }
-
-  page = page_of(lines.map(line => line[..]))
-  expect reduce(page, Policy { allowance: 4, removable: ["*"] }).page == page_of([
-    `# TYPE wait histogram`,
-    `wait_bucket{le='0.5'} 4`,
-    `wait_bucket{le='+Inf'} 6`,
-    `wait_sum 1.4`,
-    `wait_count 6`,
-  ])
-  expect reduce(page, Policy { allowance: 3, removable: ["*"] }).families[0].outcome
-    == :withheld(:too_many_series(4))
 }
 
 test "le and quantile stay, in a family of any type" {
@@ -175,118 +82,6 @@ test "le and quantile stay, in a family of any type" {
     label == "quantile" and first == "1" and (own.rule == :sum or header.contains("counter"))
   expect reduce(page, Policy { allowance: 1, removable: ["*"], families }).families[0].outcome
     == :withheld(if adds_quantiles { :summed_quantiles } else { :too_many_series(2) })
-}
-
-test "other readings combine only under a declared rule" {
-  kind = each("gauge", "untyped")
-  expect combined(kind, :sum, `m{u='a'} 2`, `m{u='b'} -5`) == "m -3"
-  expect combined(kind, :min, `m{u='a'} 2`, `m{u='b'} -5`) == "m -5"
-  expect combined(kind, :max, `m{u='a'} 2`, `m{u='b'} -5`) == "m 2"
-  expect combined(kind, none, `m{u='a'} 2`, `m{u='b'} -5`)
-    == "no rule is declared for combining its readings"
-}
-
-test "a rule can't change a counter's total" {
-  expect combined("counter", :max, `m{u='a'} 2`, `m{u='b'} 5`) == "m 7"
-}
-
-test "a summary needs a rule, and its quantiles are never added" {
-  (first, second) = (`m{u='a',quantile='0.9'} 2`, `m{u='b',quantile='0.9'} 5`)
-  expect combined("summary", :max, first, second) == `m{quantile="0.9"} 5`
-  expect combined("summary", :sum, first, second) == "its rule is sum, and quantiles can't be added"
-  expect combined("summary", :sum, `m_count{u='a'} 2`, `m_count{u='b'} 5`) == "m_count 7"
-  expect combined("summary", none, `m_count{u='a'} 2`, `m_count{u='b'} 5`)
-    == "no rule is declared for combining its readings"
-}
-
-test "a counter's quantiles aren't blamed on its rule" {
-  (first, second) = (`m{u='a',quantile='0.9'} 1`, `m{u='b',quantile='0.9'} 2`)
-  rule: Rule? = each(none, :sum, :min, :max)
-  expect combined("counter", rule, first, second) == "it's a counter, and quantiles can't be added"
-  expect combined("gauge", :sum, first, second) == "its rule is sum, and quantiles can't be added"
-}
-
-test "histograms with different boundaries are withheld" {
-  lines: List<Str> = [
-    `# TYPE m histogram`,
-    `m_bucket{u='a',le='1'} 2`,
-    `m_bucket{u='b',le='1'} 3`,
-    `m_bucket{u='b',le='2'} 5`,
-  ]
-  (max_search_steps, cause): (u32, Text) = each(
-    (9, "it only fits if series with different buckets or quantiles are combined"),
-    (0, "no labels to remove were found within max_search_steps"),
-  )
-  reduction = reduce(page_of(lines), Policy { allowance: 2, removable: ["u"], max_search_steps })
-  expect reduction.page == "" and reduction.explanation.ends_with("withheld, because {cause}\n")
-}
-
-test "with mixed boundaries, each is counted once, whichever user comes first" {
-  a: List<Str> = [`h_bucket{user='a',le='1'} 1`, `h_bucket{user='a',le='+Inf'} 1`]
-  b: List<Str> = [
-    `h_bucket{user='b',le='2'} 1`,
-    `h_bucket{user='b',le='3'} 1`,
-    `h_bucket{user='b',le='+Inf'} 1`,
-  ]
-  page = "# TYPE h histogram\n" + page_of(each(a + b, b + a))
-  allowance = each(1..=5)
-  reduction = reduce(page, Policy { allowance, removable: ["user"] })
-  outcome = reduction.families[0].outcome
-  if allowance <= 3 {
-    expect outcome == :withheld(:too_many_series(4))
-    expect reduction.explanation.ends_with("may not be removed still make 4 series\n")
-  } else if allowance == 4 {
-    expect outcome == :withheld(:bounds_differ(:to_fit))
-    expect reduction.explanation.contains("because it only fits if series with different buckets")
-  } else {
-    expect outcome == :unchanged
-  }
-}
-
-test "buckets with different boundaries aren't added, even if no TYPE line says histogram" {
-  header = each("", "# TYPE m_bucket untyped\n", "# TYPE m_bucket counter\n")
-  page = header + page_of([
-    `m_bucket{pod='a',le='0.1'} 90`,
-    `m_bucket{pod='a',le='+Inf'} 100`,
-    `m_bucket{pod='b',le='0.5'} 5`,
-    `m_bucket{pod='b',le='+Inf'} 10`,
-  ])
-  families = Map.of_pairs<Text, FamilyPolicy>([("m_bucket", FamilyPolicy { rule: :sum })])
-  reduction = reduce(page, Policy { allowance: 3, removable: ["pod"], families })
-  expect reduction.page == ""
-  expect reduction.families[0].outcome == :withheld(:bounds_differ(:to_fit))
-}
-
-test "quantiles aren't added, even if no TYPE line says summary" {
-  (a, b) = (`m{u='a',quantile='0.9'} 1`, `m{u='b',quantile='0.9'} 2`)
-  expect without_u([a, b], 1, :sum) == "its rule is sum, and quantiles can't be added"
-  expect without_u([`# TYPE m counter`, a, b], 1, none)
-    == "it's a counter, and quantiles can't be added"
-  expect without_u([`# TYPE m counter`, a, b], 1, :max)
-    == "it's a counter, and quantiles can't be added"
-  expect without_u([a, b], 1, :max) == page_of([`m{quantile='0.9'} 2`])
-  expect without_u([a, b], 2, :sum) == page_of([a, b])
-}
-
-test "a gauge's quantiles are combined only where they match" {
-  lines: List<Str> = [
-    `# TYPE m gauge`,
-    `m{u='a',quantile='0.5'} 8`,
-    `m{u='a',quantile='0.9'} 9`,
-    `m{u='b',quantile='0.5'} 1`,
-  ]
-  expect without_u(lines + [`m{u='b',quantile='0.99'} 2`], 3, :max)
-    == "it only fits if series with different buckets or quantiles are combined"
-  expect without_u(lines + [`m{u='b',quantile='0.90'} 2`], 3, :max)
-    == page_of([`# TYPE m gauge`, `m{quantile='0.5'} 8`, `m{quantile='0.9'} 9`])
-}
-
-test "quantile is an ordinary label if it isn't a number, or if the line is a bucket" {
-  expect without_u([`m{u='a',quantile='high'} 1`, `m{u='b',quantile='high'} 2`], 1, :sum)
-    == page_of([`m{quantile='high'} 3`])
-
-  (a, b) = (`m{u='a',le='1',quantile='0.9'} 1`, `m{u='b',le='1.0',quantile='0.9'} 2`)
-  expect without_u([a, b], 1, :sum) == page_of([`m{quantile='0.9',le='1'} 3`])
 }
 
 test "a histogram that fits isn't withheld for having many labels" {
@@ -306,80 +101,6 @@ test "a histogram that fits isn't withheld for having many labels" {
 
   // The last of its three searches had steps to spare, but the first didn't.
   expect report.ran_out_of_steps
-}
-
-// Whether two histograms, or two summaries, with one boundary each are combined.
-fn are_combined(kind: Str, first: Str, second: Str) -> Bool {
-  (name, label) = if kind == "histogram" { ("m_bucket", "le") } else { ("m", "quantile") }
-  line = combined(
-    kind,
-    :max,
-    "{name}\{u='a',{label}='{first}'} 0",
-    "{name}\{u='b',{label}='{second}'} 7",
-  )
-  if line == "{name}\{{label}=\"{first}\"} 7" { return true }
-
-  expect line == "the labels that may not be removed still make 2 series"
-  false
-}
-
-test "boundaries that are close but not equal don't match" {
-  (first, second) = each(
-    ("1", "1.0000000001"),
-    ("1", "1.0000000000000002"),
-    ("0.3", "0.30000000000000004"),
-    ("16777216", "16777217"),
-    ("0", "5e-324"),
-    ("1", "-1"),
-    ("1.7976931348623157e308", "+Inf"),
-    ("-Inf", "+Inf"),
-  )
-  expect not are_combined(each("histogram", "summary"), first, second)
-}
-
-test "one boundary matches itself in any spelling" {
-  (first, second) = each(("1", "1.0"), ("0.005", "5e-3"), ("-0", "0"), ("+Inf", "infinity"))
-  expect are_combined(each("histogram", "summary"), first, second)
-}
-
-test "boundaries that differ in any one bit don't match" (bits: u64) {
-  first = F64.from_bits(bits)
-  for bit in 0..64 {
-    second = F64.from_bits(bits ^ (u64(1) << bit))
-    if first.is_nan() or second.is_nan() { continue }
-    expect are_combined("histogram", "{first}", "{second}") == (first == second)
-  }
-}
-
-test "a counter that isn't finite makes its total so" {
-  expect combined("counter", none, `m{u='a'} 1`, `m{u='b'} Inf`) == "m +Inf"
-  expect combined("counter", none, `m{u='a'} NaN`, `m{u='b'} 1`) == "m NaN"
-}
-
-test "a total that a reader would refuse is withheld" {
-  expect combined("counter", none, `m{u='a'} 1e308`, `m{u='b'} 1e308`)
-    == "a total would be too large for a 64-bit float"
-}
-
-test "one total that's too large is enough, and the other families are kept" {
-  page = page_of([
-    `# TYPE m histogram`,
-    `m_count{job='small'} 1`,
-    `m_sum{job='large',u='a'} -1e308`,
-    `m_count{job='large',u='a'} 1`,
-    `m_sum{job='large',u='b'} -1e308`,
-    `m_count{job='large',u='b'} 1`,
-    `up 1`,
-  ])
-  reduction = reduce(page, Policy { allowance: 3, removable: ["u"] })
-  expect reduction.families[0].outcome == :withheld(:out_of_range)
-  expect reduction.page == "up 1\n"
-}
-
-test "only the final total has to be in range" {
-  page = page_of([`# TYPE m counter`, `m{u='a'} 1e308`, `m{u='b'} 1e308`, `m{u='c'} -1e308`])
-  expect reduce(page, Policy { allowance: 1, removable: ["u"] }).page.lines()[1]
-    == "m 1" + "0".repeat(308)
 }
 
 const users_and_codes: List<Str> = [

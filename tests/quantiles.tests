@@ -1,11 +1,61 @@
-// Publishes the quantiles of known observations, and checks that the reduced ones make sense of
-// them. This doesn't depend on the model's idea of which lines are quantiles.
+// Quantiles are never added, and are only combined where they match, under min or max.
 
 import random { Rng }
 import /reducer { reduce }
 import /src/policy { FamilyPolicy, Policy, Rule }
 import /src/syntax
-import ./pages { label }
+import ./pages { combined, label, page_of, without_u }
+
+test "a summary needs a rule, and its quantiles are never added" {
+  (first, second) = (`m{u='a',quantile='0.9'} 2`, `m{u='b',quantile='0.9'} 5`)
+  expect combined("summary", :max, first, second) == `m{quantile="0.9"} 5`
+  expect combined("summary", :sum, first, second) == "its rule is sum, and quantiles can't be added"
+  expect combined("summary", :sum, `m_count{u='a'} 2`, `m_count{u='b'} 5`) == "m_count 7"
+  expect combined("summary", none, `m_count{u='a'} 2`, `m_count{u='b'} 5`)
+    == "no rule is declared for combining its readings"
+}
+
+test "a counter's quantiles aren't blamed on its rule" {
+  (first, second) = (`m{u='a',quantile='0.9'} 1`, `m{u='b',quantile='0.9'} 2`)
+  rule: Rule? = each(none, :sum, :min, :max)
+  expect combined("counter", rule, first, second) == "it's a counter, and quantiles can't be added"
+  expect combined("gauge", :sum, first, second) == "its rule is sum, and quantiles can't be added"
+}
+
+test "quantiles aren't added, even if no TYPE line says summary" {
+  (a, b) = (`m{u='a',quantile='0.9'} 1`, `m{u='b',quantile='0.9'} 2`)
+  expect without_u([a, b], 1, :sum) == "its rule is sum, and quantiles can't be added"
+  expect without_u([`# TYPE m counter`, a, b], 1, none)
+    == "it's a counter, and quantiles can't be added"
+  expect without_u([`# TYPE m counter`, a, b], 1, :max)
+    == "it's a counter, and quantiles can't be added"
+  expect without_u([a, b], 1, :max) == page_of([`m{quantile='0.9'} 2`])
+  expect without_u([a, b], 2, :sum) == page_of([a, b])
+}
+
+test "a gauge's quantiles are combined only where they match" {
+  lines: List<Str> = [
+    `# TYPE m gauge`,
+    `m{u='a',quantile='0.5'} 8`,
+    `m{u='a',quantile='0.9'} 9`,
+    `m{u='b',quantile='0.5'} 1`,
+  ]
+  expect without_u(lines + [`m{u='b',quantile='0.99'} 2`], 3, :max)
+    == "it only fits if series with different buckets or quantiles are combined"
+  expect without_u(lines + [`m{u='b',quantile='0.90'} 2`], 3, :max)
+    == page_of([`# TYPE m gauge`, `m{quantile='0.5'} 8`, `m{quantile='0.9'} 9`])
+}
+
+test "quantile is an ordinary label if it isn't a number, or if the line is a bucket" {
+  expect without_u([`m{u='a',quantile='high'} 1`, `m{u='b',quantile='high'} 2`], 1, :sum)
+    == page_of([`m{quantile='high'} 3`])
+
+  (a, b) = (`m{u='a',le='1',quantile='0.9'} 1`, `m{u='b',le='1.0',quantile='0.9'} 2`)
+  expect without_u([a, b], 1, :sum) == page_of([`m{quantile='0.9',le='1'} 3`])
+}
+
+// The rest publishes the quantiles of known observations, and checks that the reduced ones make
+// sense of them. This doesn't depend on the model's idea of which lines are quantiles.
 
 // Each pod has 100 observations, in rising order.
 data Pod { zone: Int, percents: List<Int>, observations: List<Int> }
