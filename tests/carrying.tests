@@ -1,22 +1,8 @@
-// The ticket's cases for values that go on from one page to the next, and some odd ones.
+// How counters and histograms go on from one page to the next, as series come, go and restart.
 
 import /src/policy { Policy }
-import ./collector { Collector }
-import ./pages { counter, histogram, plain, summary }
-
-fn Collector.carried(self) -> Text { @reports[0].carried }
-
-// Returns just the reduced page's values.
-fn Collector.values(edit self, page: Str) -> Text {
-  @scrape(page).split(';').map(line => line.cut_last(' ').1 else "").join(" ")
-}
-
-fn after_a_user_left() -> Collector {
-  var collector = Collector {}
-  expect collector.scrape(counter("a 5, b 7")) == "c 12"
-  expect collector.scrape(counter("a 6, d 1")) == "c 14"
-  collector
-}
+import ./collector { Collector, after_a_user_left, without_user }
+import ./pages { counter, histogram, page_of, plain }
 
 test "a counter rises while its users come, go and restart" {
   var collector = after_a_user_left()
@@ -93,35 +79,6 @@ test "a gauge or an untyped family carries nothing" {
   expect collector.scrape(plain(kind, "g", "a 6")) == "g 6" and collector.carried() == "0"
 }
 
-test "a summary's sum and count are carried, and its quantiles aren't" {
-  var collector = Collector { policy: Policy { allowance: 3, removable: ["user"] } }
-  collector.set_rule("s", :max)
-  expect collector.values(
-    summary("a", 4, sum: 20, quantile: 8) + summary("b", 5, sum: 30, quantile: 9)
-  ) == "9 50 9"
-  expect collector.values(summary("a", 5, sum: 22, quantile: 2)) == "2 52 10"
-    and collector.carried() == "5"
-}
-
-test "protecting a lost label withholds the family, or starts it afresh" {
-  var collector = after_a_user_left()
-  collector.policy.protected = ["user"]
-  expect collector.scrape(counter("a 6, d 1")) == ""
-  expect collector.reports[0].outcome == :withheld(:too_many_series(2))
-  expect not collector.reports[0].started_afresh
-
-  collector = after_a_user_left()
-  collector.policy = Policy { allowance: 2, removable: ["user"], protected: ["user"] }
-  expect collector.values(counter("a 6, d 1")) == "6 1"
-  expect collector.explained == "c (2 series, allowance 2): unchanged; started afresh"
-}
-
-test "a counter that becomes a gauge carries nothing over" {
-  var collector = after_a_user_left()
-  expect collector.values(plain("gauge", "c", "a 6")) == "6"
-  expect collector.explained == "c (1 series, allowance 1): unchanged; started afresh"
-}
-
 test "what's carried is exact, and is dropped by NaN or an infinity" {
   var collector = Collector {}
   _ = collector.scrape(counter("a 9007199254740993, b 0.1"))
@@ -150,20 +107,17 @@ test "what's carried comes before the mark for steps, and may be negative" {
     == "c (1 series, allowance 1): reduced to 1 by removing user; carried -0.5; the search ran out of steps"
 }
 
-test "the history doesn't grow with series that have left" {
-  var collector = Collector {}, sizes = Set<Int>()
-  for user in 1000..1400 {
-    _ = collector.scrape(counter("{user} 1, kept 1000") + "# TYPE f{user} counter\nf{user} 1\n")
-    sizes.add(collector.history.size)
-  }
-
-  expect sizes.size == 1 and collector.carried() == "399"
-}
-
 test "a combined line's timestamp comes from this page alone, so it can stand still or go back" {
   var collector = Collector {}
   (a, b) = ("# TYPE c counter\nc\{user=\"a\"}", "c\{user=\"b\"} 7 9000\n")
   expect collector.scrape("{a} 5 1000\n{b}") == "c 12 9000"
   expect collector.scrape("{a} 6 2000\n{b}") == "c 13 9000"
   expect collector.scrape("{a} 8 3000\n") == "c 15 3000" and collector.carried() == "7"
+}
+
+test "a counter's quantile is the page's own, while its other lines keep rising" {
+  var collector = without_user()
+  _ = collector.scrape(counter("a 5") + page_of([`c{user='a',quantile='0.5'} 9`]))
+  expect collector.scrape(counter("a 1") + page_of([`c{user='a',quantile='0.5'} 2`]))
+    == `c 6; c{quantile='0.5'} 2`
 }

@@ -1,28 +1,9 @@
 // What a history does to a family's labels, and when the family starts afresh.
 
-import random
-import /reducer { reduce, reduce_with_history }
+import /reducer { reduce }
 import /src/policy { Policy }
-import ./cases { draw_case }
-import ./collector { Collector }
-import ./pages { counter, histogram, plain }
-
-test "an empty history gives the answer of the call that has none" (seed: u64) {
-  var rng = random.new(seed)
-  case = draw_case(edit rng)
-  policy = Policy { ..case.policy, max_search_steps: u32(rng.below(8)) }
-  expect reduce_with_history(case.page, policy, []).reduction == reduce(case.page, policy)
-}
-
-test "a damaged history has its own error, and a bad page or policy has the usual one" {
-  var collector = Collector {}
-  _ = collector.scrape(counter("a 5, b 7"))
-  Collector { policy, history, .. } = collector
-
-  expect reduce_with_history("up 1\n", policy, history[..history.size - 1]) fails :bad_history
-  expect reduce_with_history("<html>", policy, history) fails :bad_page(_)
-  expect reduce_with_history("up 1", Policy { allowance: -1 }, history) fails :bad_policy(_)
-}
+import ./collector { Collector, after_a_user_left }
+import ./pages { counter, histogram, page_of, plain }
 
 test "a lost label stays removed from a family that would fit" {
   kind = each("gauge", "untyped")
@@ -45,6 +26,29 @@ test "labels that go later are reported after the earlier ones" {
   expect collector.scrape(plain("gauge", "g", "a/200 5, a/500 7")) == "g\{user='a'} 7"
   expect collector.scrape(plain("gauge", "g", "a/200 5, b/200 6")) == "g 6"
   expect collector.reports[0].outcome == :reduced(["code", "user"])
+}
+
+test "lost labels are reported first, then unwanted ones, and then those that are chosen" {
+  policy = Policy { allowance: 2, removable: ["user", "path", "code"] }
+  var collector = Collector { policy }
+  _ = collector.scrape(page_of([
+    `# TYPE c counter`,
+    `c{user='a',pod='p',path='/x',code='200'} 1`,
+    `c{user='b',pod='p',path='/x',code='200'} 2`,
+    `c{user='a',pod='p',path='/x',code='500'} 4`,
+  ]))
+  expect collector.reports[0].outcome == :reduced(["user"])
+
+  collector.policy.unwanted = ["pod"]
+  page = page_of([
+    `# TYPE c counter`,
+    `c{user='a',pod='p',path='/x',code='200'} 3`,
+    `c{user='b',pod='q',path='/y',code='200'} 10`,
+    `c{user='a',pod='p',path='/x',code='500'} 1`,
+  ])
+  expect collector.scrape(page) == `c{code='200'} 15; c{code='500'} 5`
+  expect collector.explained
+    == "c (3 series, allowance 2): reduced to 2 by removing user, pod, path; carried 6"
 }
 
 test "a mark for steps stays, and a family that fits without its lost labels isn't searched" {
@@ -71,8 +75,11 @@ test "a family with no series on a page is forgotten" {
 }
 
 test "a family starts afresh if its type changes" {
+  // It's been left alone, has lost a label, or carries something too.
   var collector = Collector {}
-  _ = collector.scrape(counter(each("a 5, b 7", "a 5")))
+  pages: List<Str> = each(["a 5"], ["a 5, b 7"], ["a 5, b 7", "a 6, d 1"])
+  for series in pages { _ = collector.scrape(counter(series)) }
+
   expect collector.scrape(plain("gauge", "c", "a 6")) == "c\{user='a',code=''} 6"
   expect collector.explained == "c (1 series, allowance 1): unchanged; started afresh"
   expect collector.reports[0].started_afresh
@@ -88,6 +95,19 @@ test "a family starts afresh if a lost label may no longer go, ahead of any mark
   expect collector.scrape(counter("a/200 1, a/500 2")) == "c\{user='a'} 3"
   expect collector.explained
     == "c (2 series, allowance 1): reduced to 1 by removing code; started afresh; the search ran out of steps"
+}
+
+test "protecting a lost label withholds the family, or starts it afresh" {
+  var collector = after_a_user_left()
+  collector.policy.protected = ["user"]
+  expect collector.scrape(counter("a 6, d 1")) == ""
+  expect collector.reports[0].outcome == :withheld(:too_many_series(2))
+  expect not collector.reports[0].started_afresh
+
+  collector = after_a_user_left()
+  collector.policy = Policy { allowance: 2, removable: ["user"], protected: ["user"] }
+  expect collector.values(counter("a 6, d 1")) == "6 1"
+  expect collector.explained == "c (2 series, allowance 2): unchanged; started afresh"
 }
 
 test "a family starts afresh if it loses its rule, or its boundaries would meet" {

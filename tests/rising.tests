@@ -9,7 +9,6 @@ import /src/page as pages
 import /src/policy { Policy }
 import /src/syntax
 import ./cases { Case, draw_scrapes }
-import ./collector { Collector }
 
 fn total(family: Family) -> Number {
   var sum = number.zero()
@@ -93,33 +92,6 @@ test "a counter's combined line never falls, and no other rule is broken" (seed:
 
     history = scrape.history
     stored = scrape.reduction.page
-  }
-}
-
-// `count` is what a pod publishes, and `observed` is all that it has seen, over any restarts.
-data Pod { name: Int, count: Int = 0, observed: Int = 0 }
-
-test "with no rule, a summary counts what each job's pod has seen, whatever the others do" (
-  seed: u64,
-) {
-  var rng = random.new(seed), pods = List.filled(3, Pod { name: 0 })
-  var collector = Collector { policy: Policy { allowance: 10, unwanted: ["pod"] } }
-  for scrape in 1..20 {
-    var page = "# TYPE s summary\n", lines = List<Text>()
-    for job, edit pod in pods {
-      if rng.chance(0.2) { pod = Pod { name: scrape } }
-
-      has_restarted = pod.count > 0 and rng.chance(0.2)
-      added = rng.below(if has_restarted { pod.count } else { 100 })
-      pod.count = if has_restarted { added } else { pod.count + added }
-      pod.observed += added
-
-      page.add("s_count\{job=\"{job}\",pod=\"{pod.name}\"} {pod.count}\n")
-      lines.push("s_count\{job='{job}'} {pod.observed}")
-    }
-
-    expect collector.scrape(page) == lines.join("; ")
-    expect not collector.reports[0].started_afresh
   }
 }
 

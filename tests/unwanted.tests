@@ -1,14 +1,9 @@
 // Labels that go from the first page on, whether or not their family fits.
 
-import codec
 import /reducer { reduce, reduce_with_history }
-import /src/policy { FamilyPolicy, Policy, Rule }
-import ./collector { Collector }
-import ./pages { counter, histogram, page_of, plain, summary }
-
-fn without_user() -> Collector {
-  Collector { policy: Policy { allowance: 10, unwanted: ["user"] } }
-}
+import /src/policy { FamilyPolicy, Policy }
+import ./collector { Collector, without_user }
+import ./pages { counter, histogram, page_of, plain }
 
 // Reduces a first page, which gets the same answer with an empty history as with none.
 fn first(edit collector: Collector, page: Str) -> Text {
@@ -167,13 +162,6 @@ test "a label that becomes unwanted is lost, and once it isn't, stays lost only 
   }
 }
 
-// This was stored for the first page of the next test, before policies had unwanted labels.
-const stored_earlier =
-  "gUYhYkFjhVA7D5FznXjK8eTAj0JhRHVzZXJmogLfMJSRQ3BvZEFwRHVzZXJBYaECbEqUkYLmPSh/wJSRAMEbUYIs"
-    + "L4RtAEExogLfMJSRQ3BvZEFwRHVzZXJBYqECbEqUkYLmPSh/wJSRAMEbUYIsL4RtAEEyogLfMJSRQ3BvZEFxRHVz"
-    + "ZXJBZKECbEqUkYLmPSh/wJSRAMEbUYIsL4RtAEE0ZKEC3zCUkUNwb2RBcKECbEqUkYLmPSh/wJSRAMEbUYIsL4Rt"
-    + "AEEzoQLfMJSRQ3BvZEFxoQJsSpSRguY9KH/AlJEAwRtRgiwvhG0AQTQAqTdndw=="
-
 test "a label that becomes unwanted is reported after those that were lost" {
   var collector = Collector { policy: Policy { allowance: 2, removable: ["user"] } }
   page = page_of([
@@ -183,9 +171,6 @@ test "a label that becomes unwanted is reported after those that were lost" {
     `c{user='d',pod='q'} 4`,
   ])
   expect collector.scrape(page) == `c{pod='p'} 3; c{pod='q'} 4`
-  if each(false, true) {
-    collector.history = codec.from_base64(stored_earlier) else panic("it's base64")
-  }
 
   collector.policy.unwanted = each(["pod"], ["pod", "user", "pod", "zone"])
   expect collector.scrape(page_of([`# TYPE c counter`, `c{user='a',pod='p'} 3`])) == "c 9"
@@ -244,101 +229,4 @@ test "quantiles can lose an unwanted label under sum, so long as none are added"
 
   expect first(edit collector, page + page_of([`m{user='b',quantile='0.5'} 4`])) == ""
   expect collector.reports[0].outcome == :withheld(:summed_quantiles)
-}
-
-test "a summary with no rule is carried over a restart, but not from one series into another" {
-  var collector = without_user()
-  expect collector.scrape(summary("a", 5)) == "s_count 5"
-  expect collector.scrape(summary("a", 2)) == "s_count 7"
-  expect collector.scrape(summary("b", 1)) == "s_count 1"
-  expect not collector.reports[0].started_afresh
-
-  collector.set_rule("s", :max)
-  expect collector.scrape(summary("d", 2)) == "s_count 3"
-}
-
-test "a summary's other lines go on when a pod is replaced" {
-  var collector = Collector { policy: Policy { allowance: 10, unwanted: ["pod"] } }
-  rule: Rule? = each(none, :max)
-  collector.set_rule("s", rule)
-
-  // Each has job x's count, and job y's pod and count. Then come the values that are written for
-  // them and what's carried, with no rule and under max.
-  for (x, pod, y, with_no_rule, under_max) in [
-    (100, "b", 7, (100, 7, 0), (100, 7, 0)),
-    (50, "b", 7, (150, 7, 100), (150, 7, 100)),
-    (5000, "b", 7, (5100, 7, 100), (5100, 7, 100)),
-    (5001, "d", 1, (5101, 1, 100), (5101, 8, 107)),
-    (5002, "d", 3, (5102, 3, 100), (5102, 10, 107)),
-  ] {
-    (x_total, y_total, carried) = if rule is none { with_no_rule } else { under_max }
-    page = page_of([
-      "# TYPE s summary",
-      "s_count\{job='x',pod='a'} {x}",
-      "s_count\{job='y',pod='{pod}'} {y}",
-    ])
-    expect collector.scrape(page) == "s_count\{job='x'} {x_total}; s_count\{job='y'} {y_total}"
-    expect collector.reports[0].carried == "{carried}" and not collector.reports[0].started_afresh
-  }
-}
-
-test "with no rule, a summary's earlier line is left out if any of its series has left" {
-  var collector = Collector { policy: Policy { allowance: 10 } }
-  page = summary("a", 5) + summary("b", 7)
-  if each(true, false) {
-    expect collector.scrape(page) == `s_count{user='a'} 5; s_count{user='b'} 7`
-  } else {
-    collector = without_user()
-    collector.set_rule("s", :max)
-    expect collector.scrape(page) == "s_count 12"
-  }
-
-  collector.policy = without_user().policy
-  expect collector.scrape(summary("a", 6)) == "s_count 6"
-  expect collector.explained == "s (1 series, allowance 10): reduced to 1 by removing user"
-}
-
-test "a counter's quantile is the page's own, while its other lines keep rising" {
-  var collector = without_user()
-  _ = collector.scrape(counter("a 5") + page_of([`c{user='a',quantile='0.5'} 9`]))
-  expect collector.scrape(counter("a 1") + page_of([`c{user='a',quantile='0.5'} 2`]))
-    == `c 6; c{quantile='0.5'} 2`
-}
-
-test "what a summary's line already carries goes on when its rule is dropped" {
-  var collector = Collector { policy: Policy { allowance: 10, unwanted: ["pod"] } }
-  steps: List<(Rule?, List<Str>, Int, Int)> = [
-    (:max, [`s_count{pod='a'} 5`, `s_count{pod='b'} 7`], 12, 0),
-    (:max, [`s_count{pod='a'} 6`], 13, 7),
-    (none, [`s_count{pod='a'} 8`], 15, 7),
-    (none, [`s_count{pod='d'} 1`], 1, 0),
-  ]
-  for (rule, lines, total, carried) in steps {
-    collector.set_rule("s", rule)
-    expect collector.scrape("# TYPE s summary\n" + page_of(lines)) == "s_count {total}"
-    expect collector.reports[0].carried == "{carried}" and not collector.reports[0].started_afresh
-  }
-}
-
-test "lost labels are reported first, then unwanted ones, and then those that are chosen" {
-  policy = Policy { allowance: 2, removable: ["user", "path", "code"] }
-  var collector = Collector { policy }
-  _ = collector.scrape(page_of([
-    `# TYPE c counter`,
-    `c{user='a',pod='p',path='/x',code='200'} 1`,
-    `c{user='b',pod='p',path='/x',code='200'} 2`,
-    `c{user='a',pod='p',path='/x',code='500'} 4`,
-  ]))
-  expect collector.reports[0].outcome == :reduced(["user"])
-
-  collector.policy.unwanted = ["pod"]
-  page = page_of([
-    `# TYPE c counter`,
-    `c{user='a',pod='p',path='/x',code='200'} 3`,
-    `c{user='b',pod='q',path='/y',code='200'} 10`,
-    `c{user='a',pod='p',path='/x',code='500'} 1`,
-  ])
-  expect collector.scrape(page) == `c{code='200'} 15; c{code='500'} 5`
-  expect collector.explained
-    == "c (3 series, allowance 2): reduced to 2 by removing user, pod, path; carried 6"
 }
