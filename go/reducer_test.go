@@ -186,7 +186,7 @@ func TestMemoryMayRunOutAtAnyPoint(t *testing.T) {
 	t.Error("no limit was enough")
 }
 
-func TestCallsAtOnceKeepTheirOwnTotalsAndErrors(t *testing.T) {
+func TestCallsAtOnceKeepTheirOwnPagesTotalsAndErrors(t *testing.T) {
 	var callers sync.WaitGroup
 	for caller := range 16 {
 		callers.Add(1)
@@ -204,21 +204,7 @@ func TestCallsAtOnceKeepTheirOwnTotalsAndErrors(t *testing.T) {
 				if err != nil || string(reduction.Page) != fmt.Sprintf("# TYPE hits counter\nhits %d\n", users) {
 					t.Errorf("caller %d didn't get its own total: %v", caller, err)
 				}
-			}
-		}()
-	}
-	callers.Wait()
-}
-
-func TestManyCallsAtOnce(t *testing.T) {
-	var callers sync.WaitGroup
-	for caller := range 16 {
-		callers.Add(1)
-		go func() {
-			defer callers.Done()
-			page := usersPage(1000 + caller)
-			for range 20 {
-				reduction, err := Reduce([]byte(page), Policy{Allowance: 2000})
+				reduction, err = Reduce([]byte(page), Policy{Allowance: 2000})
 				if err != nil || string(reduction.Page) != page {
 					t.Errorf("caller %d didn't get its own page back: %v", caller, err)
 				}
